@@ -1,9 +1,9 @@
+import ./helpers { is_prime }
+
 fn plain_primes(low: Int, high: Int) -> List<Int> {
   var primes = List<Int>()
-  for n in max(low, 2)..=high {
-    var divisor = 2
-    while divisor * divisor <= n and n % divisor != 0 { divisor += 1 }
-    if divisor * divisor > n { primes.push(n) }
+  for n in low..=high {
+    if is_prime(n) { primes.push(n) }
   }
 
   primes

@@ -1,0 +1,15 @@
+import big { Nat }
+
+pub fn number(digits: Str) -> Nat { Nat.parse_decimal(digits) else panic("not a number") }
+
+// Returns 2 to the power `bits`, minus 1.
+pub fn mersenne(bits: Size) -> Nat {
+  Nat.from_u64(1).shl(bits).checked_sub(Nat.from_u64(1)) else panic("a power is at least 1")
+}
+
+// Tests a small number in the slow and obvious way.
+pub fn is_prime(n: Int) -> Bool {
+  var divisor = 2
+  while divisor * divisor <= n and n % divisor != 0 { divisor += 1 }
+  n >= 2 and divisor * divisor > n
+}

@@ -1,0 +1,52 @@
+// Arithmetic on natural numbers of any size, beyond what the library has. All of it allocates.
+import big { Nat }
+
+pub const one: Nat = Nat.from_u64(1)
+
+pub fn nat(n: Int) -> Nat {
+  require n >= 0
+  claim result.value() == n
+
+  Nat.from_u64(u64(n))
+}
+
+pub fn is_below(a: Nat, b: Nat) -> Bool {
+  claim result == (a.value() < b.value())
+
+  a.compare(b) < 0
+}
+
+pub fn difference(larger: Nat, smaller: Nat) -> Nat {
+  claim result.value() == larger.value() - smaller.value()
+
+  larger.checked_sub(smaller) else panic("the difference is negative")
+}
+
+pub fn divide(n: Nat, divisor: Nat) -> big.NatDivision {
+  claim result.quotient.value() == n.value() / divisor.value()
+  claim result.remainder.value() == n.value() % divisor.value()
+
+  n.div_rem(divisor) else panic("the divisor is zero")
+}
+
+pub fn remainder(n: Nat, divisor: Nat) -> Nat { divide(n, divisor).remainder }
+
+pub fn small_remainder(n: Nat, divisor: Int) -> Int {
+  require divisor > 0
+
+  var left: u64 = 0
+  for limb in reverse n.limbs { left = left.div_wide(limb, u64(divisor)).1 }
+  Int(left)
+}
+
+pub fn power_mod(base: Nat, exponent: Nat, modulus: Nat) -> Nat {
+  claim result.value() == big.power(base.value(), exponent.value()) % modulus.value()
+
+  big.pow_mod(base, exponent, modulus) else panic("the modulus is zero")
+}
+
+// Returns `(odd, twos)` such that `n` is `odd` times 2 to the power `twos`.
+pub fn split_off_twos(n: Nat) -> (Nat, Size) {
+  twos = n.trailing_zeros() else panic("zero has no odd part")
+  (n.shr(twos), twos)
+}
