@@ -50,3 +50,20 @@ pub fn split_off_twos(n: Nat) -> (Nat, Size) {
   twos = n.trailing_zeros() else panic("zero has no odd part")
   (n.shr(twos), twos)
 }
+
+// Returns `(times, rest)` such that `n` is `rest` times `divisor` to the power `times`, with as
+// many `times` as there can be.
+pub fn divide_out(n: Nat, divisor: Nat) -> (Size, Nat) {
+  require not n.is_zero(), is_below(one, divisor)
+  claim divisor.value().power(result.0) * result.1.value() == n.value()
+  claim result.1.value() % divisor.value() != 0
+
+  var times: Size = 0, rest = copy n
+  loop {
+    invariant divisor.value().power(times) * rest.value() == n.value()
+
+    division = divide(rest, divisor)
+    if not division.remainder.is_zero() { return (times, rest) }
+    (times, rest) = (times + 1, division.quotient)
+  }
+}

@@ -1,0 +1,32 @@
+// The pieces that a number has been split into.
+import big { Nat }
+import ./naturals
+import ./primality { Label }
+
+// A number that divides the input `exponent` times. The label is about the base.
+pub data Piece { base: Nat, exponent: Size, label: Label }
+
+pub spec fn product(pieces: [Piece]) -> Int {
+  last = pieces.last() else return 1
+  product(pieces[..pieces.size - 1]) * last.base.value().power(last.exponent)
+}
+
+// Adds a piece to a list that's in rising order, and merges it with one that has the same base.
+pub fn add(edit pieces: List<Piece>, take piece: Piece) {
+  claim product(pieces)
+    == product(old pieces) * (old piece).base.value().power((old piece).exponent)
+
+  if pieces.last() is none or naturals.is_below(pieces[pieces.size - 1].base, piece.base) {
+    pieces.push(piece)
+    return
+  }
+
+  last = pieces.pop() else panic("the list isn't empty")
+  if last.base == piece.base {
+    proof power_of_sum(last.base.value(), last.exponent, piece.exponent)
+    pieces.push(Piece { ..last, exponent: last.exponent + piece.exponent })
+  } else {
+    add(edit pieces, piece)
+    pieces.push(last)
+  }
+}
