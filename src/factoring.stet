@@ -5,7 +5,8 @@ import ./pieces { Piece, product }
 import ./primality
 import ./sieve
 
-const trial_primes: List<Int> = sieve.primes_between(2, 1 << 16)
+const trial_bits = 16
+const trial_primes: List<Int> = sieve.primes_between(2, 1 << trial_bits)
 
 // Returns the pieces of a positive number, in rising order.
 pub fn factor(n: Nat) -> List<Piece> {
@@ -14,10 +15,7 @@ pub fn factor(n: Nat) -> List<Piece> {
 
   var found = List<Piece>()
   rest = remove_small_primes(n, edit found)
-  if rest != one {
-    pieces.add(edit found, Piece { base: rest, exponent: 1, label: primality.label_of(rest) })
-  }
-
+  split(rest, 1, edit found)
   found
 }
 
@@ -39,4 +37,33 @@ fn remove_small_primes(n: Nat, edit found: List<Piece>) -> Nat {
   }
 
   rest
+}
+
+// Adds the pieces of `n` to the power `exponent`, where `n` has been through trial division.
+fn split(n: Nat, exponent: Size, edit found: List<Piece>) {
+  claim product(found) == product(old found) * n.value().power(exponent)
+
+  proof naturals.power_of_one(exponent)
+  if n == one { return }
+
+  label = primality.label_of(n)
+  if label == :composite and as_power(n) is some((root, degree)) {
+    proof power_of_power(root.value(), degree, exponent)
+    split(root, degree * exponent, edit found)
+    return
+  }
+
+  pieces.add(edit found, Piece { base: n, exponent, label })
+}
+
+// Returns a root and its degree, if a number that has been through trial division is a perfect
+// power. No curve can be relied on to split one, since a curve that finds p tends to find p^2.
+fn as_power(n: Nat) -> (Nat, Size)? {
+  claim if result is some((root, degree)) { root.value().power(degree) == n.value() }
+
+  for degree in sieve.primes_between(2, n.bit_length() / trial_bits) {
+    if naturals.exact_root(n, degree) is some(root) { return (root, degree) }
+  }
+
+  none
 }

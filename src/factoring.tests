@@ -37,3 +37,12 @@ test "trial division leaves a labeled remainder" {
   expect summary(factor(mersenne(521).shl(100))) == "2^100 p{mersenne(521)}"
   expect summary(factor(number("147573952589676412927"))) == "c147573952589676412927"
 }
+
+test "a power of the first prime past trial division" {
+  exponent = each(2..40)
+  expect summary(factor(nat(65_537).pow(exponent))) == "65537^{exponent}"
+}
+
+test "a power of a long number" {
+  expect summary(factor(mersenne(521).pow(6).mul(nat(9)))) == "3^2 p{mersenne(521)}^6"
+}

@@ -67,3 +67,31 @@ pub fn divide_out(n: Nat, divisor: Nat) -> (Size, Nat) {
     (times, rest) = (times + 1, division.quotient)
   }
 }
+
+// Returns the number whose `degree`th power is `n`, if there is one.
+pub fn exact_root(n: Nat, degree: Size) -> Nat? {
+  require degree > 0
+  claim if result is some(root) { root.value().power(degree) == n.value() }
+
+  var root = Nat.zero()
+  for bit in reverse 0..n.bit_length().ceil_div(degree) {
+    larger = root.add(one.shl(bit))
+    if not is_below(n, larger.pow(degree)) { root = larger }
+  }
+
+  proof powers_agree(root.value(), degree)
+  if root.pow(degree) == n { root } else { none }
+}
+
+// The library's claims use a definition of powers of their own.
+proof fn powers_agree(base: Int, exponent: Int) {
+  claim big.power(base, exponent) == base.power(exponent)
+
+  if exponent > 0 { powers_agree(base, exponent - 1) }
+}
+
+pub proof fn power_of_one(exponent: Int) {
+  claim Int(1).power(exponent) == 1
+
+  if exponent > 0 { power_of_one(exponent - 1) }
+}

@@ -1,0 +1,14 @@
+test "a power has a root, and its neighbors have none" (limbs: [u64; 2], extra_degree: u8) {
+  root = Nat.from_limbs(limbs).add(nat(3))
+  degree = 2 + Int(extra_degree) % 9
+  n = root.pow(degree)
+  expect exact_root(n, degree) == root
+  expect exact_root(n.add(one), degree) is none
+  expect exact_root(difference(n, one), degree) is none
+}
+
+test "a small remainder agrees with long division" (limbs: List<u64>, below_divisor: u32) {
+  n = Nat.from_limbs(limbs)
+  divisor = Int(below_divisor) + 1
+  expect nat(small_remainder(n, divisor)) == remainder(n, nat(divisor))
+}
