@@ -31,6 +31,12 @@ pub fn divide(n: Nat, divisor: Nat) -> big.NatDivision {
 
 pub fn remainder(n: Nat, divisor: Nat) -> Nat { divide(n, divisor).remainder }
 
+// Returns the remainder that isn't negative, even if `n` is.
+pub fn floor_remainder(n: big.Integer, divisor: Nat) -> Nat {
+  division = n.div_rem_floor(divisor.to_integer()) else panic("the divisor is zero")
+  division.remainder.magnitude
+}
+
 pub fn small_remainder(n: Nat, divisor: Int) -> Int {
   require divisor > 0
 

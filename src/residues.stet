@@ -117,15 +117,13 @@ pub fn Ring.values(self, x: Residue) -> List<Nat> {
   bare_one.rows[0] = [1.0; lanes]
   @multiply(edit bare, x, bare_one)
 
-  modulus = (copy @modulus).to_integer()
   List.filled_by(lanes, lane => {
     var total = big.Integer.from_int(0)
     for row in reverse bare.rows {
       total = total.shl(@limb_bits).add_int(row[lane].to_int() else panic("a limb isn't a number"))
     }
 
-    division = total.div_rem_floor(modulus) else panic("an odd modulus isn't zero")
-    division.remainder.magnitude
+    naturals.floor_remainder(total, @modulus)
   })
 }
 
