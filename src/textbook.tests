@@ -52,13 +52,49 @@ fn Curve.add(self, first: Affine, second: Affine) -> Affine {
   (x, (times(slope, x1 - x, @p) - y1).floor_mod(@p))
 }
 
-// Returns the x of k times the starting point, or none if that's at infinity.
-pub fn Curve.x_of_multiple(self, k: Int) -> Int? {
+fn Curve.multiple(self, k: Int) -> Affine {
   var total: Affine = none, power: Affine = (@start_x, 1), left = k
   while left > 0 {
     if left % 2 == 1 { total = @add(total, power) }
     (power, left) = (@add(power, power), left / 2)
   }
 
-  total?.0
+  total
+}
+
+// Returns the x of k times the starting point, or none if that's at infinity.
+pub fn Curve.x_of_multiple(self, k: Int) -> Int? { @multiple(k)?.0 }
+
+// Returns the prime factors of the starting point's order, in rising order and with repeats.
+pub fn Curve.order_primes(self) -> List<Int> {
+  // By Hasse's theorem, the number of points is at least this. It's a multiple of 12 too.
+  var order = (@p - 2 * @p.isqrt() - 2) / 12 * 12, point = @multiple(order)
+  step = @multiple(12)
+  while point is not none { (order, point) = (order + 12, @add(point, step)) }
+
+  for prime in prime_factors(order) {
+    if @multiple(order / prime) is none { order /= prime }
+  }
+
+  prime_factors(order)
+}
+
+fn prime_factors(n: Int) -> List<Int> {
+  var primes = List<Int>(), left = n, divisor = 2
+  while divisor * divisor <= left {
+    if left % divisor == 0 {
+      primes.push(divisor)
+      left /= divisor
+    } else {
+      divisor += 1
+    }
+  }
+
+  if left > 1 { primes.push(left) }
+  primes
+}
+
+// Returns the least B1 that covers these primes, which is the largest prime power among them.
+pub fn covering_bound(primes: [Int]) -> Int {
+  primes.map(prime => prime.pow(primes.count(other => other == prime))).max() else 1
 }
