@@ -2,32 +2,46 @@
 // bounds, and on nothing else, which is why a recorded seed and bounds find the same factor again.
 import big { Nat }
 import ./curves { Seed }
-import ./naturals { is_below, one }
+import ./naturals { one }
 import ./residues
 import ./stage_one
+import ./stage_two
 
 pub const batch_size = residues.lanes
+
+// One curve would take years to reach this, and the sieve's own primes still fit in memory.
+pub const max_bound = 1_000_000_000_000_000
+
+pub type Bound = Int where 1 <= it <= max_bound
+
+// There's no stage 2 if the two are equal.
+pub data Bounds { b1: Bound, b2: Bound } where b1 <= b2
+
+pub type Stage = Int where 1 <= it <= 2
 
 pub type Outcome =
   | nothing
   | everything  // The curve caught all of the number's primes at once, which doesn't split it.
-  | factor(Nat)
+  | factor(Nat, Stage)
 
 // Returns what each seed's curve finds in an odd number.
-pub fn try_curves(n: Nat, seeds: [Seed; batch_size], bound: Size) -> List<Outcome> {
+pub fn try_curves(n: Nat, seeds: [Seed; batch_size], bounds: Bounds) -> List<Outcome> {
   var (batch, point) = curves.from_seeds(n, seeds)
-  stage_one.run(edit batch, edit point, bound)
-  batch.ring.values(point.z).map(z => outcome_of(n, z))
+  stage_one.run(edit batch, edit point, bounds.b1)
+  var outcomes = batch.ring.values(point.z).map(z => outcome_of(n, z, 1))
+  if bounds.b1 == bounds.b2 or not outcomes.has(:nothing) { return outcomes }
+
+  gaps = stage_two.run(edit batch, point, bounds.b1, bounds.b2)
+  for lane, product in batch.ring.values(gaps) {
+    if outcomes[lane] == :nothing { outcomes[lane] = outcome_of(n, product, 2) }
+  }
+
+  outcomes
 }
 
-// A curve's result is a multiple of each prime that it caught.
-fn outcome_of(n: Nat, value: Nat) -> Outcome {
+// The value that a stage ends with is a multiple of each prime that it caught.
+fn outcome_of(n: Nat, value: Nat, stage: Stage) -> Outcome {
   divisor = n.gcd(value)
-  if divisor == n {
-    :everything
-  } else if is_below(one, divisor) {
-    :factor(divisor)
-  } else {
-    :nothing
-  }
+  if divisor == one { return :nothing }
+  if divisor == n { :everything } else { :factor(divisor, stage) }
 }

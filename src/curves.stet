@@ -93,7 +93,7 @@ pub fn Curves.add(edit self, edit sum: Point, p: Point, q: Point, gap: Point) {
   @ring.multiply(edit sum.z, @v, gap.x)
 }
 
-// Two multiples of a point in a row, such as k P and (k + 1) P, and room to work out the next.
+// Two neighbors in an evenly spaced run of a point's multiples, and room to work out the next.
 pub type Pair { pub readonly low: Point, pub readonly high: Point, spare: Point }
 
 pub fn Pair.blank(ring: Ring) -> Pair {
@@ -117,6 +117,12 @@ pub fn Pair.climb_to(edit self, edit curves: Curves, k: Int, point: Point) {
       curves.double(edit @low)
     }
   }
+}
+
+// Sets the pair to -1 and 1 times the point.
+pub fn Pair.start_around_zero(edit self, point: Point) {
+  @low.set(point)
+  @high.set(point)
 }
 
 // Moves both points up by `step`, which has to be their difference.
