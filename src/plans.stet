@@ -1,0 +1,52 @@
+// Says which curves to try, in what order and with what bounds.
+import ./attempts { Bound, Bounds }
+import ./curves { Seed, min_seed }
+
+// A run of curves with the same bounds.
+pub data Level { bounds: Bounds, curve_count: Size }
+
+// Curves are numbered from 0 across all of the levels, and take consecutive seeds. What's found
+// doesn't depend on how many batches run at once.
+pub data Plan { levels: List<Level>, first_seed: Seed, batches_at_once: Size }
+  where batches_at_once > 0
+
+// The length of the largest factors to look for.
+pub type Digits = Int where 1 <= it <= 70
+
+// With B2 = 100 B1, it takes about this many curves on average to find a factor of this length.
+// These are the usual figures, with the counts rounded up to fill whole batches on four cores.
+table Effort | digits: Digits | b1: Bound     | curve_count: Size {
+  to_10      | 10             | 200           | 32
+  to_15      | 15             | 2_000         | 32
+  to_20      | 20             | 11_000        | 96
+  to_25      | 25             | 50_000        | 320
+  to_30      | 30             | 250_000       | 704
+  to_35      | 35             | 1_000_000     | 1_824
+  to_40      | 40             | 3_000_000     | 5_120
+  to_45      | 45             | 11_000_000    | 10_624
+  to_50      | 50             | 43_000_000    | 19_328
+  to_55      | 55             | 110_000_000   | 49_024
+  to_60      | 60             | 260_000_000   | 124_000
+  to_65      | 65             | 850_000_000   | 210_016
+  to_70      | 70             | 2_900_000_000 | 340_000
+}
+
+// Stage 2 takes about as long as stage 1 with this B2.
+pub fn usual_bounds(b1: Bound) -> Bounds { Bounds { b1, b2: min(100 * b1, attempts.max_bound) } }
+
+// Returns the levels with rising bounds, up to the first that suits factors of this length.
+pub fn levels_up_to(digits: Digits) -> List<Level> {
+  var levels = List<Level>()
+  for effort in Effort.all {
+    levels.push(Level { bounds: usual_bounds(effort.b1), curve_count: effort.curve_count })
+    if effort.digits >= digits { break }
+  }
+
+  levels
+}
+
+// After the largest seed comes the smallest, so every curve has a seed that can be given again.
+pub fn Plan.seed_of(self, curve: Size) -> Seed {
+  seed_count = Int.max_value() - min_seed + 1
+  min_seed + Int((i128(@first_seed) - min_seed + curve) % seed_count)
+}
