@@ -2,20 +2,22 @@
 import big { Nat }
 import ./naturals { nat, one }
 import ./pieces { Piece, product }
+import ./plans { Plan }
 import ./primality
+import ./search { Event }
 import ./sieve
 
 const trial_bits = 16
 const trial_primes: List<Int> = sieve.primes_between(2, 1 << trial_bits)
 
 // Returns the pieces of a positive number, in rising order.
-pub fn factor(n: Nat) -> List<Piece> {
+pub fn factor(n: Nat, plan: Plan, notify: fn(Event)) -> List<Piece> {
   require not n.is_zero()
   claim product(result) == n.value()
 
   var found = List<Piece>()
   rest = remove_small_primes(n, edit found)
-  split(rest, 1, edit found)
+  split(rest, 1, plan, 0, notify, edit found)
   found
 }
 
@@ -40,7 +42,15 @@ fn remove_small_primes(n: Nat, edit found: List<Piece>) -> Nat {
 }
 
 // Adds the pieces of `n` to the power `exponent`, where `n` has been through trial division.
-fn split(n: Nat, exponent: Size, edit found: List<Piece>) {
+// The plan's curves before number `start` have already failed on a multiple of it.
+fn split(
+  n: Nat,
+  exponent: Size,
+  plan: Plan,
+  start: Size,
+  notify: fn(Event),
+  edit found: List<Piece>,
+) {
   claim product(found) == product(old found) * n.value().power(exponent)
 
   proof naturals.power_of_one(exponent)
@@ -49,7 +59,18 @@ fn split(n: Nat, exponent: Size, edit found: List<Piece>) {
   label = primality.label_of(n)
   if label == :composite and as_power(n) is some((root, degree)) {
     proof power_of_power(root.value(), degree, exponent)
-    split(root, degree * exponent, edit found)
+    split(root, degree * exponent, plan, start, notify, edit found)
+    return
+  }
+
+  if label == :composite and search.first_find(n, plan, start, notify) is some((find, curve)) {
+    (times, rest) = naturals.divide_out(n, find.factor)
+    proof power_of_product(find.factor.value().power(times), rest.value(), exponent)
+    proof power_of_power(find.factor.value(), times, exponent)
+
+    // The same curve gets another turn, since it may have caught more than one prime.
+    split(find.factor, times * exponent, plan, curve, notify, edit found)
+    split(rest, exponent, plan, curve, notify, edit found)
     return
   }
 

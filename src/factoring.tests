@@ -1,3 +1,4 @@
+import ./curves { Seed }
 import ./helpers { is_prime, mersenne, number }
 
 // Writes the pieces as in "2^3 5 c77", with a letter before each that isn't proven.
@@ -19,9 +20,17 @@ fn summary(found: [Piece]) -> Text {
     .join(" ")
 }
 
+fn without_curves(n: Nat) -> List<Piece> {
+  factor(n, Plan { levels: [], first_seed: 6, batches_at_once: 1 }, _ => {})
+}
+
+fn with_curves(n: Nat, first_seed: Seed) -> List<Piece> {
+  factor(n, Plan { levels: plans.levels_up_to(15), first_seed, batches_at_once: 1 }, _ => {})
+}
+
 test "a number below 2^32 is split into its primes, in order" (n: u32) {
   var total = 1, previous = 1
-  for piece in factor(nat(Int(n) + 1)) {
+  for piece in without_curves(nat(Int(n) + 1)) {
     base = Int(piece.base.to_u64() else panic("a piece is larger than the number"))
     expect is_prime(base) and piece.label == :proven and piece.exponent > 0 and base > previous
     total *= base.pow(piece.exponent)
@@ -32,17 +41,36 @@ test "a number below 2^32 is split into its primes, in order" (n: u32) {
 }
 
 test "trial division leaves a labeled remainder" {
-  expect summary(factor(nat(360))) == "2^3 3^2 5"
-  expect summary(factor(nat(65_521 * 65_521 * 65_537))) == "65521^2 65537"
-  expect summary(factor(mersenne(521).shl(100))) == "2^100 p{mersenne(521)}"
-  expect summary(factor(number("147573952589676412927"))) == "c147573952589676412927"
+  expect summary(without_curves(nat(360))) == "2^3 3^2 5"
+  expect summary(without_curves(nat(65_521 * 65_521 * 65_537))) == "65521^2 65537"
+  expect summary(without_curves(mersenne(521).shl(100))) == "2^100 p{mersenne(521)}"
+  expect summary(without_curves(number("147573952589676412927"))) == "c147573952589676412927"
 }
 
 test "a power of the first prime past trial division" {
   exponent = each(2..40)
-  expect summary(factor(nat(65_537).pow(exponent))) == "65537^{exponent}"
+  expect summary(without_curves(nat(65_537).pow(exponent))) == "65537^{exponent}"
 }
 
 test "a power of a long number" {
-  expect summary(factor(mersenne(521).pow(6).mul(nat(9)))) == "3^2 p{mersenne(521)}^6"
+  expect summary(without_curves(mersenne(521).pow(6).mul(nat(9)))) == "3^2 p{mersenne(521)}^6"
+}
+
+// There are few primes to choose from, so that they often repeat.
+test "a product of primes past trial division is split completely" (choices: [u8; 4], seed: Seed) {
+  primes = choices.map(choice => [65_537, 65_539, 1_000_003, 99_999_989][choice % 4]).sorted()
+  var n = one
+  for prime in primes { n = n.mul(nat(prime)) }
+
+  expected = primes
+    .chunks_by(prime => prime)
+    .map(run => Piece { base: nat(run[0]), exponent: run.size, label: :proven })
+  expect with_curves(n, seed) == expected
+}
+
+test "what the curves can't split stays composite" {
+  hard = mersenne(89).mul(mersenne(107))
+  plan = Plan { levels: plans.levels_up_to(10), first_seed: 6, batches_at_once: 1 }
+  expect summary(factor(hard.pow(2).mul(nat(2 * 1_000_003)), plan, _ => {}))
+    == "2 1000003 c{hard}^2"
 }

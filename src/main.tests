@@ -24,3 +24,19 @@ test "anything but a number from 2 up is refused" with scenarios {
     expect result.stderr.contains("NUMBER must be at least 2")
   })
 }
+
+test "a find is printed with its seed and bounds, and progress goes to standard error"
+    with scenarios {
+  expected = """
+    found 193707721 in stage 2 (seed 15, B1 200, B2 20000)
+    proven prime     9 digits  193707721
+    proven prime    12 digits  761838257287
+
+    """
+  progress = "trying 32 curves on 21 digits, with B1 200 and B2 20000\n"
+  with_tool(() => {
+    expect run_command("--seed 6 {helpers.mersenne(67)}")
+      == CommandResult { stdout: expected, stderr: progress }
+    expect run_command("--seed 6 -q {helpers.mersenne(67)}") == CommandResult { stdout: expected }
+  })
+}

@@ -1,5 +1,18 @@
 // Words the results.
+import big { Nat }
 import ./pieces { Piece }
+import ./plans { Level }
+import ./search { Find }
+
+pub fn progress_line(n: Nat, level: Level) -> Text {
+  count = level.curve_count.with_noun("curve", "curves")
+  "trying {count} on {n.decimal().size} digits, with B1 {level.bounds.b1} and B2 {level.bounds.b2}"
+}
+
+pub fn find_lines(find: Find) -> Text {
+  curve = "seed {find.seed}, B1 {find.bounds.b1}, B2 {find.bounds.b2}"
+  "found {find.factor} in stage {find.stage} ({curve})\n"
+}
 
 // Returns a line for each piece, with its label, the length of its base, and then the piece.
 pub fn piece_lines(found: [Piece]) -> Text {

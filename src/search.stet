@@ -19,7 +19,7 @@ pub fn first_find(n: Nat, plan: Plan, start: Size, notify: fn(Event)) -> (Find, 
   for level in plan.levels {
     level_end += level.curve_count
     if next < level_end {
-      notify(:trying(n, Level { ..level, curve_count: level_end - next }))
+      notify(:trying(copy n, Level { ..level, curve_count: level_end - next }))
     }
 
     while next < level_end {
@@ -56,7 +56,7 @@ fn try_round(n: Nat, plan: Plan, first: Size, count: Size, bounds: Bounds) -> Li
 fn find_from(outcome: Outcome, n: Nat, seed: Seed, bounds: Bounds) -> Find? {
   match outcome {
     :nothing => none
-    :factor(factor, stage) => Find { number: n, factor, seed, bounds, stage }
+    :factor(factor, stage) => Find { number: copy n, factor, seed, bounds, stage }
     :everything => {
       if bounds.b2 == 1 { return none }
 
