@@ -4,20 +4,31 @@ import cli
 import cores
 import io
 import system
+import ./attempts { Bound, Bounds }
 import ./curves { Seed, min_seed }
 import ./factoring
 import ./naturals
-import ./plans { Digits, Plan }
+import ./plans { Digits, Level, Plan }
 import ./report
 import ./search { Event }
 
 // Pulls prime factors out of a long integer with the elliptic curve method.
 data Options {
   number: Text,         // a whole number from 2 up, in decimal
-  digits: Digits = 30,  // look for factors of up to about this many digits
+  digits: Digits?,      // raise the bounds until they suit factors of N digits, 30 by default
   seed: Seed?,          // the first curve's seed, which is random by default
+  b1: Bound?,           // keep this bound for stage 1, instead of raising it
+  b2: Bound?,           // the bound for stage 2, 100 times --b1 by default
+  curves: CurveCount?,  // how many curves to try with --b1, one by default
   quiet: Bool,          // don't report progress on standard error
 }
+  where b1 is none or digits is none, "--digits chooses the bounds, so it can't go with --b1",
+    b1 is not none or (b2 is none and curves is none), "--b2 and --curves need --b1",
+    (b1 else 1) <= (b2 else attempts.max_bound), "--b2 is below --b1"
+
+type CurveCount = Int where 1 <= it <= 1_000_000_000_000_000
+
+const default_digits = 30
 
 Options is cli.Cli {
   number as "NUMBER", digits as "-d --digits", quiet as "-q --quiet"
@@ -28,9 +39,15 @@ fn parse_number(digits: Str) -> Nat? {
   if naturals.is_below(naturals.one, number) { number } else { none }
 }
 
+fn levels_from(options: Options) -> List<Level> {
+  b1 = options.b1 else return plans.levels_up_to(options.digits else default_digits)
+  bounds = if options.b2 is some(b2) { Bounds { b1, b2 } } else { plans.usual_bounds(b1) }
+  [Level { bounds, curve_count: options.curves else 1 }]
+}
+
 fn plan_from(options: Options) -> Plan {
   Plan {
-    levels: plans.levels_up_to(options.digits),
+    levels: levels_from(options),
     first_seed: options.seed else (min_seed + Random.below(1 << 32)),
     batches_at_once: cores.count(),
   }

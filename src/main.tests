@@ -28,7 +28,8 @@ test "anything but a number from 2 up is refused" with scenarios {
 test "a find is printed with its seed and bounds, and progress goes to standard error"
     with scenarios {
   expected = """
-    found 193707721 in stage 2 (seed 15, B1 200, B2 20000)
+    found 193707721 in stage 2
+      to repeat: ecm --seed 15 --b1 200 --b2 20000 147573952589676412927
     proven prime     9 digits  193707721
     proven prime    12 digits  761838257287
 
@@ -38,5 +39,48 @@ test "a find is printed with its seed and bounds, and progress goes to standard 
     expect run_command("--seed 6 {helpers.mersenne(67)}")
       == CommandResult { stdout: expected, stderr: progress }
     expect run_command("--seed 6 -q {helpers.mersenne(67)}") == CommandResult { stdout: expected }
+  })
+}
+
+test "each printed command finds its factor again" (seed: u32) with scenarios {
+  n = "{naturals.nat(3 * 65_537 * 65_539).mul(naturals.nat(1_000_003 * 99_999_989))}"
+  with_tool(() => {
+    output = run_command("-q --seed {Int(seed) + 6} {n}").stdout
+    lines = output.lines()
+    expect lines[0].starts_with("found ")
+    for at, line in lines {
+      arguments = line.strip_prefix("  to repeat: ecm ") else continue
+      expect run_command(arguments).stdout.starts_with("{lines[at - 1]}\n{line}\n")
+    }
+  })
+}
+
+test "--b1 tries one curve, or as many as --curves says" with scenarios {
+  n = helpers.mersenne(67)
+  with_tool(() => {
+    expect run_command("--seed 14 --b1 200 {n}") == CommandResult {
+      stdout: "composite       21 digits  {n}\n",
+      stderr: "trying 1 curve on 21 digits, with B1 200 and B2 20000\n",
+    }
+
+    expect run_command("--seed 14 --b1 200 --curves 2 {n}").stdout.contains("--seed 15 ")
+    expect run_command("--seed 15 --b1 200 --b2 200 {n}").stdout.starts_with("composite")
+  })
+}
+
+test "options that are out of range or don't go together are refused" with scenarios {
+  (options, message) = each(
+    ("--seed 5", "--seed"),
+    ("--digits 71", "--digits"),
+    ("--b1 0", "--b1"),
+    ("--b1 9 --curves 0", "--curves"),
+    ("--b1 9 --b2 8", "--b2 is below --b1"),
+    ("--b2 9", "need --b1"),
+    ("--curves 9", "need --b1"),
+    ("--b1 9 --digits 20", "can't go with --b1"),
+  )
+  with_tool(() => {
+    result = run_command("{options} 15")
+    expect result.exit_code == 2 and result.stdout == "" and result.stderr.contains(message)
   })
 }
