@@ -1,14 +1,21 @@
 // Splits a number into labeled pieces.
 import big { Nat }
+import ./curves
 import ./naturals { nat, one }
 import ./pieces { Piece, product }
-import ./plans { Plan }
-import ./primality
+import ./plans { Level, Plan }
+import ./pocklington
+import ./primality { Label }
 import ./search { Event }
 import ./sieve
 
 const trial_bits = 16
 const trial_primes: List<Int> = sieve.primes_between(2, 1 << trial_bits)
+
+// A proof that n is prime looks for factors of n - 1 with up to this many digits. Past about 100
+// digits they'd seldom add up to enough, so a longer n - 1 only gets trial division.
+const proof_digits = 15
+const max_bits_for_proof_curves = 333
 
 // Returns the pieces of a positive number, in rising order.
 pub fn factor(n: Nat, plan: Plan, notify: fn(Event)) -> List<Piece> {
@@ -56,7 +63,7 @@ fn split(
   proof naturals.power_of_one(exponent)
   if n == one { return }
 
-  label = primality.label_of(n)
+  label = strongest_label(n, plan.batches_at_once)
   if label == :composite and as_power(n) is some((root, degree)) {
     proof power_of_power(root.value(), degree, exponent)
     split(root, degree * exponent, plan, start, notify, edit found)
@@ -75,6 +82,17 @@ fn split(
   }
 
   pieces.add(edit found, Piece { base: n, exponent, label })
+}
+
+// Tries to prove a probable prime. The seeds are fixed, so a number always gets the same label.
+fn strongest_label(n: Nat, batches_at_once: Size) -> Label {
+  label = primality.label_of(n)
+  if label != :probable { return label }
+
+  is_short = n.bit_length() <= max_bits_for_proof_curves
+  levels = if is_short { plans.levels_up_to(proof_digits) } else { List<Level>() }
+  plan = Plan { levels, first_seed: curves.min_seed, batches_at_once }
+  pocklington.label_of(n, factor(naturals.difference(n, one), plan, _ => {}))
 }
 
 // Returns a root and its degree, if a number that has been through trial division is a perfect

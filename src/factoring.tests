@@ -74,3 +74,18 @@ test "what the curves can't split stays composite" {
   expect summary(factor(hard.pow(2).mul(nat(2 * 1_000_003)), plan, _ => {}))
     == "2 1000003 c{hard}^2"
 }
+
+test "a prime past the limit of the strong tests is proven if n - 1 splits far enough" {
+  // The second needs curves, and the third needs another proof for a prime in n - 1.
+  digits = each(
+    "170141183460469231731687303715884105727",
+    "21800041420000000111180211243",
+    "84179922671405858693140447097",
+  )
+  expect summary(without_curves(number(digits))) == digits
+}
+
+test "a prime whose n - 1 has a factor that's only probably prime isn't proven" {
+  n = mersenne(521).mul(nat(336)).add(one)
+  expect summary(without_curves(n)) == "p{n}"
+}
