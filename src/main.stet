@@ -65,9 +65,9 @@ fn show(event: Event, is_quiet: Bool) {
 }
 
 fn main() -> u8 {
-  options = cli.read<Options>("ecm") catch e { return cli.report(e) }
+  options = cli.read<Options>("ecfactor") catch e { return cli.report(e) }
   number = parse_number(options.number) else return cli.report(
-    cli.invalid("ecm", "NUMBER must be at least 2, and written in digits alone")
+    cli.invalid("ecfactor", "NUMBER must be at least 2, and written in digits alone")
   )
 
   found = factoring.factor(number, plan_from(options), event => show(event, options.quiet))

@@ -29,7 +29,7 @@ test "a find is printed with its seed and bounds, and progress goes to standard 
     with scenarios {
   expected = """
     found 193707721 in stage 2
-      to repeat: ecm --seed 15 --b1 200 --b2 20000 147573952589676412927
+      to repeat: ecfactor --seed 15 --b1 200 --b2 20000 147573952589676412927
     proven prime     9 digits  193707721
     proven prime    12 digits  761838257287
 
@@ -49,7 +49,7 @@ test "each printed command finds its factor again" (seed: u32) with scenarios {
     lines = output.lines()
     expect lines[0].starts_with("found ")
     for at, line in lines {
-      arguments = line.strip_prefix("  to repeat: ecm ") else continue
+      arguments = line.strip_prefix("  to repeat: ecfactor ") else continue
       expect run_command(arguments).stdout.starts_with("{lines[at - 1]}\n{line}\n")
     }
   })

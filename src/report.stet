@@ -12,7 +12,7 @@ pub fn progress_line(n: Nat, level: Level) -> Text {
 // The seed and bounds are written as the command that finds the factor again.
 pub fn find_lines(find: Find) -> Text {
   curve = "--seed {find.seed} --b1 {find.bounds.b1} --b2 {find.bounds.b2}"
-  "found {find.factor} in stage {find.stage}\n  to repeat: ecm {curve} {find.number}\n"
+  "found {find.factor} in stage {find.stage}\n  to repeat: ecfactor {curve} {find.number}\n"
 }
 
 // Returns a line for each piece, with its label, the length of its base, and then the piece.

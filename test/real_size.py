@@ -45,7 +45,7 @@ def check(n, output):
         product *= int(base) ** int(exponent or 1)
     assert product == n, output
 
-    finds = re.findall(r"^(found .*\n  to repeat: ecm (.*)\n)", output, re.M)
+    finds = re.findall(r"^(found .*\n  to repeat: ecfactor (.*)\n)", output, re.M)
     assert len(finds) == output.count("found "), output
     for lines, arguments in finds:
         assert run(*arguments.split()).startswith(lines), lines
