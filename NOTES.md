@@ -1,7 +1,7 @@
 # Notes
 
 ## Open questions
-- The spec doesn't say when to give up. The search stops after the curves for 30-digit factors,
+- The spec doesn't say when to give up. The search stops after the curves for 25-digit factors,
   unless the user asks for another size.
 - The spec doesn't say which number a recorded seed is replayed on. A curve can catch several
   primes at once, so a record names the number that was split, which may be a divisor of the input.

@@ -15,7 +15,7 @@ import ./search { Event }
 // Pulls prime factors out of a long integer with the elliptic curve method.
 data Options {
   number: Text,         // a whole number from 2 up, in decimal
-  digits: Digits?,      // raise the bounds until they suit factors of N digits, 30 by default
+  digits: Digits?,      // raise the bounds until they suit factors of N digits, 25 by default
   seed: Seed?,          // the first curve's seed, which is random by default
   b1: Bound?,           // keep this bound for stage 1, instead of raising it
   b2: Bound?,           // the bound for stage 2, 100 times --b1 by default
@@ -28,7 +28,7 @@ data Options {
 
 type CurveCount = Int where 1 <= it <= 1_000_000_000_000_000
 
-const default_digits = 30
+const default_digits = 25
 
 Options is cli.Cli {
   number as "NUMBER", digits as "-d --digits", quiet as "-q --quiet"
