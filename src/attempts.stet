@@ -9,7 +9,7 @@ import ./stage_two
 
 pub const batch_size = residues.lanes
 
-// One curve would take years to reach this, and the sieve's own primes still fit in memory.
+// One curve would take months to reach this, and the sieve's own primes still fit in memory.
 pub const max_bound = 1_000_000_000_000_000
 
 pub type Bound = Int where 1 <= it <= max_bound

@@ -1,7 +1,7 @@
 // Lists the primes in a range, a segment at a time, so that a long range takes little memory.
 
-// How many odd numbers are sieved at once. Their flags fit in a processor's fastest cache.
-const segment_size = 1 << 14
+// How many odd numbers are usually sieved at once. Their flags fit in a processor's fastest cache.
+const usual_segment_size = 1 << 14
 
 pub type Sieve {
   limit: Size,
@@ -12,6 +12,9 @@ pub type Sieve {
 // Makes a sieve for any range that ends at or below `limit`.
 pub fn Sieve.new(limit: Size) -> Sieve {
   odd_primes = if limit < 9 { List<Int>() } else { primes_between(3, limit.isqrt()) }
+
+  // Each segment costs a division for each of those primes, so a high limit needs longer ones.
+  segment_size = max(usual_segment_size, limit.isqrt())
   Sieve { limit, odd_primes, is_prime: List.filled(min(segment_size, limit / 2 + 1), true) }
 }
 
