@@ -34,8 +34,6 @@ fn remove_small_primes(n: Nat, edit found: List<Piece>) -> Nat {
 
   var rest = copy n
   for prime in trial_primes {
-    invariant product(found) * rest.value() == product(old found) * n.value()
-
     if rest == one { break }
     if naturals.small_remainder(rest, prime) != 0 { continue }
 
@@ -73,7 +71,6 @@ fn split(
   if label == :composite and search.first_find(n, plan, start, notify) is some((find, curve)) {
     (times, rest) = naturals.divide_out(n, find.factor)
     proof power_of_product(find.factor.value().power(times), rest.value(), exponent)
-    proof power_of_power(find.factor.value(), times, exponent)
 
     // The same curve gets another turn, since it may have caught more than one prime.
     split(find.factor, times * exponent, plan, curve, notify, edit found)

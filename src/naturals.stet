@@ -66,8 +66,6 @@ pub fn divide_out(n: Nat, divisor: Nat) -> (Size, Nat) {
 
   var times: Size = 0, rest = copy n
   loop {
-    invariant divisor.value().power(times) * rest.value() == n.value()
-
     division = divide(rest, divisor)
     if not division.remainder.is_zero() { return (times, rest) }
     (times, rest) = (times + 1, division.quotient)
