@@ -1,4 +1,3 @@
-import arrays
 import ./helpers { mersenne }
 import ./naturals { nat }
 import ./textbook
@@ -8,7 +7,8 @@ fn large_prime() -> Nat { mersenne(127) }
 
 // Runs the curve in the given lane, among seven others.
 fn outcome_in_lane(n: Nat, seed: Seed, lane: Size, b1: Bound, b2: Bound) -> Outcome {
-  seeds: [Seed; batch_size] = arrays.filled_by(at => if at == lane { seed } else { 100 + at })
+  var seeds: [Seed; batch_size] = [100, 101, 102, 103, 104, 105, 106, 107]
+  seeds[lane] = seed
   try_curves(n, seeds, Bounds { b1, b2 })[lane]
 }
 

@@ -1,5 +1,4 @@
 // Tries a plan's curves on a number, on all cores, until one of them splits it.
-import arrays
 import big { Nat }
 import parallel
 import ./attempts { Bounds, Outcome, Stage, batch_size }
@@ -40,13 +39,16 @@ pub fn first_find(n: Nat, plan: Plan, start: Size, notify: fn(Event)) -> (Find, 
 
 // Returns the outcomes of `count` curves in a row, in order.
 fn try_round(n: Nat, plan: Plan, first: Size, count: Size, bounds: Bounds) -> List<Outcome> {
-  var outcomes = parallel
-    .filled_by(count.ceil_div(batch_size), batch => {
-      seeds: [Seed; batch_size] =
-        arrays.filled_by(lane => plan.seed_of(first + batch * batch_size + lane))
-      attempts.try_curves(n, seeds, bounds)
-    })
-    .flatten()
+  batches = parallel.filled_by(count.ceil_div(batch_size), batch => {
+    var seeds: [Seed; batch_size] = [plan.first_seed; batch_size]
+    for lane in 0..batch_size {
+      seeds[lane] = plan.seed_of(first + batch * batch_size + lane)
+    }
+
+    attempts.try_curves(n, seeds, bounds)
+  })
+
+  var outcomes = batches.flatten()
   outcomes.truncate(count)
   outcomes
 }
