@@ -11,7 +11,6 @@
 // carries as long as it's multiplied next.
 import big { Nat }
 import big/limbs
-import cpu/simd512
 import ./naturals { is_below, nat, one }
 
 pub const lanes = 8
@@ -138,7 +137,6 @@ pub fn subtract(edit difference: Sum, a: Residue, b: Residue) {
 simd fn add_rows(edit out: [Row], a: [Row], b: [Row], sign: F64) {
   require a.size == out.size, b.size == out.size
 
-  simd512.enable()
   for at in 0..out.size {
     var row = zeros
     for lane in 0..lanes { row[lane] = b[at][lane].mul_add(sign, a[at][lane]) }
@@ -154,7 +152,6 @@ pub fn Ring.multiply(self, edit product: Residue, a: any Operand, b: any Operand
 simd fn multiply_rows(edit out: [Row], a: [Row], b: [Row], m: [F64], radix: F64) {
   require a.size == m.size, b.size == m.size, out.size == m.size
 
-  simd512.enable()
   for edit row in out { row = zeros }
 
   var done = 0
