@@ -14,3 +14,17 @@
 4. A curve doesn't miss a factor that its bounds cover: every prime power up to B1, and one further
    prime up to B2.
 5. The inner loop doesn't allocate.
+
+## Other rules
+- The number is at least 2, and is written in decimal digits alone. It can have any length.
+- A run that finishes exits with 0, even if a piece is still composite. A wrong option or number
+  exits with 2.
+- Pieces are listed in rising order. A label and a length are about the base, and not its power.
+- Primes below 65,536 and perfect powers are found without a curve, so they have no seed.
+- If a curve catches every prime of a number at once, its bounds are halved until it doesn't, even
+  with `--b1`. The record has the halved bounds.
+- After a find, both parts go on from the same curve and bounds. The effort doesn't start again.
+- `--digits` is rounded up to a multiple of 5, from 10. It buys about as many curves as such a factor
+  takes on average, so a factor of just that length is missed about a third of the time.
+- A seed is from 6 to 2^63 - 1, and 6 follows the largest. Bounds and `--curves` are at most 10^15.
+- A given piece gets the same label in every run, whatever the options.
