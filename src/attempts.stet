@@ -3,11 +3,11 @@
 import big { Nat }
 import ./curves { Seed }
 import ./naturals { one }
-import ./residues
+import ./rows
 import ./stage_one
 import ./stage_two
 
-pub const batch_size = residues.lanes
+pub const batch_size = rows.lanes
 
 // One curve would take months to reach this, and the sieve's own primes still fit in memory.
 pub const max_bound = 1_000_000_000_000_000
@@ -28,11 +28,10 @@ pub type Outcome =
 pub fn try_curves(n: Nat, seeds: [Seed; batch_size], bounds: Bounds) -> List<Outcome> {
   var (batch, point) = curves.from_seeds(n, seeds)
   stage_one.run(edit batch, edit point, bounds.b1)
-  var outcomes = batch.ring.values(point.z).map(z => outcome_of(n, z, 1))
+  var outcomes = batch.ring.values(point, 1).map(z => outcome_of(n, z, 1))
   if bounds.b1 == bounds.b2 or not outcomes.has(:nothing) { return outcomes }
 
-  gaps = stage_two.run(edit batch, point, bounds.b1, bounds.b2)
-  for lane, product in batch.ring.values(gaps) {
+  for lane, product in stage_two.run(edit batch, point, bounds.b1, bounds.b2) {
     if outcomes[lane] == :nothing { outcomes[lane] = outcome_of(n, product, 2) }
   }
 

@@ -60,14 +60,14 @@ fn short_chain(prime: Int) -> Chain {
 pub type Multiplier { b: Point, c: Point, spare: Point }
 
 pub fn Multiplier.new(ring: Ring) -> Multiplier {
-  Multiplier { b: Point.blank(ring), c: Point.blank(ring), spare: Point.blank(ring) }
+  Multiplier { b: ring.zeros<2>(), c: ring.zeros<2>(), spare: ring.zeros<2>() }
 }
 
 pub fn Multiplier.multiply(edit self, edit curves: Curves, edit a: Point, prime: Int) {
   if prime == 2 { return curves.double(edit a) }
 
-  @b.set(a)
-  @c.set(a)
+  @b.copy_from(a)
+  @c.copy_from(a)
   curves.double(edit a)
   for step in short_chain(prime) { @take_step(edit curves, edit a, step) }
   curves.add(edit @spare, a, @b, @c)

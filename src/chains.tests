@@ -11,8 +11,8 @@ fn expect_right_multiple(prime: Int) {
   var multiplier = Multiplier(batch.ring)
   multiplier.multiply(edit batch, edit point, prime)
 
-  xs = batch.ring.values(point.x).map(x => small_remainder(x, modulus))
-  zs = batch.ring.values(point.z).map(z => small_remainder(z, modulus))
+  xs = batch.ring.values(point, 0).map(x => small_remainder(x, modulus))
+  zs = batch.ring.values(point, 1).map(z => small_remainder(z, modulus))
   for lane, seed in seeds {
     model = textbook.curve(seed, modulus) else panic("these curves aren't singular")
     expect textbook.quotient(xs[lane], zs[lane], modulus) == model.x_of_multiple(prime)

@@ -2,110 +2,100 @@
 //
 // Only x is kept, as a ratio x : z, so a point is the same as its negative, and adding two points
 // takes their difference too. Modulo a prime, the point at infinity is the one whose z is 0.
-import big { Nat }
-import ./naturals { difference, nat }
-import ./residues { Residue, Ring, Sum }
+import big { Integer, Nat }
+import ./residues { Residues, Ring }
+import ./rows { Row, lanes }
 
 // Suyama's parameter sigma, which names a curve and a point on it. Some below 6 are singular.
 pub const min_seed = 6
 
 pub type Seed = Int where it >= min_seed
 
-pub data Point { x: Residue, z: Residue }
-
-pub fn Point.blank(ring: Ring) -> Point { Point { x: ring.zero(), z: ring.zero() } }
-
-pub fn Point.set(edit self, point: Point) {
-  @x.set(point.x)
-  @z.set(point.z)
-}
+// The first way is x, and the second is z.
+pub type Point = Residues<2>
 
 pub type Curves {
-  pub readonly ring: Ring,
-  // (A + 2) / 4 stays a fraction. That costs a product in each doubling, but needs no inverse.
-  a24_top: Residue,
-  a24_bottom: Residue,
+  pub ring: Ring,
+  // The bottom and top of (A + 2) / 4. A fraction costs a product in each doubling, but needs no
+  // inverse.
+  a24: Residues<2>,
   // The rest is scratch space.
-  plus: Sum,
-  minus: Sum,
-  u: Residue,
-  v: Residue,
-  w: Residue,
+  left: Residues<2>,
+  right: Residues<2>,
+  product: Residues<2>,
+}
+
+// Suyama's curve and its point are written in terms of these two numbers.
+pub fn u_and_v(seed: Seed) -> (Integer, Integer) {
+  sigma = Integer.from_int(seed)
+  (sigma.pow(2).sub_int(5), sigma.shl(2))
 }
 
 // Returns the curve that each seed names, and its starting point. Modulo any prime, the number of
 // points on such a curve is a multiple of 12.
-pub fn from_seeds(modulus: Nat, seeds: [Seed; residues.lanes]) -> (Curves, Point) {
+pub fn from_seeds(modulus: Nat, seeds: [Seed; lanes]) -> (Curves, Point) {
   ring = Ring(modulus)
-  u = seeds.map(seed => difference(nat(seed).pow(2), nat(5)))
-  v = seeds.map(seed => nat(seed).shl(2))
-  curves = Curves {
-    a24_top: ring.residue(lane => {
-      gap = v[lane].to_integer().sub(u[lane].to_integer())
-      top = gap.pow(3).mul(u[lane].mul(nat(3)).add(v[lane]).to_integer())
-      naturals.floor_remainder(top, modulus)
-    }),
-    a24_bottom: ring.residue(lane => u[lane].pow(3).mul(v[lane]).shl(4)),
-    plus: ring.zero_sum(),
-    minus: ring.zero_sum(),
-    u: ring.zero(),
-    v: ring.zero(),
-    w: ring.zero(),
-    ring,
-  }
+  a24 = ring.residues<2>((way, lane) => {
+    (u, v) = u_and_v(seeds[lane])
+    if way == 0 { u.pow(3).mul(v).shl(4) } else { v.sub(u).pow(3).mul(u.mul_int(3).add(v)) }
+  })
 
-  start = Point {
-    x: curves.ring.residue(lane => u[lane].pow(3)),
-    z: curves.ring.residue(lane => v[lane].pow(3)),
-  }
+  start = ring.residues<2>((way, lane) => {
+    (u, v) = u_and_v(seeds[lane])
+    if way == 0 { u.pow(3) } else { v.pow(3) }
+  })
 
-  (curves, start)
+  blank = ring.zeros<2>()
+  (Curves { ring, a24, left: blank, right: blank, product: blank }, start)
 }
 
-pub fn Curves.double(edit self, edit point: Point) {
-  residues.add(edit @plus, point.x, point.z)
-  residues.subtract(edit @minus, point.x, point.z)
-  @ring.multiply(edit @u, @plus, @plus)
-  @ring.multiply(edit @v, @minus, @minus)
-  @ring.multiply(edit @w, @v, @a24_bottom)
-  @ring.multiply(edit point.x, @u, @w)
+inline fn set_sum_and_difference(edit out: [[Row; 2]], pair: [[Row; 2]]) {
+  for at, [a, b] in pair { out[at] = [a + b, a - b] }
+}
 
-  residues.subtract(edit @minus, @u, @v)  // This is 4 x z.
-  @ring.multiply(edit @u, @minus, @a24_top)
-  residues.add(edit @plus, @u, @w)
-  @ring.multiply(edit point.z, @minus, @plus)
+pub simd fn Curves.double(edit self, edit point: Point) {
+  set_sum_and_difference(edit @left, point)
+  @ring.square(edit @product, @left)
+
+  // The difference of those squares is 4 x z.
+  for at, [u, v] in @product { @left[at] = [v, u - v] }
+  @ring.multiply(edit @right, @left, @a24)
+
+  for at, [u, v] in @product {
+    [w, t] = @right[at]
+    @left[at] = [u, u - v]
+    @right[at] = [w, w + t]
+  }
+
+  @ring.multiply(edit point, @left, @right)
 }
 
 // Sets `sum` to p + q, where `gap` is p - q. If it's p + q instead, the result is p - q.
-pub fn Curves.add(edit self, edit sum: Point, p: Point, q: Point, gap: Point) {
-  residues.add(edit @plus, p.x, p.z)
-  residues.subtract(edit @minus, q.x, q.z)
-  @ring.multiply(edit @u, @plus, @minus)
-  residues.add(edit @plus, q.x, q.z)
-  residues.subtract(edit @minus, p.x, p.z)
-  @ring.multiply(edit @v, @plus, @minus)
+pub simd fn Curves.add(edit self, edit sum: Point, p: Point, q: Point, gap: Point) {
+  set_sum_and_difference(edit @left, p)
+  for at, [x, z] in q { @right[at] = [x - z, x + z] }
+  @ring.multiply(edit @product, @left, @right)
 
-  residues.add(edit @plus, @u, @v)
-  residues.subtract(edit @minus, @u, @v)
-  @ring.multiply(edit @u, @plus, @plus)
-  @ring.multiply(edit @v, @minus, @minus)
-  @ring.multiply(edit sum.x, @u, gap.z)
-  @ring.multiply(edit sum.z, @v, gap.x)
+  set_sum_and_difference(edit @left, @product)
+  @ring.square(edit @product, @left)
+
+  for at, [x, z] in gap { @right[at] = [z, x] }
+  @ring.multiply(edit sum, @product, @right)
 }
 
 // Two neighbors in an evenly spaced run of a point's multiples, and room to work out the next.
 pub type Pair { pub readonly low: Point, pub readonly high: Point, spare: Point }
 
 pub fn Pair.blank(ring: Ring) -> Pair {
-  Pair { low: Point.blank(ring), high: Point.blank(ring), spare: Point.blank(ring) }
+  Pair { low: ring.zeros<2>(), high: ring.zeros<2>(), spare: ring.zeros<2>() }
 }
 
 // Sets the pair to k and k + 1 times the point, by Montgomery's ladder.
 pub fn Pair.climb_to(edit self, edit curves: Curves, k: Int, point: Point) {
   require k > 0
 
-  @low.set(point)
-  @high.set(point)
+  @low.copy_from(point)
+  @high.copy_from(point)
   curves.double(edit @high)
   for bit in reverse 0..k.bit_width() - 1 {
     curves.add(edit @spare, @low, @high, point)
@@ -121,8 +111,8 @@ pub fn Pair.climb_to(edit self, edit curves: Curves, k: Int, point: Point) {
 
 // Sets the pair to -1 and 1 times the point.
 pub fn Pair.start_around_zero(edit self, point: Point) {
-  @low.set(point)
-  @high.set(point)
+  @low.copy_from(point)
+  @high.copy_from(point)
 }
 
 // Moves both points up by `step`, which has to be their difference.

@@ -1,11 +1,12 @@
+import ./naturals { nat }
 import ./textbook
 
 const prime = 2_147_483_629
 const seeds: [Seed; 8] = [6, 7, 8, 11, 1000, 4_294_967_295, 1 << 40, Int.max_value()]
 
 fn expect_multiple(curves: Curves, point: Point, k: Int) {
-  xs = curves.ring.values(point.x).map(x => naturals.small_remainder(x, prime))
-  zs = curves.ring.values(point.z).map(z => naturals.small_remainder(z, prime))
+  xs = curves.ring.values(point, 0).map(x => naturals.small_remainder(x, prime))
+  zs = curves.ring.values(point, 1).map(z => naturals.small_remainder(z, prime))
   for lane, seed in seeds {
     model = textbook.curve(seed, prime) else panic("these curves aren't singular")
     x: Int? = if zs[lane] == 0 { none } else { textbook.quotient(xs[lane], zs[lane], prime) }

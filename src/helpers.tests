@@ -1,4 +1,6 @@
 import big { Nat }
+import random
+import ./naturals
 
 pub fn number(digits: Str) -> Nat { Nat.parse_decimal(digits) else panic("not a number") }
 
@@ -12,4 +14,9 @@ pub fn is_prime(n: Int) -> Bool {
   var divisor = 2
   while divisor * divisor <= n and n % divisor != 0 { divisor += 1 }
   n >= 2 and divisor * divisor > n
+}
+
+pub fn random_below(edit rng: random.Rng, limit: Nat) -> Nat {
+  bytes = List.filled_by(limit.bit_length() / 8 + 2, _ => u8(rng.below(256)))
+  naturals.remainder(Nat.from_bytes(bytes), limit)
 }

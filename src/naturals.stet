@@ -37,6 +37,28 @@ pub fn floor_remainder(n: big.Integer, divisor: Nat) -> Nat {
   division.remainder.magnitude
 }
 
+// Returns the remainder that's nearest to zero.
+pub fn least_remainder(n: big.Integer, divisor: Nat) -> big.Integer {
+  left = floor_remainder(n, divisor)
+  if is_below(divisor, left.shl(1)) {
+    left.to_integer().sub(divisor.to_integer())
+  } else {
+    left.to_integer()
+  }
+}
+
+// Returns the number that `count` bits of `n` make, from bit `start` up.
+pub fn bits_at(n: Nat, start: Size, count: Size) -> Int {
+  require count < 63
+
+  // The limbs past the last are zeros.
+  low = n.limbs.get(start / 64) else 0
+  high = n.limbs.get(start / 64 + 1) else 0
+  shift = start % 64
+  bits = if shift == 0 { low } else { (low >> shift) | (high <<% (64 - shift)) }
+  Int(bits & u64((1 << count) - 1))
+}
+
 pub fn small_remainder(n: Nat, divisor: Int) -> Int {
   require divisor > 0
 

@@ -12,3 +12,8 @@ test "a small remainder agrees with long division" (limbs: List<u64>, below_divi
   divisor = Int(below_divisor) + 1
   expect nat(small_remainder(n, divisor)) == remainder(n, nat(divisor))
 }
+
+test "a run of bits agrees with a shift" (limbs: List<u64>, start: u8, width: u8) {
+  n = Nat.from_limbs(limbs)
+  expect nat(bits_at(n, start, width % 63)) == n.shr(start).low_bits(width % 63)
+}

@@ -1,68 +1,84 @@
 import random
-import ./helpers { mersenne }
-import ./naturals { difference, remainder }
+import ./helpers { mersenne, random_below }
+import ./naturals { difference, one, remainder }
 
-fn random_below(edit rng: random.Rng, limit: Nat) -> Nat {
-  remainder(
-    Nat.from_bytes(List.filled_by(limit.bit_length() / 8 + 2, _ => u8(rng.below(256)))),
-    limit,
-  )
-}
-
-// Feeds (a + b)(a - b) and a b back in as a and b, and compares them with the library's arithmetic.
+// Feeds (a + b)(a - b) and (a + b)^2 back in as a and b, and compares them with the library's
+// arithmetic.
 fn check_rounds(modulus: Nat, seed: Int, rounds: Size) {
-  ring = Ring(modulus)
-  var rng = random.new(seed)
-  var xs = List.filled_by(lanes, _ => random_below(edit rng, modulus))
-  var ys = List.filled_by(lanes, _ => random_below(edit rng, modulus))
-  (xs[0], ys[1]) = (Nat.zero(), difference(modulus, one))
+  var ring = Ring(modulus), rng = random.new(seed)
+  var xs = List.filled_by(2 * lanes, _ => random_below(edit rng, modulus))
+  var ys = List.filled_by(2 * lanes, _ => random_below(edit rng, modulus))
+  (xs[0], ys[1], xs[2], ys[2]) =
+    (Nat.zero(), difference(modulus, one), modulus.shr(1), modulus.shr(1))
 
-  var a = ring.residue(lane => xs[lane]), b = ring.residue(lane => ys[lane])
-  var plus = ring.zero_sum(), minus = ring.zero_sum(), product = ring.zero()
+  var a = ring.residues<2>((way, lane) => xs[way * lanes + lane].to_integer())
+  var b = ring.residues<2>((way, lane) => ys[way * lanes + lane].to_integer())
   for _ in 0..rounds {
-    add(edit plus, a, b)
-    subtract(edit minus, a, b)
-    ring.multiply(edit product, a, b)
+    plus = List.filled_by(a.size, at => [a[at][0] + b[at][0], a[at][1] + b[at][1]])
+    minus = List.filled_by(a.size, at => [a[at][0] - b[at][0], a[at][1] - b[at][1]])
     ring.multiply(edit a, plus, minus)
-    b.set(product)
-    for lane in 0..lanes {
-      (x, y) = (xs[lane], ys[lane])
-      xs[lane] = remainder(x.add(y).mul(difference(x.add(modulus), y)), modulus)
-      ys[lane] = remainder(x.mul(y), modulus)
+    ring.square(edit b, plus)
+    for at in 0..xs.size {
+      (x, y) = (xs[at], ys[at])
+      xs[at] = remainder(x.add(y).mul(difference(x.add(modulus), y)), modulus)
+      ys[at] = remainder(x.add(y).pow(2), modulus)
     }
   }
 
-  expect ring.values(a) == xs and ring.values(b) == ys
+  expect ring.values(a, 0) + ring.values(a, 1) == xs
+  expect ring.values(b, 0) + ring.values(b, 1) == ys
 }
 
 test "agrees with the library's arithmetic" (half: List<u64>, seed: Int) {
   check_rounds(Nat.from_limbs(half.first_items(7)).shl(1).add(nat(3)), seed, 4)
 }
 
-// A modulus whose low bits are 1000...0001 has the largest multiple.
 test "the largest modulus for each number of limbs" {
-  bits = 24 * each(3..=26) - 27
-  check_rounds(difference(mersenne(bits), mersenne(23).shr(1).shl(1)), bits, 6)
+  count = each(1..=26)
+  limb_bits = [50, 49, 48, 47, 46, 45].first_where(bits => sums_are_exact(count, bits)) else 0
+  largest = naturals.divide(mersenne(count * limb_bits), nat(min_headroom)).quotient
+  modulus = if largest.is_odd() { largest } else { difference(largest, one) }
+  expect Ring(modulus).limb_count() == count
+  check_rounds(modulus, count, 6)
 }
 
 test "longer numbers get narrower limbs" {
   (bits, limb_bits, count) =
-    each((333, 24, 15), (573, 24, 25), (574, 23, 27), (2320, 23, 102), (2321, 22, 107))
+    each((96, 50, 2), (332, 48, 7), (333, 47, 8), (607, 47, 13), (1146, 46, 25), (2321, 44, 53))
   ring = Ring(mersenne(bits))
-  expect ring.limb_bits == limb_bits and ring.multiple.size == count
+  expect ring.limb_bits == limb_bits and ring.limb_count() == count
   check_rounds(mersenne(bits), bits, 2)
 }
 
-// Random values never come near the limit of 2^53, so these are built by hand.
-test "a product of the largest limbs is exact" {
-  ring = Ring(mersenne(each(333, 573, 2320)))
-  largest = F64(1 << (ring.limb_bits - 1))
-  var a = ring.zero(), doubled = ring.zero_sum(), square = ring.zero()
-  for edit row in a.rows[..a.rows.size - 2] {
-    row = [largest, -largest, largest - 1.0, 1.0 - largest, largest - 3.0, 3.0 - largest, 1.0, 0.0]
-  }
+fn from_limbs(limbs: [Int], limb_bits: Size) -> Integer {
+  var total = Integer.from_int(0)
+  for limb in reverse limbs { total = total.shl(limb_bits).add_int(limb) }
+  total
+}
 
-  add(edit doubled, a, a)
-  ring.multiply(edit square, doubled, doubled)
-  expect ring.values(square) == ring.values(a).map(x => remainder(x.mul(x).shl(2), ring.modulus))
+// Random values never come near the limits of a column, so these are built by hand. The sizes are
+// the most limbs that each width allows.
+test "a product of the largest limbs is exact" {
+  (count, limb_bits) = each((2, 50), (4, 49), (7, 48), (13, 47), (25, 46), (48, 45))
+  half = 1 << (limb_bits - 1)
+  top = 2 * half / min_headroom - 2
+  modulus_limbs = List.filled_by(count, at => if at == count - 1 { top } else { half - 1 })
+  var ring = Ring(from_limbs(modulus_limbs, limb_bits).magnitude)
+  expect ring.limb_count() == count and ring.limb_bits == limb_bits
+
+  // With these signs, a column's products are all the same way up, or else its pairs are.
+  a = List.filled_by(count, at => {
+    size = F64(if at == count - 1 { 2 * top } else { 2 * half })
+    turn = if at % 2 == 0 { size } else { -size }
+    side = if at < count / 2 { size } else { -size }
+    [Row { floats: [size, -size, size - 1.0, 3.0 - size, turn, turn - turn.sign(), side, 0.0] }]
+  })
+
+  var product = ring.zeros<1>(), square = ring.zeros<1>()
+  ring.multiply(edit product, a, a.map(limb => [-limb[0]]))
+  ring.square(edit square, a)
+  expected = ring.values(a, 0).map(x => remainder(x.mul(x), ring.modulus))
+  expect ring.values(square, 0) == expected
+  expect ring.values(product.map(limb => [-limb[0]]), 0) == expected
+  expect (product + square).all(limb => limb[0].floats.all(x => x.abs() <= F64(half)))
 }

@@ -20,8 +20,7 @@ fn curve_with_large_order() -> (Seed, Int) {
 fn is_caught(seed: Seed, above: Size, up_to: Size) -> Bool {
   var (batch, point) = curves.from_seeds(nat(modulus), [seed; 8])
   stage_one.run(edit batch, edit point, 12)
-  gaps = run(edit batch, point, above, up_to)
-  batch.ring.values(gaps)[0].is_zero()
+  run(edit batch, point, above, up_to)[0].is_zero()
 }
 
 // The stride is 630 here. Moving the start of the range puts the prime in the last giants of one

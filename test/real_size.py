@@ -68,7 +68,7 @@ def test_many_factors_and_a_remainder():
         assert run("--seed", 6, "--digits", 20, n, cores=cores) == output
 
 
-# These need limbs of 23, 22 and 21 bits.
+# These need limbs of 45, 43 and 42 bits.
 def test_long_numbers():
     hidden = random_prime(9)
     for bits in 1279, 4423, 9689:
