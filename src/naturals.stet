@@ -47,13 +47,13 @@ pub fn least_remainder(n: big.Integer, divisor: Nat) -> big.Integer {
   }
 }
 
-// Returns the number that `count` bits of `n` make, from bit `start` up.
-pub fn bits_at(n: Nat, start: Size, count: Size) -> Int {
+// Returns the number that `count` bits of a Nat's limbs make, from bit `start` up.
+pub fn bits_at(limbs: [u64], start: Size, count: Size) -> Int {
   require count < 63
 
   // The limbs past the last are zeros.
-  low = n.limbs.get(start / 64) else 0
-  high = n.limbs.get(start / 64 + 1) else 0
+  low = limbs.get(start / 64) else 0
+  high = limbs.get(start / 64 + 1) else 0
   shift = start % 64
   bits = if shift == 0 { low } else { (low >> shift) | (high <<% (64 - shift)) }
   Int(bits & u64((1 << count) - 1))

@@ -15,5 +15,5 @@ test "a small remainder agrees with long division" (limbs: List<u64>, below_divi
 
 test "a run of bits agrees with a shift" (limbs: List<u64>, start: u8, width: u8) {
   n = Nat.from_limbs(limbs)
-  expect nat(bits_at(n, start, width % 63)) == n.shr(start).low_bits(width % 63)
+  expect nat(bits_at(limbs, start, width % 63)) == n.shr(start).low_bits(width % 63)
 }

@@ -172,3 +172,52 @@ inline fn Column.add_pairs(
     }
   }
 }
+
+// A number in each lane that has few limbs, and so is cheap to multiply by. It stands for that
+// number over 4 to the power `fours`, since a product with it drops as many limbs as it has.
+pub type Short { limbs: List<Row>, pub readonly fours: Size }
+
+pub fn Short.new(ring: Ring, values: [Integer]) -> Short {
+  require values.size == lanes
+
+  // One spare bit is for the sign, and one is to make the power of 2 even.
+  bits = values.map(value => value.magnitude.bit_length()).max() else 0
+  count = (bits + 2).ceil_div(ring.limb_bits)
+  dropped_bits = count * ring.limb_bits
+  var limbs = List.filled(count, zeros)
+  for lane, value in values {
+    for at, limb in to_limbs(value.shl(dropped_bits % 2), count, ring.limb_bits) {
+      limbs[at].floats[lane] = limb
+    }
+  }
+
+  Short { limbs, fours: dropped_bits / 2 }
+}
+
+// Multiplies the reduced value x whose limbs `x_at` gives. The product is at most (M + |x|) / 2,
+// and its limbs still have to be `carried`.
+pub inline fn Ring.multiply_short(self, edit product: [Row], short: Short, x_at: fn(Size) -> Row) {
+  require product.size == @modulus_limbs.size
+
+  m = @modulus_limbs[..]
+  bias = repeated(rounder * @radix.value)
+  scale = repeated(@radix.reciprocal)
+  inverse = repeated(@inverse)
+  for edit limb in product { limb = zeros }
+  for factor in short.limbs {
+    var column = Column { high: [bias], low: [product[0]] }
+    column.add_product(0, factor, x_at(0))
+    q = fused(column.low[0], inverse, bias - fused(column.low[0], inverse, bias))
+    cleared = fused(q, repeated(m[0]), column.low[0])
+    var carry = fused(cleared, scale, fused(column.high[0], scale, repeated(-rounder)))
+    for at in 1..m.size {
+      column = Column { high: [bias], low: [product[at]] }
+      column.add_product(0, factor, x_at(at))
+      column.add_product(0, q, repeated(m[at]))
+      product[at - 1] = column.low[0] + carry
+      carry = fused(column.high[0], scale, repeated(-rounder))
+    }
+
+    product[m.size - 1] = carry
+  }
+}

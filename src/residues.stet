@@ -18,7 +18,7 @@ const max_limb_bits = 50
 const min_headroom = 13
 
 // One product has too few independent steps to keep a core busy, so several are done side by side.
-const max_ways = 4
+const max_ways = 5
 
 // A value for each way and lane. Its lowest limbs come first.
 pub type Residues<ways> = List<[Row; ways]>
@@ -62,7 +62,7 @@ fn to_limbs(n: Integer, count: Size, limb_bits: Size) -> List<F64> {
   radix = 1 << limb_bits
   var result = List<F64>(), carry = 0
   for at in 0..count {
-    limb = carry + naturals.bits_at(n.magnitude, at * limb_bits, limb_bits)
+    limb = carry + naturals.bits_at(n.magnitude.limbs, at * limb_bits, limb_bits)
     carry = Int(limb > radix / 2)
     result.push(F64((limb - carry * radix) * n.sign()))
   }
@@ -111,6 +111,37 @@ pub fn Ring.values<ways>(self, x: Residues<ways>, way: Size) -> List<Nat> {
 
     naturals.floor_remainder(total, @modulus)
   })
+}
+
+// Takes the limbs of a value from the lowest up, and returns them with their excess carried on. A
+// limb may still be a little over half of the radix, by the carry that it's given. The value has to
+// be at most 2.5 M, so that its top limb has no excess.
+pub inline fn Ring.carried(self, limb: Row, edit carry: Row) -> Row {
+  (excess, rest) = @radix.divide(limb)
+  rest + replace(edit carry, excess)
+}
+
+// Reduces a sum of a few reduced values.
+pub simd fn Ring.reduce<ways>(self, edit x: [[Row; ways]]) {
+  require x.size == @modulus_limbs.size
+
+  // The top two limbs are enough to tell which multiple of M is nearest.
+  m = @modulus_limbs[..]
+  var m_top = 0.0, tops = [zeros; ways]
+  for at in max(m.size - 2, 0)..m.size {
+    m_top = m_top * @radix.reciprocal + m[at]
+    for way in 0..ways {
+      tops[way] = fused(tops[way], repeated(@radix.reciprocal), x[at][way])
+    }
+  }
+
+  var multiples = [zeros; ways], carries = [zeros; ways]
+  for way in 0..ways { multiples[way] = rows.rounded(tops[way] * (-1.0 / m_top)) }
+  for at in 0..m.size {
+    for way in 0..ways {
+      x[at][way] = @carried(fused(multiples[way], repeated(m[at]), x[at][way]), edit carries[way])
+    }
+  }
 }
 
 // A running product in each way.

@@ -24,6 +24,8 @@ pub inline fn fused(a: Row, b: Row, c: Row) -> Row {
   Row { floats }
 }
 
+pub inline fn rounded(x: Row) -> Row { (x + repeated(rounder)) - repeated(rounder) }
+
 // Divides by whole numbers that are held in floats.
 pub data Divisor { value: F64, reciprocal: F64 }
 

@@ -52,8 +52,10 @@ fn Curve.add(self, first: Affine, second: Affine) -> Affine {
   (x, (times(slope, x1 - x, @p) - y1).floor_mod(@p))
 }
 
-fn Curve.multiple(self, k: Int) -> Affine {
-  var total: Affine = none, power: Affine = (@start_x, 1), left = k
+fn Curve.multiple(self, k: Int) -> Affine { @multiple_of((@start_x, 1), k) }
+
+fn Curve.multiple_of(self, point: Affine, k: Int) -> Affine {
+  var total: Affine = none, power = point, left = k
   while left > 0 {
     if left % 2 == 1 { total = @add(total, power) }
     (power, left) = (@add(power, power), left / 2)
@@ -64,6 +66,13 @@ fn Curve.multiple(self, k: Int) -> Affine {
 
 // Returns the x of k times the starting point, or none if that's at infinity.
 pub fn Curve.x_of_multiple(self, k: Int) -> Int? { @multiple(k)?.0 }
+
+// Does the same for a k that's the product of these factors.
+pub fn Curve.x_of_product(self, factors: [Int]) -> Int? {
+  var point: Affine = (@start_x, 1)
+  for factor in factors { point = @multiple_of(point, factor) }
+  point?.0
+}
 
 // Returns the prime factors of the starting point's order, in rising order and with repeats.
 pub fn Curve.order_primes(self) -> List<Int> {
