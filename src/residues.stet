@@ -72,6 +72,9 @@ fn to_limbs(n: Integer, count: Size, limb_bits: Size) -> List<F64> {
 
 pub fn Ring.limb_count(self) -> Size { @modulus_limbs.size }
 
+// Returns the limbs of a number that's at most M in size, as it is and not in Montgomery form.
+pub fn Ring.limbs_of(self, n: Integer) -> List<F64> { to_limbs(n, @limb_count(), @limb_bits) }
+
 pub fn Ring.zeros<ways>(self) -> Residues<ways> { List.filled(@limb_count(), [zeros; ways]) }
 
 pub fn Ring.ones<ways>(self) -> Residues<ways> {
@@ -91,8 +94,7 @@ pub fn Ring.residues<ways>(self, value_in: fn(Size, Size) -> Integer) -> Residue
 }
 
 fn Ring.form_of(self, n: Integer) -> List<F64> {
-  form = naturals.least_remainder(n.shl(@limb_count() * @limb_bits), @modulus)
-  to_limbs(form, @limb_count(), @limb_bits)
+  @limbs_of(naturals.least_remainder(n.shl(@limb_count() * @limb_bits), @modulus))
 }
 
 // Returns the value in each lane of one way, below the modulus.
