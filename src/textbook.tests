@@ -107,3 +107,16 @@ fn prime_factors(n: Int) -> List<Int> {
 pub fn covering_bound(primes: [Int]) -> Int {
   primes.map(prime => prime.pow(primes.count(other => other == prime))).max() else 1
 }
+
+// Returns the first seed whose point is left with a prime order above 200,000 by B1 = 12, and that
+// order. The prime has to be about 3,000,000.
+pub fn curve_with_large_order(p: SmallPrime) -> (Int, Int) {
+  var seed = 6
+  loop {
+    if curve(seed, p)?.order_primes().last() is some(order) and order > 200_000 {
+      return (seed, order)
+    }
+
+    seed += 1
+  }
+}
