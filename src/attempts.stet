@@ -4,6 +4,7 @@ import big { Nat }
 import ./curves { Seed }
 import ./naturals { one }
 import ./rows
+import ./screening
 import ./stage_one
 import ./stage_two
 
@@ -26,21 +27,34 @@ pub type Outcome =
 
 // Returns what each seed's curve finds in an odd number.
 pub fn try_curves(n: Nat, seeds: [Seed; batch_size], bounds: Bounds) -> List<Outcome> {
-  var (batch, point) = curves.from_seeds(n, seeds)
+  Bounds { b1, b2 } = bounds
+  part = if screening.is_worthwhile(n, b1, b2) { screening.suspects(n, seeds, b1, b2) } else { n }
+  try_curves_on(part, n, seeds, bounds)
+}
+
+// Runs the stages modulo a divisor of `n`, which has to hold all of `n` that they would catch.
+pub fn try_curves_on(
+  part: Nat,
+  n: Nat,
+  seeds: [Seed; batch_size],
+  bounds: Bounds,
+) -> List<Outcome> {
+  if part == one { return List<Outcome>.filled(batch_size, :nothing) }
+
+  var (batch, point) = curves.from_seeds(part, seeds)
   stage_one.run(edit batch, edit point, bounds.b1)
-  var outcomes = batch.ring.values(point, 1).map(z => outcome_of(n, z, 1))
+  var outcomes = batch.ring.values(point, 1).map(z => outcome_of(n, part.gcd(z), 1))
   if bounds.b1 == bounds.b2 or not outcomes.has(:nothing) { return outcomes }
 
   for lane, product in stage_two.run(edit batch, point, bounds.b1, bounds.b2) {
-    if outcomes[lane] == :nothing { outcomes[lane] = outcome_of(n, product, 2) }
+    if outcomes[lane] == :nothing { outcomes[lane] = outcome_of(n, part.gcd(product), 2) }
   }
 
   outcomes
 }
 
-// The value that a stage ends with is a multiple of each prime that it caught.
-fn outcome_of(n: Nat, value: Nat, stage: Stage) -> Outcome {
-  divisor = n.gcd(value)
+// The value that a stage ends with is a multiple of each prime that it caught, and so is `divisor`.
+fn outcome_of(n: Nat, divisor: Nat, stage: Stage) -> Outcome {
   if divisor == one { return :nothing }
   if divisor == n { :everything } else { :factor(divisor, stage) }
 }

@@ -94,6 +94,16 @@ pub fn divide_out(n: Nat, divisor: Nat) -> (Size, Nat) {
   }
 }
 
+// Returns the largest divisor of `n` whose primes all divide `multiple`.
+pub fn part_made_of(n: Nat, multiple: Nat) -> Nat {
+  var part = n.gcd(multiple)
+  loop {
+    larger = n.gcd(part.mul(part))
+    if larger == part { return part }
+    part = larger
+  }
+}
+
 // Returns the number whose `degree`th power is `n`, if there is one.
 pub fn exact_root(n: Nat, degree: Size) -> Nat? {
   require degree > 0

@@ -63,7 +63,7 @@ fn find_from(outcome: Outcome, n: Nat, seed: Seed, bounds: Bounds) -> Find? {
       if bounds.b2 == 1 { return none }
 
       halved = Bounds { b1: bounds.b1.ceil_div(2), b2: bounds.b2.ceil_div(2) }
-      find_from(attempts.try_curves(n, [seed; batch_size], halved)[0], n, seed, halved)
+      find_from(attempts.try_curves_on(n, n, [seed; batch_size], halved)[0], n, seed, halved)
     }
   }
 }

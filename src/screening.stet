@@ -1,0 +1,92 @@
+// Works out quickly which primes a batch of curves might catch, which is nearly always none.
+//
+// What a curve finds is whatever the two stages find, lucky finds included, since users keep
+// records of them. But they can only catch a prime p in two ways. Either the curve is degenerate
+// modulo p, or stage 1's point Q has an order that divides 2 m, for some m up to B2 + D:
+// - A z is 0 when the multiple that it belongs to is at infinity, or when a sum before it had a gap
+//   of order 1 or 2. Each of those is a multiple by at most B2 + D, of Q or of a point before it.
+// - A giant and a baby have the same x when g D + b or g D - b takes Q to infinity.
+//
+// So this catches every such prime, by faster methods than the stages can use.
+import big { Nat }
+import ./curves { Seed }
+import ./edwards { Walker }
+import ./grids
+import ./naturals { one }
+import ./rows { lanes }
+import ./sieve { Sieve }
+import ./sweeps
+import ./windows { Multiplier }
+
+// Below both of these bounds, setting up costs about as much as it saves.
+const min_b1 = 2_000
+const min_b2 = 200_000
+
+// The tables for a sweep grow with the square of the number's length.
+const max_bits = 8_192
+
+// Each stride's primes are the first few of these.
+const wheel_primes = [2, 3, 5, 7, 11, 13]
+
+pub fn is_worthwhile(n: Nat, b1: Size, b2: Size) -> Bool {
+  (b1 >= min_b1 or b2 >= min_b2) and n.bit_length() <= max_bits
+}
+
+// Returns the part of an odd number that's made of the primes that any of these curves might catch.
+pub fn suspects(n: Nat, seeds: [Seed; lanes], b1: Size, b2: Size) -> Nat {
+  var product = copy one
+  for multiple in suspects_by_lane(n, seeds, b1, b2) {
+    product = naturals.remainder(product.mul(multiple), n)
+  }
+
+  naturals.part_made_of(n, product)
+}
+
+// Returns a multiple of each prime that each curve might catch.
+fn suspects_by_lane(n: Nat, seeds: [Seed; lanes], b1: Size, b2: Size) -> List<Nat> {
+  var (batch, _) = curves.from_seeds(n, seeds)
+  stride = grids.stride_for(b2)
+  reach = b2 + stride
+  point = multiplied_start(Walker(batch.ring, seeds), b1, stride, 2 * reach)
+
+  // If stage 1 has something for every curve, stage 2 won't be run, however high its bound is.
+  if batch.ring.values(point, 1).all(z => n.gcd(z) != one) { return List.filled(lanes, Nat.zero()) }
+
+  // What's left of the order is coprime to the stride. If it's low, a power of the next prime
+  // brings it into this range.
+  next_prime = wheel_primes.first_where(prime => stride % prime != 0) else panic("13 is never used")
+  gaps = sweeps.run(edit batch, point, stride, reach / next_prime, reach)
+  List.filled_by(lanes, lane => gaps[lane].mul(edwards.bad_primes(seeds[lane])))
+}
+
+// Returns Q times enough powers of the stride's primes to clear them from any order up to `limit`.
+fn multiplied_start(take walker: Walker, b1: Size, stride: Int, limit: Size) -> curves.Point {
+  // The prime powers up to B1 multiply to about e^B1.
+  var multiplier = Multiplier(walker, 3 * b1 / 2 + 5 * limit.bit_width()), primes = Sieve(b1)
+  multiply_by_prime_powers(edit walker, edit multiplier, edit primes, b1, stride, limit)
+  walker.montgomery_point()
+}
+
+fn multiply_by_prime_powers(
+  edit walker: Walker,
+  edit multiplier: Multiplier,
+  edit primes: Sieve,
+  b1: Size,
+  stride: Int,
+  limit: Size,
+) {
+  claim never allocates
+
+  primes.each_prime(2, b1, prime => multiplier.include(edit walker, highest_power(prime, b1)))
+  for prime in wheel_primes {
+    if stride % prime == 0 { multiplier.include(edit walker, highest_power(prime, limit)) }
+  }
+
+  multiplier.finish(edit walker)
+}
+
+fn highest_power(prime: Int, limit: Size) -> Int {
+  var power = 1
+  while power <= limit / prime { power *= prime }
+  power
+}
