@@ -19,6 +19,13 @@ inline fn Column.add_product(edit self, way: Size, a: Row, b: Row) {
   @high[way] = rounded
 }
 
+// Leaves `low` at most half of the radix.
+inline fn Column.carry_to_high(edit self, way: Size) {
+  rounded = @high[way] + @low[way]
+  @low[way] = @low[way] + (@high[way] - rounded)
+  @high[way] = rounded
+}
+
 // Call half of the radix a unit. If the operands' limbs multiply to at most 4 square units, each
 // limb adds at most 5 to a column, along with q m. That holds for each partial sum too, since a
 // pair is always counted either as itself or as its diagonal terms. The top limbs of operands up to
@@ -33,24 +40,30 @@ fn sums_are_exact(limb_count: Size, limb_bits: Size) -> Bool {
   high_stays_rounded and multiplier_is_exact
 }
 
-// What a product keeps for each limb.
+// What a product keeps for each limb: the diagonal of the limbs below it, and a square's limb
+// twice.
 type Scratch {
   diagonal_high: [Row; max_ways] = [zeros; max_ways],
   diagonal_low: [Row; max_ways] = [zeros; max_ways],
   doubled: [Row; max_ways] = [zeros; max_ways],
 }
 
-// Returns m[j] - m[i] for each pair, in the order that a product uses them. A low column's first
-// pair has just the term q[0] m[j], since q[j] isn't known yet.
+// Returns m[j] - m[i] for each pair from i = 1 up, in the order that a product uses them.
 fn limb_gaps(m: [F64]) -> List<F64> {
   var gaps = List<F64>()
   for column in 0..2 * m.size - 1 {
-    for i in max(column + 1 - m.size, 0)..(column + 1) / 2 {
-      gaps.push(if i == 0 { m[column] } else { m[column - i] - m[i] })
-    }
+    for i in max(column + 1 - m.size, 1)..(column + 1) / 2 { gaps.push(m[column - i] - m[i]) }
   }
 
   gaps
+}
+
+// Returns the limb of q that clears a low column, and the carry from that column.
+inline fn Ring.clear(self, high: Row, low: Row) -> (Row, Row) {
+  (bias, scale, inverse) = (repeated(@bias), repeated(@radix.reciprocal), repeated(@inverse))
+  limb = fused(low, inverse, bias - fused(low, inverse, bias))
+  cleared = fused(limb, repeated(@modulus_limbs[0]), low)
+  (limb, fused(cleared, scale, fused(high, scale, repeated(-rounder))))
 }
 
 pub simd fn Ring.multiply<ways>(
@@ -77,99 +90,111 @@ inline fn Ring.reduce_product<ways>(
 ) {
   require a.size == @modulus_limbs.size, b.size == a.size, q.size == a.size
 
-  m = @modulus_limbs[..]
-  all_gaps = @limb_gaps[..]
-  edit scratch = @scratch[..]
-  size = m.size
+  size = a.size
+  bias = repeated(@bias)
+  var diagonal = Column { high: [zeros; ways], low: [zeros; ways] }
+  var column = copy diagonal, carry = [zeros; ways], gaps_used: Size = 0
 
-  bias = repeated(rounder * @radix.value)
-  scale = repeated(@radix.reciprocal)
-  inverse = repeated(@inverse)
-  var diagonal = Column { high: [bias; ways], low: [zeros; ways] }
-  var carry = [zeros; ways], gaps_used: Size = 0
+  for way in 0..ways {
+    (x, y) = (a[0][way], b[0][way])
+    high = fused(x, y, bias)
+    low = fused(x, y, bias - high)
+    (q[0][way], carry[way]) = @clear(high, low)
+    (diagonal.high[way], diagonal.low[way]) = if is_square { (bias, zeros) } else { (high, low) }
+  }
 
-  for k in 0..size {
+  for k in 1..size {
+    // The first pair has just one term of q m, since q[k] isn't known yet.
+    m_limb = repeated(@modulus_limbs[k])
     for way in 0..ways {
-      q[k][way] = zeros
+      @scratch[k].diagonal_high[way] = diagonal.high[way]
+      @scratch[k].diagonal_low[way] = diagonal.low[way]
       if is_square {
-        scratch[k].doubled[way] = a[k][way] + a[k][way]
+        @scratch[k].doubled[way] = a[k][way] + a[k][way]
       } else {
         diagonal.add_product(way, a[k][way], b[k][way])
       }
+
+      (column.high[way], column.low[way]) = (diagonal.high[way], diagonal.low[way] + carry[way])
+      column.add_pair(way, a, b, @scratch, 0, k, is_square)
+      column.add_product(way, q[0][way], m_limb)
     }
 
-    var column = copy diagonal
-    gaps = all_gaps[gaps_used..gaps_used + (k + 1) / 2]
-    gaps_used += gaps.size
-    column.add_pairs(a, b, q, scratch, gaps, 0, k, is_square)
+    @add_pairs(edit column, edit gaps_used, a, b, q, 1, k - 1, is_square)
+    if k == size - 1 {
+      for way in 0..ways { column.carry_to_high(way) }
+    }
 
     for way in 0..ways {
-      total = column.low[way] + carry[way]
-      short = if k == size - 1 { @radix.divide(total).1 } else { total }
-      limb = fused(short, inverse, bias - fused(short, inverse, bias))
-      q[k][way] = limb
-
-      cleared = fused(limb, repeated(m[0]), total)
-      carry[way] = fused(cleared, scale, fused(column.high[way], scale, repeated(-rounder)))
-      if k > 0 { diagonal.add_product(way, limb, repeated(m[k])) }
-      scratch[k].diagonal_high[way] = diagonal.high[way]
-      scratch[k].diagonal_low[way] = diagonal.low[way]
+      (limb, next_carry) = @clear(column.high[way], column.low[way])
+      (q[k][way], carry[way]) = (limb, next_carry)
+      diagonal.add_product(way, limb, m_limb)
     }
   }
 
   // This leaves the high columns with a negative bias.
   for way in 0..ways { diagonal.high[way] = diagonal.high[way] - bias }
 
-  for k in 0..size - 1 {
-    var column = copy diagonal
+  for k in 1..size {
     for way in 0..ways {
-      column.high[way] = column.high[way] - scratch[k].diagonal_high[way]
-      column.low[way] = column.low[way] - scratch[k].diagonal_low[way]
+      column.high[way] = diagonal.high[way] - @scratch[k].diagonal_high[way]
+      column.low[way] = diagonal.low[way] - @scratch[k].diagonal_low[way]
     }
 
-    gaps = all_gaps[gaps_used..gaps_used + (size - 1 - k) / 2]
-    gaps_used += gaps.size
-    column.add_pairs(a, b, q, scratch, gaps, k + 1, size - 1, is_square)
-
+    @add_pairs(edit column, edit gaps_used, a, b, q, k, size - 1, is_square)
     for way in 0..ways {
-      total = column.low[way] + carry[way]
-      rounded = column.high[way] + total
-      q[k][way] = total + (column.high[way] - rounded)
-      carry[way] = fused(rounded, scale, repeated(rounder))
+      column.low[way] = column.low[way] + carry[way]
+      column.carry_to_high(way)
+      q[k - 1][way] = column.low[way]
+      carry[way] = fused(column.high[way], repeated(@radix.reciprocal), repeated(rounder))
     }
   }
 
-  q[size - 1] = carry
+  for way in 0..ways { q[size - 1][way] = carry[way] }
 }
 
-// Adds the terms of column `first + last` that its diagonal leaves out.
-inline fn Column.add_pairs(
-  edit self,
+// Adds the terms between limbs `first` and `last` that the column's diagonal leaves out.
+inline fn Ring.add_pairs<ways>(
+  self,
+  edit column: Column<ways>,
+  edit gaps_used: Size,
   a: [[Row; ways]],
   b: [[Row; ways]],
   q: [[Row; ways]],
-  scratch: [Scratch],
-  gaps: [F64],
   first: Size,
   last: Size,
   is_square: Bool,
 ) {
-  if is_square and (first + last) % 2 == 0 {
-    middle = (first + last) / 2
-    for way in 0..ways { @add_product(way, a[middle][way], a[middle][way]) }
+  var i = first, j = last
+  while i < j {
+    gap = repeated(@limb_gaps[gaps_used])
+    for way in 0..ways {
+      column.add_pair(way, a, b, @scratch, i, j, is_square)
+      column.add_product(way, q[i][way] - q[j][way], gap)
+    }
+
+    (i, j, gaps_used) = (i + 1, j - 1, gaps_used + 1)
   }
 
-  for pair, gap in gaps {
-    (i, j) = (first + pair, last - pair)
-    for way in 0..ways {
-      if is_square {
-        @add_product(way, a[i][way], scratch[j].doubled[way])
-      } else {
-        @add_product(way, a[i][way] - a[j][way], b[j][way] - b[i][way])
-      }
+  if is_square and i == j {
+    for way in 0..ways { column.add_product(way, a[i][way], a[i][way]) }
+  }
+}
 
-      @add_product(way, q[i][way] - q[j][way], repeated(gap))
-    }
+inline fn Column.add_pair(
+  edit self,
+  way: Size,
+  a: [[Row; ways]],
+  b: [[Row; ways]],
+  scratch: [Scratch],
+  i: Size,
+  j: Size,
+  is_square: Bool,
+) {
+  if is_square {
+    @add_product(way, a[i][way], scratch[j].doubled[way])
+  } else {
+    @add_product(way, a[i][way] - a[j][way], b[j][way] - b[i][way])
   }
 }
 
@@ -199,25 +224,34 @@ pub fn Short.new(ring: Ring, values: [Integer]) -> Short {
 pub inline fn Ring.multiply_short(self, edit product: [Row], short: Short, x_at: fn(Size) -> Row) {
   require product.size == @modulus_limbs.size
 
-  m = @modulus_limbs[..]
-  bias = repeated(rounder * @radix.value)
-  scale = repeated(@radix.reciprocal)
-  inverse = repeated(@inverse)
-  for edit limb in product { limb = zeros }
-  for factor in short.limbs {
-    var column = Column { high: [bias], low: [product[0]] }
-    column.add_product(0, factor, x_at(0))
-    q = fused(column.low[0], inverse, bias - fused(column.low[0], inverse, bias))
-    cleared = fused(q, repeated(m[0]), column.low[0])
-    var carry = fused(cleared, scale, fused(column.high[0], scale, repeated(-rounder)))
-    for at in 1..m.size {
-      column = Column { high: [bias], low: [product[at]] }
-      column.add_product(0, factor, x_at(at))
-      column.add_product(0, q, repeated(m[at]))
-      product[at - 1] = column.low[0] + carry
-      carry = fused(column.high[0], scale, repeated(-rounder))
-    }
-
-    product[m.size - 1] = carry
+  @add_limb_product(edit product, short.limbs[0], x_at, is_first: true)
+  for factor in short.limbs[1..] {
+    @add_limb_product(edit product, factor, x_at, is_first: false)
   }
+}
+
+// Adds a limb times x to `total`, or to nothing if it's the first, and divides by the radix.
+inline fn Ring.add_limb_product(
+  self,
+  edit total: [Row],
+  factor: Row,
+  x_at: fn(Size) -> Row,
+  is_first: Bool,
+) {
+  bias = repeated(@bias)
+  var q = zeros, carry = zeros
+  for at, m_limb in @modulus_limbs {
+    high = fused(factor, x_at(at), bias)
+    low = fused(factor, x_at(at), bias - high)
+    var column = Column { high: [high], low: [if is_first { low } else { low + total[at] }] }
+    if at == 0 {
+      (q, carry) = @clear(column.high[0], column.low[0])
+    } else {
+      column.add_product(0, q, repeated(m_limb))
+      total[at - 1] = column.low[0] + carry
+      carry = fused(column.high[0], repeated(@radix.reciprocal), repeated(-rounder))
+    }
+  }
+
+  total[total.size - 1] = carry
 }

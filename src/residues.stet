@@ -27,6 +27,7 @@ pub type Ring {
   pub readonly modulus: Nat,
   pub readonly limb_bits: Size,
   pub readonly radix: Divisor,
+  bias: F64,
   modulus_limbs: List<F64>,
   limb_gaps: List<F64>,
   inverse: F64,  // This is -1 / M modulo the radix.
@@ -46,6 +47,7 @@ pub fn Ring.new(modulus: Nat) -> Ring {
     modulus,
     limb_bits,
     radix: Divisor(radix),
+    bias: rounder * F64(radix),
     limb_gaps: limb_gaps(modulus_limbs),
     inverse: F64(if inverse > radix / 2 { inverse - radix } else { inverse }),
     scratch: List.filled(modulus_limbs.size, Scratch {}),
