@@ -21,6 +21,9 @@ const prime_span = 1024
 // Four values are converted at a time.
 pub type Quad = [Row; 4]
 
+// Sums for four Quads, which fit in registers with room to spare.
+pub const zero_tile: [Quad; 4] = [[zeros; 4]; 4]
+
 // A matrix's weights for four of its outputs, and one of its inputs.
 type Weights = [F64; 4]
 
@@ -150,10 +153,15 @@ fn matrix(output_count: Size, input_count: Size, weight: fn(Size, Size) -> F64) 
   result
 }
 
-// Passes each of the matrix's outputs to `finish`, along with its position.
-inline fn apply(weights: [Weights], inputs: [Quad], output_count: Size, finish: fn(Size, Quad)) {
+// Passes each of the matrix's outputs to `finish`, along with its position and way.
+inline fn apply(
+  weights: [Weights],
+  inputs: [Quad],
+  output_count: Size,
+  finish: fn(Size, Size, Row),
+) {
   for group in 0..output_count.ceil_div(4) {
-    var sums = [[zeros; 4]; 4]
+    var sums = copy zero_tile
     for input, weight in weights.chunk(group, inputs.size) {
       for k in 0..4 {
         for way in 0..4 {
@@ -163,22 +171,15 @@ inline fn apply(weights: [Weights], inputs: [Quad], output_count: Size, finish: 
     }
 
     for k in 0..4 {
-      if 4 * group + k < output_count { finish(4 * group + k, sums[k]) }
+      if 4 * group + k < output_count {
+        for way in 0..4 { finish(4 * group + k, way, sums[k][way]) }
+      }
     }
   }
 }
 
-pub inline fn remainders_by(prime: Divisor, sums: Quad) -> Quad {
-  [
-    prime.divide(sums[0]).1,
-    prime.divide(sums[1]).1,
-    prime.divide(sums[2]).1,
-    prime.divide(sums[3]).1,
-  ]
-}
-
-// Passes `store` the position of each prime, and the remainders of the reduced values `x` by it.
-pub inline fn Basis.split(edit self, x: [Quad], side: Side, store: fn(Size, Quad)) {
+// Passes `store` the position of each prime, a way, and the remainders of the reduced values `x`.
+pub inline fn Basis.split(edit self, x: [Quad], side: Side, store: fn(Size, Size, Row)) {
   for at, limb in x {
     for way in 0..4 {
       (@halves[2 * at + 1][way], @halves[2 * at][way]) = @half_radix.divide(limb[way])
@@ -186,23 +187,20 @@ pub inline fn Basis.split(edit self, x: [Quad], side: Side, store: fn(Size, Quad
   }
 
   weights = if side == :left { @to_left[..] } else { @to_right[..] }
-  apply(weights, @halves[..2 * x.size], @primes.size, (at, sums) => {
-    store(at, remainders_by(@primes[at], sums))
+  apply(weights, @halves[..2 * x.size], @primes.size, (at, way, sum) => {
+    store(at, way, @primes[at].divide(sum).1)
   })
 }
 
 // Sets `x` to reduced values that are congruent to the sums of products that have these remainders.
 pub simd fn Basis.join(edit self, edit x: [Quad], remainders: [Quad]) {
   edit outputs = @halves[..]
-  apply(@from_remainders, remainders, outputs.size, (at, sums) => { outputs[at] = sums })
+  apply(@from_remainders, remainders, outputs.size, (at, way, sum) => { outputs[at][way] = sum })
 
+  var products = copy zero_tile[0], moduli = copy zero_tile[0], carries = copy zero_tile[0]
   for way in 0..4 {
-    products = rows.rounded(outputs[0][way])
-    moduli = rows.rounded(fused(products, repeated(@less_product[1]), outputs[1][way]))
-    for at in 2..outputs.size {
-      partial = fused(products, repeated(@less_product[at]), outputs[at][way])
-      outputs[at][way] = fused(moduli, repeated(@less_modulus[at]), partial)
-    }
+    products[way] = rows.rounded(outputs[0][way])
+    moduli[way] = rows.rounded(fused(products[way], repeated(@less_product[1]), outputs[1][way]))
   }
 
   // A high half's place value is the radix over this.
@@ -211,14 +209,19 @@ pub simd fn Basis.join(edit self, edit x: [Quad], remainders: [Quad]) {
     reciprocal: @radix.reciprocal * @half_radix.value,
   }
 
-  var carries = [zeros; 4]
   for at in 0..x.size {
     for way in 0..4 {
-      (high_carry, high) = upper.divide(outputs[3 + 2 * at][way])
-      low = outputs[2 + 2 * at][way] + carries[way]
+      (high_carry, high) = upper.divide(@half_of(3 + 2 * at, way, products[way], moduli[way]))
+      low = @half_of(2 + 2 * at, way, products[way], moduli[way]) + carries[way]
       (carry, limb) = @radix.divide(fused(high, repeated(@half_radix.value), low))
       x[at][way] = limb
       carries[way] = carry + high_carry
     }
   }
+}
+
+// Returns an output, less these multiples of P and M.
+inline fn Basis.half_of(self, at: Size, way: Size, products: Row, moduli: Row) -> Row {
+  partial = fused(products, repeated(@less_product[at]), @halves[at][way])
+  fused(moduli, repeated(@less_modulus[at]), partial)
 }

@@ -8,19 +8,18 @@ fn check_sum(ring: Ring, lefts: [Residues<4>], rights: [Residues<4>]) {
   var basis = Basis(ring)
   var sums = List<Quad>.filled(basis.primes.size, [zeros; 4]), left = copy sums
   for term in 0..lefts.size {
-    basis.split(lefts[term], :left, (at, remainders) => { left[at] = remainders })
-    basis.split(rights[term], :right, (at, right) => {
-      for way in 0..4 {
-        sums[at][way] = fused(left[at][way], right[way], sums[at][way])
-      }
+    basis.split(lefts[term], :left, (at, way, row) => { left[at][way] = row })
+    basis.split(rights[term], :right, (at, way, right) => {
+      sums[at][way] = fused(left[at][way], right, sums[at][way])
     })
   }
 
+  for at, prime in basis.primes {
+    for edit sum in sums[at] { sum = prime.divide(sum).1 }
+  }
+
   var joined = ring.zeros<4>()
-  basis.join(
-    edit joined,
-    List.filled_by(sums.size, at => remainders_by(basis.primes[at], sums[at])),
-  )
+  basis.join(edit joined, sums)
   expect joined.all(limb => limb.all(row => row.floats.all(x => x.abs() <= ring.radix.value / 2.0)))
 
   // Nothing has divided by R, as a product in limbs would.

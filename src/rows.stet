@@ -26,6 +26,21 @@ pub inline fn fused(a: Row, b: Row, c: Row) -> Row {
 
 pub inline fn rounded(x: Row) -> Row { (x + repeated(rounder)) - repeated(rounder) }
 
+// A row of numbers up to 2^24 in size, in half of the memory.
+pub type Packed = [F32; lanes]
+
+pub inline fn packed(x: Row) -> Packed {
+  var floats = [F32(0); lanes]
+  for lane in 0..lanes { floats[lane] = F32(x.floats[lane]) }
+  floats
+}
+
+pub inline fn unpacked(x: Packed) -> Row {
+  var floats = [0.0; lanes]
+  for lane in 0..lanes { floats[lane] = F64(x[lane]) }
+  Row { floats }
+}
+
 // Divides by whole numbers that are held in floats.
 pub data Divisor { value: F64, reciprocal: F64 }
 

@@ -7,9 +7,9 @@
 import big { Nat }
 import ./curves { Curves, Point }
 import ./grids { Grid }
-import ./remainders { Basis, Quad, remainders_by }
+import ./remainders { Basis, Quad, zero_tile }
 import ./residues { Product, Residues, Ring }
-import ./rows { Row, fused, zeros }
+import ./rows { Packed, fused, lanes, packed, unpacked, zeros }
 
 // More polynomials would make better use of each power, but wouldn't fit in a core's cache.
 const max_polynomials = 36
@@ -35,10 +35,10 @@ type Workspace {
   shape: Shape,
   grid: Grid,
   basis: Basis,
-  coefficients: List<Quad>,  // Remainders, by prime, then group, then power.
-  powers: List<Quad>,        // Remainders, by prime and then power.
-  values: List<Quad>,        // Remainders, by polynomial and then prime.
-  polynomial: List<Quad>,    // Limbs, by term from the leading one down.
+  coefficients: List<[Packed; 4]>,  // Remainders, by prime, then group, then power.
+  powers: List<Quad>,               // Remainders, by prime and then power.
+  values: List<Quad>,               // Remainders, by polynomial and then prime.
+  polynomial: List<Quad>,           // Limbs, by term from the leading one down.
   one: Residues<4>,
   x: Residues<4>,
   result: Residues<4>,
@@ -68,7 +68,7 @@ fn Workspace.new(ring: Ring, stride: Int, shape: Shape) -> Workspace {
     shape,
     grid: Grid(ring, stride, shape.block_size()),
     basis,
-    coefficients: List.filled(prime_count * shape.groups * shape.terms(), [zeros; 4]),
+    coefficients: List.filled(prime_count * shape.groups * shape.terms(), [[F32(0); lanes]; 4]),
     powers: List.filled(prime_count * shape.terms(), [zeros; 4]),
     values: List.filled(4 * shape.groups * prime_count, [zeros; 4]),
     polynomial: List.filled(shape.terms() * ring.limb_count(), [zeros; 4]),
@@ -127,8 +127,9 @@ simd fn Workspace.make_polynomials(edit self, edit ring: Ring, group: Size) {
 simd fn Workspace.store_coefficients(edit self, group: Size) {
   (groups, terms) = (@shape.groups, @shape.terms())
   for power in 0..terms {
-    @basis.split(@polynomial.chunk(terms - 1 - power, @x.size), :right, (prime, remainders) => {
-      @coefficients[(prime * groups + group) * terms + power] = remainders
+    coefficient = @polynomial.chunk(terms - 1 - power, @x.size)
+    @basis.split(coefficient, :right, (prime, way, remainder) => {
+      @coefficients[(prime * groups + group) * terms + power][way] = packed(remainder)
     })
   }
 }
@@ -150,8 +151,8 @@ simd fn Workspace.make_powers(edit self, edit ring: Ring, slot: Size) {
       }
     }
 
-    @basis.split(@result, :left, (prime, remainders) => {
-      @powers[prime * terms + power] = remainders
+    @basis.split(@result, :left, (prime, way, remainder) => {
+      @powers[prime * terms + power][way] = remainder
     })
   }
 }
@@ -163,17 +164,19 @@ simd fn Workspace.evaluate(edit self) {
     powers = @powers.chunk(at, terms)
     for group in 0..groups {
       coefficients = @coefficients.chunk(at * groups + group, terms)
-      var sums = [[zeros; 4]; 4]
+      var sums = copy zero_tile
       for power in 0..terms {
         for k in 0..4 {
+          coefficient = unpacked(coefficients[power][k])
           for way in 0..4 {
-            sums[k][way] = fused(coefficients[power][k], powers[power][way], sums[k][way])
+            sums[k][way] = fused(coefficient, powers[power][way], sums[k][way])
           }
         }
       }
 
       for k in 0..4 {
-        @values[(4 * group + k) * prime_count + at] = remainders_by(prime, sums[k])
+        edit value = @values[(4 * group + k) * prime_count + at]
+        for way in 0..4 { value[way] = prime.divide(sums[k][way]).1 }
       }
     }
   }
