@@ -72,31 +72,49 @@ pub simd fn Ring.multiply<ways>(
   a: [[Row; ways]],
   b: [[Row; ways]],
 ) {
-  @reduce_product(edit product, a, b, is_square: false)
+  require a.size == product.size, b.size == product.size
+
+  @reduce_product<ways, ways>(edit product, (at, way) => a[at][way], (at, way) => b[at][way], false)
+}
+
+// Multiplies each of the first few values in `x` by the next, where the last is next to the first.
+// The products share their differences of limbs.
+pub simd fn Ring.multiply_neighbors<ways>(edit self, edit product: [[Row; 4]], x: [[Row; 4]]) {
+  require x.size == product.size
+
+  @reduce_product<ways, 4>(
+    edit product,
+    (at, way) => x[at][way],
+    (at, way) => x[at][(way + 1) % 4],
+    false,
+  )
 }
 
 pub simd fn Ring.square<ways>(edit self, edit square: [[Row; ways]], a: [[Row; ways]]) {
-  @reduce_product(edit square, a, a, is_square: true)
+  require a.size == square.size
+
+  @reduce_product<ways, ways>(edit square, (at, way) => a[at][way], (at, way) => a[at][way], true)
 }
 
 // A square's own pairs are already one product each, so its diagonal only has the terms of q m.
+// `a` and `b` give an operand's limb at a position and way.
 // `q` ends up holding the result, each limb of which replaces one that's no longer needed.
-inline fn Ring.reduce_product<ways>(
+inline fn Ring.reduce_product<ways, width>(
   edit self,
-  edit q: [[Row; ways]],
-  a: [[Row; ways]],
-  b: [[Row; ways]],
+  edit q: [[Row; width]],
+  a: fn(Size, Size) -> Row,
+  b: fn(Size, Size) -> Row,
   is_square: Bool,
 ) {
-  require a.size == @modulus_limbs.size, b.size == a.size, q.size == a.size
+  require q.size == @modulus_limbs.size
 
-  size = a.size
+  size = q.size
   bias = repeated(@bias)
   var diagonal = Column { high: [zeros; ways], low: [zeros; ways] }
   var column = copy diagonal, carry = [zeros; ways], gaps_used: Size = 0
 
   for way in 0..ways {
-    (x, y) = (a[0][way], b[0][way])
+    (x, y) = (a(0, way), b(0, way))
     high = fused(x, y, bias)
     low = fused(x, y, bias - high)
     (q[0][way], carry[way]) = @clear(high, low)
@@ -110,9 +128,9 @@ inline fn Ring.reduce_product<ways>(
       @scratch[k].diagonal_high[way] = diagonal.high[way]
       @scratch[k].diagonal_low[way] = diagonal.low[way]
       if is_square {
-        @scratch[k].doubled[way] = a[k][way] + a[k][way]
+        @scratch[k].doubled[way] = a(k, way) + a(k, way)
       } else {
-        diagonal.add_product(way, a[k][way], b[k][way])
+        diagonal.add_product(way, a(k, way), b(k, way))
       }
 
       (column.high[way], column.low[way]) = (diagonal.high[way], diagonal.low[way] + carry[way])
@@ -154,13 +172,13 @@ inline fn Ring.reduce_product<ways>(
 }
 
 // Adds the terms between limbs `first` and `last` that the column's diagonal leaves out.
-inline fn Ring.add_pairs<ways>(
+inline fn Ring.add_pairs<ways, width>(
   self,
   edit column: Column<ways>,
   edit gaps_used: Size,
-  a: [[Row; ways]],
-  b: [[Row; ways]],
-  q: [[Row; ways]],
+  a: fn(Size, Size) -> Row,
+  b: fn(Size, Size) -> Row,
+  q: [[Row; width]],
   first: Size,
   last: Size,
   is_square: Bool,
@@ -177,24 +195,24 @@ inline fn Ring.add_pairs<ways>(
   }
 
   if is_square and i == j {
-    for way in 0..ways { column.add_product(way, a[i][way], a[i][way]) }
+    for way in 0..ways { column.add_product(way, a(i, way), a(i, way)) }
   }
 }
 
 inline fn Column.add_pair(
   edit self,
   way: Size,
-  a: [[Row; ways]],
-  b: [[Row; ways]],
+  a: fn(Size, Size) -> Row,
+  b: fn(Size, Size) -> Row,
   scratch: [Scratch],
   i: Size,
   j: Size,
   is_square: Bool,
 ) {
   if is_square {
-    @add_product(way, a[i][way], scratch[j].doubled[way])
+    @add_product(way, a(i, way), scratch[j].doubled[way])
   } else {
-    @add_product(way, a[i][way] - a[j][way], b[j][way] - b[i][way])
+    @add_product(way, -(a(j, way) - a(i, way)), b(j, way) - b(i, way))
   }
 }
 
