@@ -44,8 +44,10 @@ pub type Basis {
   // What each P and each M adds to the same outputs.
   less_product: List<F64>,
   less_modulus: List<F64>,
-  halves: List<Quad>,  // Scratch space, for those outputs too.
 }
+
+// Room for a value's halves, or for those outputs.
+pub type Scratch { halves: List<Quad> }
 
 pub fn Basis.new(ring: Ring) -> Basis {
   (primes, product) = choose_primes(ring)
@@ -73,8 +75,11 @@ pub fn Basis.new(ring: Ring) -> Basis {
     from_remainders: matrix(2 + half_count, primes.size, (output, input) => shares[input][output]),
     less_product: outputs_of(ring, product.to_integer().neg(), 0.0),
     less_modulus: [0.0, 0.0].list() + halves_of(ring, modulus.neg()),
-    halves: List.filled(2 + half_count, [zeros; 4]),
   }
+}
+
+pub fn Scratch.new(ring: Ring) -> Scratch {
+  Scratch { halves: List.filled(2 + 2 * ring.limb_count(), [zeros; 4]) }
 }
 
 // Returns the largest primes whose sums stay exact, and their product.
@@ -179,22 +184,28 @@ inline fn apply(
 }
 
 // Passes `store` the position of each prime, a way, and the remainders of the reduced values `x`.
-pub inline fn Basis.split(edit self, x: [Quad], side: Side, store: fn(Size, Size, Row)) {
+pub inline fn Basis.split(
+  self,
+  edit scratch: Scratch,
+  x: [Quad],
+  side: Side,
+  store: fn(Size, Size, Row),
+) {
   for at, limb in x {
     for way in 0..4 {
-      (@halves[2 * at + 1][way], @halves[2 * at][way]) = @half_radix.divide(limb[way])
+      (scratch.halves[2 * at + 1][way], scratch.halves[2 * at][way]) = @half_radix.divide(limb[way])
     }
   }
 
   weights = if side == :left { @to_left[..] } else { @to_right[..] }
-  apply(weights, @halves[..2 * x.size], @primes.size, (at, way, sum) => {
+  apply(weights, scratch.halves[..2 * x.size], @primes.size, (at, way, sum) => {
     store(at, way, @primes[at].divide(sum).1)
   })
 }
 
 // Sets `x` to reduced values that are congruent to the sums of products that have these remainders.
-pub simd fn Basis.join(edit self, edit x: [Quad], remainders: [Quad]) {
-  edit outputs = @halves[..]
+pub simd fn Basis.join(self, edit scratch: Scratch, edit x: [Quad], remainders: [Quad]) {
+  edit outputs = scratch.halves[..]
   apply(@from_remainders, remainders, outputs.size, (at, way, sum) => { outputs[at][way] = sum })
 
   var products = copy zero_tile[0], moduli = copy zero_tile[0], carries = copy zero_tile[0]
@@ -211,9 +222,10 @@ pub simd fn Basis.join(edit self, edit x: [Quad], remainders: [Quad]) {
 
   for at in 0..x.size {
     for way in 0..4 {
-      (high_carry, high) = upper.divide(@half_of(3 + 2 * at, way, products[way], moduli[way]))
-      low = @half_of(2 + 2 * at, way, products[way], moduli[way]) + carries[way]
-      (carry, limb) = @radix.divide(fused(high, repeated(@half_radix.value), low))
+      low = @half_of(2 + 2 * at, outputs[2 + 2 * at][way], products[way], moduli[way])
+      high = @half_of(3 + 2 * at, outputs[3 + 2 * at][way], products[way], moduli[way])
+      (high_carry, rest) = upper.divide(high)
+      (carry, limb) = @radix.divide(fused(rest, repeated(@half_radix.value), low + carries[way]))
       x[at][way] = limb
       carries[way] = carry + high_carry
     }
@@ -221,7 +233,7 @@ pub simd fn Basis.join(edit self, edit x: [Quad], remainders: [Quad]) {
 }
 
 // Returns an output, less these multiples of P and M.
-inline fn Basis.half_of(self, at: Size, way: Size, products: Row, moduli: Row) -> Row {
-  partial = fused(products, repeated(@less_product[at]), @halves[at][way])
+inline fn Basis.half_of(self, at: Size, output: Row, products: Row, moduli: Row) -> Row {
+  partial = fused(products, repeated(@less_product[at]), output)
   fused(moduli, repeated(@less_modulus[at]), partial)
 }

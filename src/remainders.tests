@@ -5,11 +5,12 @@ import ./residues { Residues }
 
 // Checks the sum of the products of `lefts` and `rights` against the library's arithmetic.
 fn check_sum(ring: Ring, lefts: [Residues<4>], rights: [Residues<4>]) {
-  var basis = Basis(ring)
+  basis = Basis(ring)
+  var scratch = Scratch(ring)
   var sums = List<Quad>.filled(basis.primes.size, [zeros; 4]), left = copy sums
   for term in 0..lefts.size {
-    basis.split(lefts[term], :left, (at, way, row) => { left[at][way] = row })
-    basis.split(rights[term], :right, (at, way, right) => {
+    basis.split(edit scratch, lefts[term], :left, (at, way, row) => { left[at][way] = row })
+    basis.split(edit scratch, rights[term], :right, (at, way, right) => {
       sums[at][way] = fused(left[at][way], right, sums[at][way])
     })
   }
@@ -19,7 +20,7 @@ fn check_sum(ring: Ring, lefts: [Residues<4>], rights: [Residues<4>]) {
   }
 
   var joined = ring.zeros<4>()
-  basis.join(edit joined, sums)
+  basis.join(edit scratch, edit joined, sums)
   expect joined.all(limb => limb.all(row => row.floats.all(x => x.abs() <= ring.radix.value / 2.0)))
 
   // Nothing has divided by R, as a product in limbs would.

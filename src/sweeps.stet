@@ -5,15 +5,20 @@
 // value is a sum of coefficients times powers of x. Each coefficient is used for every baby and
 // each power for every polynomial, so those sums are worked out in remainders.
 import big { Nat }
+import parallel
 import ./curves { Curves, Point }
 import ./grids { Grid }
-import ./remainders { Basis, Quad, zero_tile }
+import ./remainders { Basis, Quad, Scratch, zero_tile }
 import ./residues { Product, Residues, Ring }
-import ./rows { Packed, fused, lanes, packed, unpacked, zeros }
+import ./rows { Packed, Row, fused, lanes, packed, unpacked, zeros }
 
 // More polynomials would make better use of each power, but wouldn't fit in a core's cache.
 const max_polynomials = 36
 const max_degree = remainders.max_terms - 1
+
+// The babies are taken this many at a time, so that a core that has finished its own curves can
+// help.
+const babies_per_part = 60
 
 // The giants are taken in blocks, each of which makes `4 * groups` polynomials.
 type Shape { blocks: Size, groups: Size, degree: Size }
@@ -30,22 +35,6 @@ fn Shape.block_size(self) -> Size { 4 * @groups * @degree }
 
 fn Shape.terms(self) -> Size { @degree + 1 }
 
-// All of the memory that a sweep uses. Each Quad is for a group of four polynomials or four babies.
-type Workspace {
-  shape: Shape,
-  grid: Grid,
-  basis: Basis,
-  coefficients: List<[Packed; 4]>,  // Remainders, by prime, then group, then power.
-  powers: List<Quad>,               // Remainders, by prime and then power.
-  values: List<Quad>,               // Remainders, by polynomial and then prime.
-  polynomial: List<Quad>,           // Limbs, by term from the leading one down.
-  one: Residues<4>,
-  x: Residues<4>,
-  result: Residues<4>,
-  spare: Residues<4>,
-  gaps: Product<4>,
-}
-
 // Returns, for each lane, a multiple of each prime factor for which the point's order divides a
 // number from `low` to `high` that's coprime to the stride.
 //
@@ -56,66 +45,80 @@ pub fn run(edit curves: Curves, point: Point, stride: Int, low: Size, high: Size
 
   first = max(grids.nearest_giant(low, stride), 1)
   last = max(grids.nearest_giant(high, stride), 1)
-  var work = Workspace(curves.ring, stride, Shape(last + 1 - first))
-  work.sweep(edit curves, point, first)
-  work.gaps.totals(curves.ring)
+  shape = Shape(last + 1 - first)
+  var grid = Grid(curves.ring, stride, shape.block_size())
+  var block = Block(curves.ring, shape), gaps = Product.new<4>(curves.ring)
+  grid.start(edit curves, point, first)
+  for _ in 0..shape.blocks {
+    block.make_next(edit curves, edit grid)
+    ring = curves.ring
+    parts = parallel.filled_by(grid.baby_count.ceil_div(babies_per_part), part => {
+      var evaluator = Evaluator(ring, block)
+      start = part * babies_per_part
+      evaluator.cover_babies(block, grid, start, min(start + babies_per_part, grid.baby_count))
+      evaluator.gaps.value
+    })
+
+    for product in parts { gaps.multiply_by(edit curves.ring, product) }
+  }
+
+  gaps.totals(curves.ring)
 }
 
-fn Workspace.new(ring: Ring, stride: Int, shape: Shape) -> Workspace {
+// The polynomials of a block of giants. Each Quad is for a group of four of them.
+type Block {
+  shape: Shape,
+  basis: Basis,
+  coefficients: List<[Packed; 4]>,  // Remainders, by prime, then group, then power.
+  // The rest is scratch space.
+  polynomial: List<Quad>,           // Limbs, by term from the leading one down.
+  one: Residues<4>,
+  root: Residues<4>,
+  product: Residues<4>,
+  scratch: Scratch,
+}
+
+fn Block.new(ring: Ring, shape: Shape) -> Block {
   basis = Basis(ring)
-  prime_count = basis.primes.size
-  Workspace {
+  coefficient_count = basis.primes.size * shape.groups * shape.terms()
+  Block {
     shape,
-    grid: Grid(ring, stride, shape.block_size()),
     basis,
-    coefficients: List.filled(prime_count * shape.groups * shape.terms(), [[F32(0); lanes]; 4]),
-    powers: List.filled(prime_count * shape.terms(), [zeros; 4]),
-    values: List.filled(4 * shape.groups * prime_count, [zeros; 4]),
+    coefficients: List.filled(coefficient_count, [[F32(0); lanes]; 4]),
     polynomial: List.filled(shape.terms() * ring.limb_count(), [zeros; 4]),
     one: ring.ones<4>(),
-    x: ring.zeros<4>(),
-    result: ring.zeros<4>(),
-    spare: ring.zeros<4>(),
-    gaps: Product.new<4>(ring),
+    root: ring.zeros<4>(),
+    product: ring.zeros<4>(),
+    scratch: Scratch(ring),
   }
 }
 
-fn Workspace.sweep(edit self, edit curves: Curves, point: Point, first: Int) {
+fn Block.make_next(edit self, edit curves: Curves, edit grid: Grid) {
   claim never allocates
 
-  @grid.start(edit curves, point, first)
-  for _ in 0..@shape.blocks {
-    @grid.next_block(edit curves, @shape.block_size())
-    for group in 0..@shape.groups {
-      @make_polynomials(edit curves.ring, group)
-      @store_coefficients(group)
-    }
-
-    for slot in 0..@grid.baby_count by 4 {
-      @make_powers(edit curves.ring, slot)
-      @evaluate()
-      for values in @values.chunks(@basis.primes.size) {
-        @basis.join(edit @result, values)
-        @gaps.multiply_by(edit curves.ring, @result)
-      }
-    }
+  grid.next_block(edit curves, @shape.block_size())
+  for group in 0..@shape.groups {
+    @multiply_out(edit curves.ring, grid, group)
+    @store_coefficients(group)
   }
 }
 
-// Multiplies out a group's polynomials, a root at a time.
-simd fn Workspace.make_polynomials(edit self, edit ring: Ring, group: Size) {
-  size = @x.size
+// Makes a group's polynomials, a root at a time.
+simd fn Block.multiply_out(edit self, edit ring: Ring, grid: Grid, group: Size) {
+  size = @one.size
   @polynomial.fill([zeros; 4])
   @polynomial[..size].copy_from(@one)
-  for root in 0..@shape.degree {
+  for degree in 0..@shape.degree {
     for way in 0..4 {
-      for at, limb in @grid.giant_x(4 * (group * @shape.degree + root) + way) { @x[at][way] = limb }
+      for at, limb in grid.giant_x(4 * (group * @shape.degree + degree) + way) {
+        @root[at][way] = limb
+      }
     }
 
-    for term in reverse 0..=root {
-      ring.multiply(edit @result, @polynomial.chunk(term, size), @x)
+    for term in reverse 0..=degree {
+      ring.multiply(edit @product, @polynomial.chunk(term, size), @root)
       edit next = @polynomial.chunk(term + 1, size)
-      for at, limb in @result {
+      for at, limb in @product {
         for way in 0..4 { next[at][way] = next[at][way] - limb[way] }
       }
 
@@ -124,46 +127,86 @@ simd fn Workspace.make_polynomials(edit self, edit ring: Ring, group: Size) {
   }
 }
 
-simd fn Workspace.store_coefficients(edit self, group: Size) {
+simd fn Block.store_coefficients(edit self, group: Size) {
   (groups, terms) = (@shape.groups, @shape.terms())
   for power in 0..terms {
-    coefficient = @polynomial.chunk(terms - 1 - power, @x.size)
-    @basis.split(coefficient, :right, (prime, way, remainder) => {
+    coefficient = @polynomial.chunk(terms - 1 - power, @one.size)
+    @basis.split(edit @scratch, coefficient, :right, (prime, way, remainder) => {
       @coefficients[(prime * groups + group) * terms + power][way] = packed(remainder)
     })
   }
 }
 
+// Multiplies together a block's values at some babies. Each Quad is for four babies.
+type Evaluator {
+  ring: Ring,
+  gaps: Product<4>,
+  // The rest is scratch space.
+  powers: List<Quad>,  // Remainders, by prime and then power.
+  values: List<Quad>,  // Remainders, by polynomial and then prime.
+  x: Residues<4>,
+  result: Residues<4>,
+  spare: Residues<4>,
+  scratch: Scratch,
+}
+
+fn Evaluator.new(ring: Ring, block: Block) -> Evaluator {
+  prime_count = block.basis.primes.size
+  Evaluator {
+    ring,
+    gaps: Product.new<4>(ring),
+    powers: List.filled(prime_count * block.shape.terms(), [zeros; 4]),
+    values: List.filled(4 * block.shape.groups * prime_count, [zeros; 4]),
+    x: ring.zeros<4>(),
+    result: ring.zeros<4>(),
+    spare: ring.zeros<4>(),
+    scratch: Scratch(ring),
+  }
+}
+
+fn Evaluator.cover_babies(edit self, block: Block, grid: Grid, start: Size, end: Size) {
+  claim never allocates
+
+  for slot in start..end by 4 {
+    @make_powers(block, grid, slot)
+    @evaluate(block)
+    for values in @values.chunks(block.basis.primes.size) {
+      block.basis.join(edit @scratch, edit @result, values)
+      @gaps.multiply_by(edit @ring, @result)
+    }
+  }
+}
+
 // Works out the powers of the xs of four babies, from `slot` on.
-simd fn Workspace.make_powers(edit self, edit ring: Ring, slot: Size) {
+simd fn Evaluator.make_powers(edit self, block: Block, grid: Grid, slot: Size) {
   for way in 0..4 {
-    for at, limb in @grid.baby_x(slot + way) { @x[at][way] = limb }
+    for at, limb in grid.baby_x(slot + way) { @x[at][way] = limb }
   }
 
-  terms = @shape.terms()
+  terms = block.shape.terms()
   for power in 0..terms {
     match power {
-      0 => @result.copy_from(@one)
+      0 => @result.copy_from(block.one)
       1 => @result.copy_from(@x)
       else => {
-        ring.multiply(edit @spare, @result, @x)
+        @ring.multiply(edit @spare, @result, @x)
         swap(edit @result, edit @spare)
       }
     }
 
-    @basis.split(@result, :left, (prime, way, remainder) => {
+    block.basis.split(edit @scratch, @result, :left, (prime, way, remainder) => {
       @powers[prime * terms + power][way] = remainder
     })
   }
 }
 
 // Works out each polynomial's value at each of the four babies.
-simd fn Workspace.evaluate(edit self) {
-  (groups, terms, prime_count) = (@shape.groups, @shape.terms(), @basis.primes.size)
-  for at, prime in @basis.primes {
+simd fn Evaluator.evaluate(edit self, block: Block) {
+  (groups, terms, prime_count) = (block.shape.groups, block.shape.terms(), block.basis.primes.size)
+  for at, prime in block.basis.primes {
     powers = @powers.chunk(at, terms)
     for group in 0..groups {
-      coefficients = @coefficients.chunk(at * groups + group, terms)
+      coefficients = block.coefficients.chunk(at * groups + group, terms)
       var sums = copy zero_tile
       for power in 0..terms {
         for k in 0..4 {
