@@ -25,11 +25,17 @@ pub type Outcome =
   | everything  // The curve caught all of the number's primes at once, which doesn't split it.
   | factor(Nat, Stage)
 
-// Returns what each seed's curve finds in an odd number.
-pub fn try_curves(n: Nat, seeds: [Seed; batch_size], bounds: Bounds) -> List<Outcome> {
+// Returns what each seed's curve finds in an odd number, and the part of the number that's made of
+// the primes that any of them might catch.
+pub fn screen_and_try(n: Nat, seeds: [Seed; batch_size], bounds: Bounds) -> (List<Outcome>, Nat) {
   Bounds { b1, b2 } = bounds
   part = if screening.is_worthwhile(n, b1, b2) { screening.suspects(n, seeds, b1, b2) } else { n }
-  try_curves_on(part, n, seeds, bounds)
+  (try_curves_on(part, n, seeds, bounds), part)
+}
+
+// Returns the same outcomes from the stages alone.
+pub fn try_curves(n: Nat, seeds: [Seed; batch_size], bounds: Bounds) -> List<Outcome> {
+  try_curves_on(n, n, seeds, bounds)
 }
 
 // Runs the stages modulo a divisor of `n`, which has to hold all of `n` that they would catch.

@@ -6,7 +6,7 @@ import ./pieces { Piece, product }
 import ./plans { Level, Plan }
 import ./pocklington
 import ./primality { Label }
-import ./search { Event }
+import ./search { Event, Position }
 import ./sieve
 
 const trial_bits = 16
@@ -24,7 +24,7 @@ pub fn factor(n: Nat, plan: Plan, notify: fn(Event)) -> List<Piece> {
 
   var found = List<Piece>()
   rest = remove_small_primes(n, edit found)
-  split(rest, 1, plan, 0, notify, edit found)
+  split(rest, 1, plan, Position {}, notify, edit found)
   found
 }
 
@@ -47,12 +47,12 @@ fn remove_small_primes(n: Nat, edit found: List<Piece>) -> Nat {
 }
 
 // Adds the pieces of `n` to the power `exponent`, where `n` has been through trial division.
-// The plan's curves before number `start` have already failed on a multiple of it.
+// `start` is where the search of a multiple of it left off.
 fn split(
   n: Nat,
   exponent: Size,
   plan: Plan,
-  start: Size,
+  start: Position,
   notify: fn(Event),
   edit found: List<Piece>,
 ) {
@@ -68,13 +68,13 @@ fn split(
     return
   }
 
-  if label == :composite and search.first_find(n, plan, start, notify) is some((find, curve)) {
+  if label == :composite and search.first_find(n, plan, start, notify) is some((find, next)) {
     (times, rest) = naturals.divide_out(n, find.factor)
     proof power_of_product(find.factor.value().power(times), rest.value(), exponent)
 
     // The same curve gets another turn, since it may have caught more than one prime.
-    split(find.factor, times * exponent, plan, curve, notify, edit found)
-    split(rest, exponent, plan, curve, notify, edit found)
+    split(find.factor, times * exponent, plan, next, notify, edit found)
+    split(rest, exponent, plan, next, notify, edit found)
     return
   }
 

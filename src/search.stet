@@ -3,6 +3,7 @@ import big { Nat }
 import parallel
 import ./attempts { Bounds, Outcome, Stage, batch_size }
 import ./curves { Seed }
+import ./naturals { one }
 import ./plans { Level, Plan }
 
 // The curve with this seed and these bounds finds `factor` in `number`.
@@ -12,45 +13,57 @@ pub type Event =
   | trying(Nat, Level)  // These curves are about to be tried on this number.
   | found(Find)
 
-// Returns the first find from curve number `start` on, along with its curve's number.
-pub fn first_find(n: Nat, plan: Plan, start: Size, notify: fn(Event)) -> (Find, Size)? {
-  var next = start, level_end: Size = 0
+// Where a search of a number left off, so that its divisors can go on from there. The curves before
+// `curve` have failed, and those from there up to `screened` catch no prime outside of `suspects`.
+pub data Position { curve: Size = 0, screened: Size = 0, suspects: Nat = one }
+
+// Returns the first find from `start` on, along with its position.
+pub fn first_find(n: Nat, plan: Plan, start: Position, notify: fn(Event)) -> (Find, Position)? {
+  var next = start.curve, level_end: Size = 0
   for level in plan.levels {
     level_end += level.curve_count
-    if next < level_end {
-      notify(:trying(copy n, Level { ..level, curve_count: level_end - next }))
-    }
+    if next >= level_end { continue }
+
+    notify(:trying(copy n, Level { ..level, curve_count: level_end - next }))
+    if next < start.screened and n.gcd(start.suspects) == one { next = start.screened }
 
     while next < level_end {
       count = min(level_end - next, plan.batches_at_once * batch_size)
-      for outcome in try_round(n, plan, next, count, level.bounds) {
-        if find_from(outcome, n, plan.seed_of(next), level.bounds) is some(find) {
+      (outcomes, suspects) = try_round(n, plan, next, count, level.bounds)
+      for at, outcome in outcomes {
+        if find_from(outcome, n, plan.seed_of(next + at), level.bounds) is some(find) {
           notify(:found(find))
-          return (find, next)
+          return (find, Position { curve: next + at, screened: next + count, suspects })
         }
-
-        next += 1
       }
+
+      next += count
     }
   }
 
   none
 }
 
-// Returns the outcomes of `count` curves in a row, in order.
-fn try_round(n: Nat, plan: Plan, first: Size, count: Size, bounds: Bounds) -> List<Outcome> {
+// Returns the outcomes of `count` curves in a row, in order, and a multiple of each prime that they
+// might catch.
+fn try_round(n: Nat, plan: Plan, first: Size, count: Size, bounds: Bounds) -> (List<Outcome>, Nat) {
   batches = parallel.filled_by(count.ceil_div(batch_size), batch => {
     var seeds: [Seed; batch_size] = [plan.first_seed; batch_size]
     for lane in 0..batch_size {
       seeds[lane] = plan.seed_of(first + batch * batch_size + lane)
     }
 
-    attempts.try_curves(n, seeds, bounds)
+    attempts.screen_and_try(n, seeds, bounds)
   })
 
-  var outcomes = batches.flatten()
+  var outcomes = List<Outcome>(), suspects = copy one
+  for (batch_outcomes, part) in take batches {
+    outcomes.append(batch_outcomes)
+    suspects = naturals.remainder(suspects.mul(part), n)
+  }
+
   outcomes.truncate(count)
-  outcomes
+  (outcomes, suspects)
 }
 
 // If a curve caught every prime at once, this halves its bounds until it misses some of them.
@@ -63,7 +76,7 @@ fn find_from(outcome: Outcome, n: Nat, seed: Seed, bounds: Bounds) -> Find? {
       if bounds.b2 == 1 { return none }
 
       halved = Bounds { b1: bounds.b1.ceil_div(2), b2: bounds.b2.ceil_div(2) }
-      find_from(attempts.try_curves_on(n, n, [seed; batch_size], halved)[0], n, seed, halved)
+      find_from(attempts.try_curves(n, [seed; batch_size], halved)[0], n, seed, halved)
     }
   }
 }

@@ -13,13 +13,18 @@ fn rising_plan(first_seed: Seed, batches_at_once: Size) -> Plan {
   }
 }
 
+// Returns the first find from this curve on, and its curve's number.
+fn find_from_curve(n: Nat, plan: Plan, curve: Size) -> (Find, Size)? {
+  (find, position) = try first_find(n, plan, Position { curve }, _ => {})
+  (find, position.curve)
+}
+
 test "a find doesn't depend on the number of cores, and can be repeated" (seed: Seed, cores: u8) {
   n = nat(10_000_019 * 100_000_007)
-  (find, curve) =
-    first_find(n, rising_plan(seed, 1), 0, _ => {}) else panic("216 curves are plenty")
+  (find, curve) = find_from_curve(n, rising_plan(seed, 1), 0) else panic("216 curves are plenty")
   expect find.factor == nat(10_000_019) or find.factor == nat(100_000_007)
-  expect first_find(n, rising_plan(seed, 2 + cores % 3), 0, _ => {}) == (find, curve)
-  expect first_find(n, rising_plan(seed, 1), curve, _ => {}) == (find, curve)
+  expect find_from_curve(n, rising_plan(seed, 2 + cores % 3), 0) == (find, curve)
+  expect find_from_curve(n, rising_plan(seed, 1), curve) == (find, curve)
 
   again = Plan {
     levels: [Level { bounds: find.bounds, curve_count: 1 }],
@@ -27,7 +32,7 @@ test "a find doesn't depend on the number of cores, and can be repeated" (seed: 
     batches_at_once: 1,
   }
 
-  expect first_find(n, again, 0, _ => {}) == (find, 0)
+  expect find_from_curve(n, again, 0) == (find, 0)
 }
 
 test "the bounds rise as curves fail" {
@@ -39,23 +44,38 @@ test "the bounds rise as curves fail" {
   }
 
   var events = List<Event>()
-  expect first_find(n, plan, 13, event => events.push(event)) is none
+  expect first_find(n, plan, Position { curve: 13 }, event => events.push(event)) is none
   expect events == [:trying(n, level(20, 300, 3)), :trying(n, level(30, 400, 9))]
 }
 
 test "a curve past the end of the plan doesn't count, though it's in the last batch" {
   n = nat(10_000_019 * 100_000_007)
-  (_, curve) = first_find(n, rising_plan(6, 1), 0, _ => {}) else panic("216 curves are plenty")
+  (_, curve) = find_from_curve(n, rising_plan(6, 1), 0) else panic("216 curves are plenty")
   var plan = rising_plan(6, 1)
   plan.levels[2].curve_count = curve - 16
   expect curve % 8 != 0
-  expect first_find(n, plan, 0, _ => {}) is none
+  expect find_from_curve(n, plan, 0) is none
 }
 
 test "bounds that catch every prime are lowered, and the lower ones are recorded" {
   n = nat(65_537 * 65_539)
   plan = Plan { levels: [level(6000, 6000, 8)], first_seed: 6, batches_at_once: 1 }
-  (find, _) = first_find(n, plan, 0, _ => {}) else panic("it should have been split")
+  (find, _) = find_from_curve(n, plan, 0) else panic("it should have been split")
   expect find.bounds.b1 < 6000
   expect attempts.try_curves(n, [find.seed; 8], find.bounds)[0] == :factor(find.factor, find.stage)
+}
+
+// The second prime is either caught in the same round as the first, or not at all.
+test "skipping the curves that were screened doesn't change what a divisor gets" {
+  rest = nat(each(10_000_000_019, 2_305_843_009_213_693_951)).mul(helpers.mersenne(89))
+  plan = Plan { levels: [level(2_000, 2_000, 16)], first_seed: 6, batches_at_once: 1 }
+  (find, position) =
+    first_find(rest.mul(nat(1_000_003)), plan, Position {}, _ => {}) else panic("1,000,003 is easy")
+  expect find.factor == nat(1_000_003) and position.screened == 8
+
+  var skipping = List<Event>(), plain = List<Event>()
+  _ = first_find(rest, plan, position, event => skipping.push(event))
+  _ = first_find(rest, plan, Position { curve: position.curve }, event => plain.push(event))
+  expect skipping == plain
+  expect (plain.size == 1) == (rest.gcd(position.suspects) == one)
 }
