@@ -2,7 +2,8 @@
 //
 // A number that's coprime to a fixed stride D is g D + b or g D - b, for some b below D / 2. If it
 // takes Q to infinity, the giant point g D Q and the baby point b Q have the same x. A grid gives
-// all of the babies and a block of giants one denominator, so that their xs can just be subtracted.
+// the babies one denominator. A block of giants has that times a denominator of its own, so once
+// the babies are scaled by the block's, their xs can just be subtracted.
 import ./curves { Curves, Pair, Point }
 import ./residues { Residues, Ring }
 import ./rows { Row, zeros }
@@ -27,8 +28,7 @@ pub type Grid {
   limb_count: Size,
   baby_xs: List<Row>,
   giant_xs: List<Row>,
-  // This holds the points' zs until they've been used, and then each baby's x, over the denominator
-  // of the current block.
+  // This holds the points' zs until they've been used, and then the babies' scaled xs.
   shared: List<Row>,
   pub readonly step: Point,  // This is D Q, once the grid has started.
   pair: Pair,
@@ -61,7 +61,12 @@ pub fn Grid.new(ring: Ring, stride: Int, block_size: Size) -> Grid {
   }
 }
 
-pub inline fn Grid.baby_x(self, slot: Size) -> [Row] { @shared.chunk(slot, @limb_count) }
+pub inline fn Grid.baby_x(self, slot: Size) -> [Row] { @baby_xs.chunk(slot, @limb_count) }
+
+pub inline fn Grid.scaled_baby_x(self, slot: Size) -> [Row] { @shared.chunk(slot, @limb_count) }
+
+// Returns a limb of the current block's own denominator.
+pub inline fn Grid.block_denominator(self, at: Size) -> Row { @scaler.factor[at][0] }
 
 pub inline fn Grid.giant_x(self, at: Size) -> [Row] { @giant_xs.chunk(at, @limb_count) }
 
@@ -85,7 +90,6 @@ pub fn Grid.start(edit self, edit curves: Curves, point: Point, first: Int) {
   @pair.climb_to(edit curves, first, @step)
 }
 
-// Makes the next block of giants, and gives them and the babies one denominator.
 pub fn Grid.next_block(edit self, edit curves: Curves, count: Size) {
   for at in 0..count {
     store(@pair.low, at, edit @giant_xs, edit @shared)
@@ -94,9 +98,12 @@ pub fn Grid.next_block(edit self, edit curves: Curves, count: Size) {
 
   for at, row in @baby_denominator { @scaler.factor[at] = [row, row] }
   @scaler.share_denominator(edit curves.ring, edit @giant_xs[..count * @limb_count], @shared)
+}
 
+// Works out the babies' scaled xs, which last until the next block.
+pub fn Grid.scale_babies(edit self, edit ring: Ring) {
   @shared[..@baby_xs.size].copy_from(@baby_xs)
-  @scaler.scale_all(edit curves.ring, edit @shared[..@baby_xs.size])
+  @scaler.scale_all(edit ring, edit @shared[..@baby_xs.size])
 }
 
 simd fn store(point: Point, position: Size, edit xs: [Row], edit zs: [Row]) {

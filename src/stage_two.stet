@@ -81,6 +81,7 @@ fn Workspace.cover_primes(
   while first <= last {
     count = min(block_size, last + 1 - first)
     @grid.next_block(edit curves, count)
+    @grid.scale_babies(edit curves.ring)
     low = max(first * stride - stride / 2, b1 + 1)
     high = min((first + count) * stride - stride / 2 - 1, b2)
     primes.each_prime(low, high, prime => @cover_prime(edit curves.ring, prime, first))
@@ -99,6 +100,6 @@ simd fn Workspace.cover_prime(edit self, edit ring: Ring, prime: Int, first: Int
 
   @last_giants[slot] = g
   giant_x = @grid.giant_x(g - first)
-  baby_x = @grid.baby_x(slot)
+  baby_x = @grid.scaled_baby_x(slot)
   @gaps.include(edit ring, at => giant_x[at] - baby_x[at])
 }

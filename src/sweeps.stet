@@ -20,18 +20,16 @@ const max_degree = remainders.max_terms - 1
 // help.
 const babies_per_part = 60
 
-// The giants are taken in blocks, each of which makes `4 * groups` polynomials.
-type Shape { blocks: Size, groups: Size, degree: Size }
+// The giants are taken in passes, each of which makes `4 * groups` polynomials.
+type Shape { passes: Size, groups: Size, degree: Size }
 
 // A baby's powers cost about as much as its values when there are as many of each.
 fn Shape.new(giant_count: Size) -> Shape {
-  blocks = giant_count.ceil_div(max_polynomials * max_degree)
-  least_size = giant_count.ceil_div(blocks)
+  passes = giant_count.ceil_div(max_polynomials * max_degree)
+  least_size = giant_count.ceil_div(passes)
   groups = max(least_size.isqrt(), least_size.ceil_div(max_degree)).ceil_div(4)
-  Shape { blocks, groups, degree: least_size.ceil_div(4 * groups) }
+  Shape { passes, groups, degree: least_size.ceil_div(4 * groups) }
 }
-
-fn Shape.block_size(self) -> Size { 4 * @groups * @degree }
 
 fn Shape.terms(self) -> Size { @degree + 1 }
 
@@ -46,16 +44,21 @@ pub fn run(edit curves: Curves, point: Point, stride: Int, low: Size, high: Size
   first = max(grids.nearest_giant(low, stride), 1)
   last = max(grids.nearest_giant(high, stride), 1)
   shape = Shape(last + 1 - first)
-  var grid = Grid(curves.ring, stride, shape.block_size())
-  var block = Block(curves.ring, shape), gaps = Product.new<4>(curves.ring)
+  var grid = Grid(curves.ring, stride, 4 * shape.degree)
+  var polynomials = Polynomials(curves.ring, shape), gaps = Product.new<4>(curves.ring)
   grid.start(edit curves, point, first)
-  for _ in 0..shape.blocks {
-    block.make_next(edit curves, edit grid)
+  for _ in 0..shape.passes {
+    polynomials.make_next(edit curves, edit grid)
     ring = curves.ring
     parts = parallel.filled_by(grid.baby_count.ceil_div(babies_per_part), part => {
-      var evaluator = Evaluator(ring, block)
+      var evaluator = Evaluator(ring, polynomials)
       start = part * babies_per_part
-      evaluator.cover_babies(block, grid, start, min(start + babies_per_part, grid.baby_count))
+      evaluator.cover_babies(
+        polynomials,
+        grid,
+        start,
+        min(start + babies_per_part, grid.baby_count),
+      )
       evaluator.gaps.value
     })
 
@@ -65,58 +68,63 @@ pub fn run(edit curves: Curves, point: Point, stride: Int, low: Size, high: Size
   gaps.totals(curves.ring)
 }
 
-// The polynomials of a block of giants. Each Quad is for a group of four of them.
-type Block {
+// The polynomials of one pass. Each Quad is for a group of four of them.
+type Polynomials {
   shape: Shape,
   basis: Basis,
   coefficients: List<[Packed; 4]>,  // Remainders, by prime, then group, then power.
   // The rest is scratch space.
   polynomial: List<Quad>,           // Limbs, by term from the leading one down.
   one: Residues<4>,
-  root: Residues<4>,
+  factor: Residues<4>,
+  scale: Residues<4>,
   product: Residues<4>,
   scratch: Scratch,
 }
 
-fn Block.new(ring: Ring, shape: Shape) -> Block {
+fn Polynomials.new(ring: Ring, shape: Shape) -> Polynomials {
   basis = Basis(ring)
   coefficient_count = basis.primes.size * shape.groups * shape.terms()
-  Block {
+  Polynomials {
     shape,
     basis,
     coefficients: List.filled(coefficient_count, [[F32(0); lanes]; 4]),
     polynomial: List.filled(shape.terms() * ring.limb_count(), [zeros; 4]),
     one: ring.ones<4>(),
-    root: ring.zeros<4>(),
+    factor: ring.zeros<4>(),
+    scale: ring.zeros<4>(),
     product: ring.zeros<4>(),
     scratch: Scratch(ring),
   }
 }
 
-fn Block.make_next(edit self, edit curves: Curves, edit grid: Grid) {
+fn Polynomials.make_next(edit self, edit curves: Curves, edit grid: Grid) {
   claim never allocates
 
-  grid.next_block(edit curves, @shape.block_size())
   for group in 0..@shape.groups {
-    @multiply_out(edit curves.ring, grid, group)
-    @store_coefficients(group)
+    grid.next_block(edit curves, 4 * @shape.degree)
+    @multiply_out(edit curves.ring, grid)
+    @store_coefficients(edit curves.ring, grid, group)
   }
 }
 
-// Makes a group's polynomials, a root at a time.
-simd fn Block.multiply_out(edit self, edit ring: Ring, grid: Grid, group: Size) {
+// Makes four polynomials from the grid's block, a root at a time.
+simd fn Polynomials.multiply_out(edit self, edit ring: Ring, grid: Grid) {
   size = @one.size
   @polynomial.fill([zeros; 4])
   @polynomial[..size].copy_from(@one)
   for degree in 0..@shape.degree {
     for way in 0..4 {
-      for at, limb in grid.giant_x(4 * (group * @shape.degree + degree) + way) {
-        @root[at][way] = limb
-      }
+      for at, limb in grid.giant_x(4 * degree + way) { @factor[at][way] = limb }
     }
 
     for term in reverse 0..=degree {
-      ring.multiply(edit @product, @polynomial.chunk(term, size), @root)
+      if term == 0 {
+        @product.copy_from(@factor)
+      } else {
+        ring.multiply(edit @product, @polynomial.chunk(term, size), @factor)
+      }
+
       edit next = @polynomial.chunk(term + 1, size)
       for at, limb in @product {
         for way in 0..4 { next[at][way] = next[at][way] - limb[way] }
@@ -127,17 +135,24 @@ simd fn Block.multiply_out(edit self, edit ring: Ring, grid: Grid, group: Size) 
   }
 }
 
-simd fn Block.store_coefficients(edit self, group: Size) {
+// Scaling each power of x by the block's denominator saves scaling the babies.
+simd fn Polynomials.store_coefficients(edit self, edit ring: Ring, grid: Grid, group: Size) {
+  for at in 0..@factor.size { @factor[at] = [grid.block_denominator(at); 4] }
+  @scale.copy_from(@one)
+
   (groups, terms) = (@shape.groups, @shape.terms())
   for power in 0..terms {
-    coefficient = @polynomial.chunk(terms - 1 - power, @one.size)
-    @basis.split(edit @scratch, coefficient, :right, (prime, way, remainder) => {
+    ring.multiply(edit @product, @polynomial.chunk(terms - 1 - power, @one.size), @scale)
+    @basis.split(edit @scratch, @product, :right, (prime, way, remainder) => {
       @coefficients[(prime * groups + group) * terms + power][way] = packed(remainder)
     })
+
+    ring.multiply(edit @product, @scale, @factor)
+    swap(edit @scale, edit @product)
   }
 }
 
-// Multiplies together a block's values at some babies. Each Quad is for four babies.
+// Multiplies together the polynomials' values at some babies. Each Quad is for four babies.
 type Evaluator {
   ring: Ring,
   gaps: Product<4>,
@@ -150,13 +165,13 @@ type Evaluator {
   scratch: Scratch,
 }
 
-fn Evaluator.new(ring: Ring, block: Block) -> Evaluator {
-  prime_count = block.basis.primes.size
+fn Evaluator.new(ring: Ring, polynomials: Polynomials) -> Evaluator {
+  prime_count = polynomials.basis.primes.size
   Evaluator {
     ring,
     gaps: Product.new<4>(ring),
-    powers: List.filled(prime_count * block.shape.terms(), [zeros; 4]),
-    values: List.filled(4 * block.shape.groups * prime_count, [zeros; 4]),
+    powers: List.filled(prime_count * polynomials.shape.terms(), [zeros; 4]),
+    values: List.filled(4 * polynomials.shape.groups * prime_count, [zeros; 4]),
     x: ring.zeros<4>(),
     result: ring.zeros<4>(),
     spare: ring.zeros<4>(),
@@ -164,29 +179,29 @@ fn Evaluator.new(ring: Ring, block: Block) -> Evaluator {
   }
 }
 
-fn Evaluator.cover_babies(edit self, block: Block, grid: Grid, start: Size, end: Size) {
+fn Evaluator.cover_babies(edit self, polynomials: Polynomials, grid: Grid, start: Size, end: Size) {
   claim never allocates
 
   for slot in start..end by 4 {
-    @make_powers(block, grid, slot)
-    @evaluate(block)
-    for values in @values.chunks(block.basis.primes.size) {
-      block.basis.join(edit @scratch, edit @result, values)
+    @make_powers(polynomials, grid, slot)
+    @evaluate(polynomials)
+    for values in @values.chunks(polynomials.basis.primes.size) {
+      polynomials.basis.join(edit @scratch, edit @result, values)
       @gaps.multiply_by(edit @ring, @result)
     }
   }
 }
 
 // Works out the powers of the xs of four babies, from `slot` on.
-simd fn Evaluator.make_powers(edit self, block: Block, grid: Grid, slot: Size) {
+simd fn Evaluator.make_powers(edit self, polynomials: Polynomials, grid: Grid, slot: Size) {
   for way in 0..4 {
     for at, limb in grid.baby_x(slot + way) { @x[at][way] = limb }
   }
 
-  terms = block.shape.terms()
+  terms = polynomials.shape.terms()
   for power in 0..terms {
     match power {
-      0 => @result.copy_from(block.one)
+      0 => @result.copy_from(polynomials.one)
       1 => @result.copy_from(@x)
       else => {
         @ring.multiply(edit @spare, @result, @x)
@@ -194,19 +209,20 @@ simd fn Evaluator.make_powers(edit self, block: Block, grid: Grid, slot: Size) {
       }
     }
 
-    block.basis.split(edit @scratch, @result, :left, (prime, way, remainder) => {
+    polynomials.basis.split(edit @scratch, @result, :left, (prime, way, remainder) => {
       @powers[prime * terms + power][way] = remainder
     })
   }
 }
 
 // Works out each polynomial's value at each of the four babies.
-simd fn Evaluator.evaluate(edit self, block: Block) {
-  (groups, terms, prime_count) = (block.shape.groups, block.shape.terms(), block.basis.primes.size)
-  for at, prime in block.basis.primes {
+simd fn Evaluator.evaluate(edit self, polynomials: Polynomials) {
+  (groups, terms, prime_count) =
+    (polynomials.shape.groups, polynomials.shape.terms(), polynomials.basis.primes.size)
+  for at, prime in polynomials.basis.primes {
     powers = @powers.chunk(at, terms)
     for group in 0..groups {
-      coefficients = block.coefficients.chunk(at * groups + group, terms)
+      coefficients = polynomials.coefficients.chunk(at * groups + group, terms)
       var sums = copy zero_tile
       for power in 0..terms {
         for k in 0..4 {
