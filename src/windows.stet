@@ -8,7 +8,7 @@ import ./rows { Row, zeros }
 
 // A longer number shares its table among more bits, but takes longer to multiply up.
 const max_words = 2048
-const widths = [2, 3, 4, 5, 6, 7, 8, 9, 10]
+const widths = [2, 3, 4, 5, 6, 7, 8, 9]
 
 pub type Multiplier {
   width: Size,
