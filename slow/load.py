@@ -53,7 +53,8 @@ options = parser.parse_args()
 totals = [0] * len(options.programs)
 for name, runs in LOAD.items():
     if options.only in name:
-        outputs, times = zip(*(measure(program, options.seed, runs) for program in options.programs))
+        results = [measure(program, options.seed, runs) for program in options.programs]
+        outputs, times = zip(*results)
         assert all(output == outputs[0] for output in outputs), f"they differ on {name}"
         totals = [total + seconds for total, seconds in zip(totals, times)]
         print(f"{name:12}", *(f"{seconds:8.2f} s" for seconds in times), flush=True)

@@ -97,8 +97,9 @@ pub simd fn Ring.square<ways>(edit self, edit square: [[Row; ways]], a: [[Row; w
 }
 
 // A square's own pairs are already one product each, so its diagonal only has the terms of q m.
-// `a` and `b` give an operand's limb at a position and way.
-// `q` ends up holding the result, each limb of which replaces one that's no longer needed.
+//
+// `a` and `b` give an operand's limb at a position and way. `q` ends up holding the result, each
+// limb of which replaces one that's no longer needed.
 inline fn Ring.reduce_product<ways, width>(
   edit self,
   edit q: [[Row; width]],
@@ -212,6 +213,7 @@ inline fn Column.add_pair(
   if is_square {
     @add_product(way, a(i, way), scratch[j].doubled[way])
   } else {
+    // With both differences the same way round, neighbors can share one.
     @add_product(way, -(a(j, way) - a(i, way)), b(j, way) - b(i, way))
   }
 }

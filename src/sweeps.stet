@@ -17,7 +17,7 @@ const max_polynomials = 36
 const max_degree = remainders.max_terms - 1
 
 // The babies are taken this many at a time, so that a core that has finished its own curves can
-// help.
+// help. It has to be a multiple of 4.
 const babies_per_part = 60
 
 // The giants are taken in passes, each of which makes `4 * groups` polynomials.
@@ -53,12 +53,8 @@ pub fn run(edit curves: Curves, point: Point, stride: Int, low: Size, high: Size
     parts = parallel.filled_by(grid.baby_count.ceil_div(babies_per_part), part => {
       var evaluator = Evaluator(ring, polynomials)
       start = part * babies_per_part
-      evaluator.cover_babies(
-        polynomials,
-        grid,
-        start,
-        min(start + babies_per_part, grid.baby_count),
-      )
+      end = min(start + babies_per_part, grid.baby_count)
+      evaluator.cover_babies(polynomials, grid, start, end)
       evaluator.gaps.value
     })
 

@@ -34,11 +34,36 @@ def rising_bounds(rng):
     return ["--seed", random_seed(rng), "--digits", 20, rng.randrange(10 ** rng.randrange(20, 130))]
 
 
+def low_bounds(rng):
+    return fixed_bounds(rng, (1, 300), (6, 10), HARD)
+
+
+def high_bounds(rng):
+    return fixed_bounds(rng, (3_000, 15_000), (10, 19), HARD)
+
+
+def small_primes(rng):
+    return fixed_bounds(rng, (3_000, 9_000), (6, 13), 1)
+
+
+# Stage 1's multiplier is too long to hold at once, and a sweep takes several passes.
+def very_high_bounds(rng):
+    n = random_prime(rng, 19) * random_prime(rng, 21) * (2**127 - 1)
+    return ["--seed", random_seed(rng), "--b1", 120_000, "--curves", 32, n]
+
+
+def long_number(rng):
+    n = random_prime(rng, 12) * random_prime(rng, 14) * (2 ** rng.choice([521, 1279, 2281]) - 1)
+    return ["--seed", random_seed(rng), "--b1", 2_000, "--curves", 16, n]
+
+
 CASES = [
-    ("low bounds", 150, lambda rng: fixed_bounds(rng, (1, 300), (6, 10), HARD), "f56a77a96457300c"),
-    ("high bounds", 25, lambda rng: fixed_bounds(rng, (3_000, 15_000), (10, 19), HARD), "57ba0f8344688b18"),
-    ("nothing but small primes", 25, lambda rng: fixed_bounds(rng, (3_000, 9_000), (6, 13), 1), "f2d6ffcbee592e24"),
+    ("low bounds", 150, low_bounds, "f56a77a96457300c"),
+    ("high bounds", 25, high_bounds, "57ba0f8344688b18"),
+    ("nothing but small primes", 25, small_primes, "f2d6ffcbee592e24"),
     ("rising bounds", 25, rising_bounds, "c8110bd41b0cf298"),
+    ("very high bounds", 3, very_high_bounds, "c0effa3457d010b0"),
+    ("long numbers", 6, long_number, "0bfb66ef7c411dfb"),
 ]
 
 for name, count, arguments_from, expected in CASES:
