@@ -3,6 +3,7 @@ import ./helpers { mersenne }
 import ./naturals { nat, small_remainder }
 import ./stage_one
 import ./stage_two
+import ./textbook
 
 // Checks that each prime that a curve's stages catch is among its suspects. Returns how many times
 // a prime wasn't a suspect.
@@ -45,6 +46,27 @@ test "the same with each small stride, where some primes are cleared" {
   b2 = each(40, 8_000, 70_000)
   primes = sieve.primes_between(300 * b2, 300 * b2 + 500).first_items(6).list()
   expect check_covered(primes, seeds_from(each(6, 1 << 40)), 6, b2) > 0
+}
+
+// The stages catch few of these orders, so comparing with them would seldom show one that's missed.
+test "each order that divides twice a number up to B2 + D is a suspect" {
+  (prime, b2) = each((1_009, 40), (5_003, 400), (100_003, 8_000))
+  reach = b2 + grids.stride_for(b2)
+  n = nat(prime).mul(mersenne(61))
+  var covered = 0
+  for first in 6..70 by lanes {
+    for lane, multiple in suspects_by_lane(n, seeds_from(first), 1, b2) {
+      model = textbook.curve(first + lane, prime) else continue
+      var order = 1
+      for factor in model.order_primes() { order *= factor }
+      if order / order.gcd(2) > reach { continue }
+
+      covered += 1
+      expect small_remainder(multiple, prime) == 0
+    }
+  }
+
+  expect covered > 0
 }
 
 // Modulo the prime, these seeds are 0, 5, -1, 5/3, -3, -5, 1 and 3.
