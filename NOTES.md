@@ -14,6 +14,7 @@
 4. A curve doesn't miss a factor that its bounds cover: every prime power up to B1, and one further
    prime up to B2.
 5. The inner loop doesn't allocate.
+6. Screening only saves time. It never changes what a curve finds.
 
 ## Other rules
 - The number is at least 2, and is written in decimal digits alone. It can have any length.

@@ -30,10 +30,14 @@ divides the input several times is written as `7^3`, and one that's `composite` 
 | composite | It failed a test that every prime passes |
 
 ## Speed
-Each core runs eight curves at once in vector registers. On four cores with AVX-512, a 20-digit
-factor of a 100-digit number typically took 0.2 s. Giving up on such a number took 4 s with the
-default effort, and 48 s with `--digits 30`. With AVX2 alone it's about 1.6 times slower. The time
-grows with the square of the number's length.
+Each core runs eight curves at once in vector registers. A batch of curves is first screened by
+faster methods, for the primes that it might catch. There are nearly always none. If there are any,
+the two stages are run modulo just those primes, and they decide what's found.
+
+On four cores with AVX-512, a 20-digit factor of a 100-digit number took 0.15 s on average. Giving
+up on such a number took 1.2 s and 12 MB with the default effort, and 12 s with `--digits 30`. With
+AVX2 alone it's about four times slower. The time grows with the square of the number's length.
+Numbers of over about 2,400 digits aren't screened. `slow/load.py` times an evening's mix of numbers.
 
 ## What's proved and what's tested
 Proved:
@@ -41,12 +45,17 @@ Proved:
   holds whatever the curves compute. Reading the number and printing the pieces are only tested.
 - The loops of both stages never allocate. Each batch of curves allocates to set up a stage, and to
   take the common divisors after it.
+- Nor do screening's loops, which multiply the point, make the polynomials and evaluate them. It
+  allocates to set each of those up, which for the last is once for every 60 points.
 
 Only tested:
 - The labels, against division, known pseudoprimes and Python. "Proven prime" relies on published
   theorems and on this tested code.
 - That a recorded seed and bounds find the same factor again, and that the number of cores doesn't
   change the output.
+- That screening passes on every prime that the stages would catch, against the stages and against
+  orders of points.
+- That the program finds just what its first version did, lucky finds included.
 - That a curve finds each factor that its bounds cover, against orders of points that are worked out
   separately.
 - The modular arithmetic, against the library's big integers, including that its floats stay exact.
