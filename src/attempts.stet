@@ -2,6 +2,7 @@
 // bounds, and on nothing else, which is why a recorded seed and bounds find the same factor again.
 import big { Nat }
 import ./curves { Seed }
+import ./divisors { is_proper_divisor }
 import ./naturals { one }
 import ./rows
 import ./screening
@@ -25,9 +26,17 @@ pub type Outcome =
   | everything  // The curve caught all of the number's primes at once, which doesn't split it.
   | factor(Nat, Stage)
 
+// A factor really does split the number.
+pub spec fn is_sound(outcome: Outcome, n: Nat) -> Bool {
+  opaque
+  if outcome is :factor(factor, _) { is_proper_divisor(factor.value(), n.value()) } else { true }
+}
+
 // Returns what each seed's curve finds in an odd number, and the part of the number that's made of
 // the primes that any of them might catch.
 pub fn screen_and_try(n: Nat, seeds: [Seed; batch_size], bounds: Bounds) -> (List<Outcome>, Nat) {
+  claim every outcome in result.0 { is_sound(outcome, n) }
+
   Bounds { b1, b2 } = bounds
   part = if screening.is_worthwhile(n, b1, b2) { screening.suspects(n, seeds, b1, b2) } else { n }
   (try_curves_on(part, n, seeds, bounds), part)
@@ -35,6 +44,8 @@ pub fn screen_and_try(n: Nat, seeds: [Seed; batch_size], bounds: Bounds) -> (Lis
 
 // Returns the same outcomes from the stages alone.
 pub fn try_curves(n: Nat, seeds: [Seed; batch_size], bounds: Bounds) -> List<Outcome> {
+  claim every outcome in result { is_sound(outcome, n) }
+
   try_curves_on(n, n, seeds, bounds)
 }
 
@@ -45,6 +56,8 @@ pub fn try_curves_on(
   seeds: [Seed; batch_size],
   bounds: Bounds,
 ) -> List<Outcome> {
+  claim every outcome in result { is_sound(outcome, n) }
+
   if part == one { return List<Outcome>.filled(batch_size, :nothing) }
 
   var (batch, point) = curves.from_seeds(part, seeds)
@@ -59,8 +72,20 @@ pub fn try_curves_on(
   outcomes
 }
 
-// The value that a stage ends with is a multiple of each prime that it caught, and so is `divisor`.
-fn outcome_of(n: Nat, divisor: Nat, stage: Stage) -> Outcome {
+// The value that a stage ends with is a multiple of each prime that it caught, and so is `caught`.
+// That already divides `n`, so the proved gcd takes just one step.
+fn outcome_of(n: Nat, caught: Nat, stage: Stage) -> Outcome {
+  require not n.is_zero()
+  claim is_sound(result, n)
+
+  divisor = naturals.proved_gcd(n, caught)
+  proof {
+    divisors.gcd_divides(n.value(), caught.value())
+    divisor.equals_by_value(one)
+    divisor.equals_by_value(n)
+    prove one.value() == 1
+  }
+
   if divisor == one { return :nothing }
   if divisor == n { :everything } else { :factor(divisor, stage) }
 }

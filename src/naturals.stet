@@ -1,5 +1,6 @@
 // Arithmetic on natural numbers of any size, beyond what the library has. All of it allocates.
 import big { Nat }
+import ./divisors
 
 pub const one: Nat = Nat.from_u64(1)
 
@@ -92,6 +93,21 @@ pub fn divide_out(n: Nat, divisor: Nat) -> (Size, Nat) {
     if not division.remainder.is_zero() { return (times, rest) }
     (times, rest) = (times + 1, division.quotient)
   }
+}
+
+// The library's gcd is several times as fast, but isn't proved.
+pub fn proved_gcd(a: Nat, b: Nat) -> Nat {
+  claim result.value() == divisors.gcd(a.value(), b.value())
+
+  var x = copy a, y = copy b
+  while not y.is_zero() {
+    invariant divisors.gcd(x.value(), y.value()) == divisors.gcd(a.value(), b.value())
+
+    left = remainder(x, y)
+    (x, y) = (y, left)
+  }
+
+  x
 }
 
 // Returns the largest divisor of `n` whose primes all divide `multiple`.

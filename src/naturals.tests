@@ -17,3 +17,9 @@ test "a run of bits agrees with a shift" (limbs: List<u64>, start: u8, width: u8
   n = Nat.from_limbs(limbs)
   expect nat(bits_at(limbs, start, width % 63)) == n.shr(start).low_bits(width % 63)
 }
+
+test "the two gcds agree" (common: List<u64>, left: List<u64>, right: List<u64>) {
+  a = Nat.from_limbs(left).mul(Nat.from_limbs(common.first_items(3)))
+  b = Nat.from_limbs(right).mul(Nat.from_limbs(common.first_items(3)))
+  expect proved_gcd(a, b) == a.gcd(b)
+}

@@ -3,11 +3,19 @@ import big { Nat }
 import parallel
 import ./attempts { Bounds, Outcome, Stage, batch_size }
 import ./curves { Seed }
+import ./divisors { is_proper_divisor }
 import ./naturals { one }
 import ./plans { Level, Plan }
 
 // The curve with this seed and these bounds finds `factor` in `number`.
-pub data Find { number: Nat, factor: Nat, seed: Seed, bounds: Bounds, stage: Stage }
+pub type Find {
+  pub readonly number: Nat,
+  pub readonly factor: Nat,
+  pub readonly seed: Seed,
+  pub readonly bounds: Bounds,
+  pub readonly stage: Stage,
+}
+  claim is_proper_divisor(@factor.value(), @number.value())
 
 pub type Event =
   | trying(Nat, Level)  // These curves are about to be tried on this number.
@@ -47,17 +55,20 @@ pub fn first_find(n: Nat, plan: Plan, start: Position, notify: fn(Event)) -> (Fi
 // Returns the outcomes of `count` curves in a row, in order, and a multiple of each prime that they
 // might catch.
 fn try_round(n: Nat, plan: Plan, first: Size, count: Size, bounds: Bounds) -> (List<Outcome>, Nat) {
-  batches = parallel.filled_by(count.ceil_div(batch_size), batch => {
-    var seeds: [Seed; batch_size] = [plan.first_seed; batch_size]
-    for lane in 0..batch_size {
-      seeds[lane] = plan.seed_of(first + batch * batch_size + lane)
-    }
+  claim every outcome in result.0 { attempts.is_sound(outcome, n) }
 
-    attempts.screen_and_try(n, seeds, bounds)
+  batches = parallel.filled_by(count.ceil_div(batch_size), batch => {
+    attempts.screen_and_try(n, seeds_from(plan, first + batch * batch_size), bounds)
   })
+
+  prove every (batch, _) in batches {
+    every outcome in batch { attempts.is_sound(outcome, n) }
+  }
 
   var outcomes = List<Outcome>(), suspects = copy one
   for (batch_outcomes, part) in take batches {
+    invariant every outcome in outcomes { attempts.is_sound(outcome, n) }
+
     outcomes.append(batch_outcomes)
     suspects = naturals.remainder(suspects.mul(part), n)
   }
@@ -66,9 +77,17 @@ fn try_round(n: Nat, plan: Plan, first: Size, count: Size, bounds: Bounds) -> (L
   (outcomes, suspects)
 }
 
+fn seeds_from(plan: Plan, first: Size) -> [Seed; batch_size] {
+  var seeds: [Seed; batch_size] = [plan.first_seed; batch_size]
+  for lane in 0..batch_size { seeds[lane] = plan.seed_of(first + lane) }
+  seeds
+}
+
 // If a curve caught every prime at once, this halves its bounds until it misses some of them.
 // Otherwise a number whose primes are all small for the bounds would never be split.
 fn find_from(outcome: Outcome, n: Nat, seed: Seed, bounds: Bounds) -> Find? {
+  proved require attempts.is_sound(outcome, n)
+
   match outcome {
     :nothing => none
     :factor(factor, stage) => Find { number: copy n, factor, seed, bounds, stage }
