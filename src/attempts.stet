@@ -2,7 +2,7 @@
 // bounds, and on nothing else, which is why a recorded seed and bounds find the same factor again.
 import big { Nat }
 import ./curves { Seed }
-import ./divisors { is_proper_divisor }
+import ./divisors { divides, gcd, is_proper_divisor }
 import ./naturals { one }
 import ./rows
 import ./screening
@@ -32,9 +32,55 @@ pub spec fn is_sound(outcome: Outcome, n: Nat) -> Bool {
   if outcome is :factor(factor, _) { is_proper_divisor(factor.value(), n.value()) } else { true }
 }
 
+// What a curve finds by itself, with no screening. To a proof it's none if that never returns.
+pub spec fn plain_outcome(n: Nat, seed: Seed, bounds: Bounds) -> Outcome? {
+  opaque
+  outcome_if_any(n, seed, bounds)
+}
+
+fn outcome_if_any(n: Nat, seed: Seed, bounds: Bounds) -> Outcome? { try_alone(n, seed, bounds) }
+
+// A curve finds nothing in any divisor of `n` that's coprime to `suspects`.
+pub spec fn catches_only(suspects: Nat, n: Nat, seed: Seed, bounds: Bounds) -> Bool {
+  opaque
+  every part: Nat {
+    if divides(part.value(), n.value()) and gcd(part.value(), suspects.value()) == 1 {
+      plain_outcome(part, seed, bounds) == some(:nothing)
+    }
+  }
+}
+
+// This is all that the search's claims assume about curves, and it's only tested. In a screened
+// batch, each curve finds what it does by itself, and catches nothing but the batch's suspects.
+pub spec fn batches_are_faithful() -> Bool {
+  opaque
+  every n: Nat {
+    every seeds: [Seed; batch_size] {
+      every bounds: Bounds {
+        if screen_and_try(n, seeds, bounds) returns batch {
+          every lane in 0..batch_size {
+            is_faithful(batch.0.get(lane), batch.1, n, seeds[lane], bounds)
+          }
+        }
+      }
+    }
+  }
+}
+
+pub spec fn is_faithful(
+  outcome: Outcome?,
+  suspects: Nat,
+  n: Nat,
+  seed: Seed,
+  bounds: Bounds,
+) -> Bool {
+  plain_outcome(n, seed, bounds) == outcome and catches_only(suspects, n, seed, bounds)
+}
+
 // Returns what each seed's curve finds in an odd number, and the part of the number that's made of
 // the primes that any of them might catch.
 pub fn screen_and_try(n: Nat, seeds: [Seed; batch_size], bounds: Bounds) -> (List<Outcome>, Nat) {
+  claim result.0.size == batch_size
   claim every outcome in result.0 { is_sound(outcome, n) }
 
   Bounds { b1, b2 } = bounds
@@ -49,6 +95,12 @@ pub fn try_curves(n: Nat, seeds: [Seed; batch_size], bounds: Bounds) -> List<Out
   try_curves_on(n, n, seeds, bounds)
 }
 
+pub fn try_alone(n: Nat, seed: Seed, bounds: Bounds) -> Outcome {
+  claim is_sound(result, n)
+
+  try_curves(n, [seed; batch_size], bounds)[0]
+}
+
 // Runs the stages modulo a divisor of `n`, which has to hold all of `n` that they would catch.
 pub fn try_curves_on(
   part: Nat,
@@ -56,6 +108,7 @@ pub fn try_curves_on(
   seeds: [Seed; batch_size],
   bounds: Bounds,
 ) -> List<Outcome> {
+  claim result.size == batch_size
   claim every outcome in result { is_sound(outcome, n) }
 
   if part == one { return List<Outcome>.filled(batch_size, :nothing) }

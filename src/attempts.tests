@@ -1,5 +1,7 @@
+import random
 import ./helpers { mersenne }
 import ./naturals { nat }
+import ./sieve
 import ./textbook
 
 // No curve in these tests catches this prime.
@@ -57,4 +59,50 @@ test "stage 2 doesn't find a prime that's far past B2" (seed: Seed, lane: u8) {
   Bounds { b1, b2 } = tightest_bounds(seed, prime) else return
   if b1 >= b2 - 250 { return }
   expect outcome_in_lane(large_prime().mul(nat(prime)), seed, lane % 8, b1, b2 - 250) == :nothing
+}
+
+// This is what `batches_are_faithful` says of one batch, for each of these divisors of `n`.
+fn expect_faithful(
+  batch: (List<Outcome>, Nat),
+  n: Nat,
+  parts: [Nat],
+  seeds: [Seed; batch_size],
+  bounds: Bounds,
+) {
+  (outcomes, suspects) = batch
+  for lane, seed in seeds { expect outcomes[lane] == try_alone(n, seed, bounds) }
+  for part in parts {
+    if part.gcd(suspects) == one {
+      expect try_curves(part, seeds, bounds).all(outcome => outcome == :nothing)
+    }
+  }
+}
+
+// These bounds are too low for `screen_and_try` to screen, so the test does that itself.
+test "a screened curve finds what it does by itself, in any lane and beside any others" (
+  draw: Int,
+) {
+  var rng = random.new(draw), seeds: [Seed; batch_size] = [6; batch_size], n = copy one
+  for edit seed in seeds { seed = 6 + rng.below(1 << (3 + rng.below(60))) }
+
+  parts = List.filled_by(3, _ => {
+    start = 1 << (14 + rng.below(22))
+    nat(sieve.primes_between(start, start + 300)[0]).pow(1 + rng.below(4) / 3)
+  })
+
+  for part in parts { n = n.mul(part) }
+  b1 = 1 + rng.below(20)
+  bounds = Bounds { b1, b2: b1 + rng.below(300) }
+  suspects = screening.suspects(n, seeds, bounds.b1, bounds.b2)
+  expect_faithful((try_curves_on(suspects, n, seeds, bounds), suspects), n, parts, seeds, bounds)
+}
+
+test "the same with bounds that are screened" {
+  parts = [nat(10_000_019), nat(10_000_000_019), mersenne(61)]
+  n = parts[0].mul(parts[1]).mul(parts[2])
+  seeds: [Seed; batch_size] = [6, 7, 8, 9, 10, 11, 12, 1 << 62]
+  bounds = Bounds { b1: 2_000, b2: 2_400 }
+  batch = screen_and_try(n, seeds, bounds)
+  expect batch.0.any(outcome => outcome is :factor(_, _)) and parts[2].gcd(batch.1) == one
+  expect_faithful(batch, n, parts, seeds, bounds)
 }

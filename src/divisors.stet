@@ -39,3 +39,33 @@ pub proof fn gcd_divides(a: Int, b: Int) {
     divides_combination(gcd(a, b), b, a / b, a % b, 1)
   }
 }
+
+pub proof fn gcd_is_greatest(divisor: Int, a: Int, b: Int) {
+  require a >= 0, b >= 0, divides(divisor, a), divides(divisor, b)
+  decreases b
+  claim divides(divisor, gcd(a, b))
+
+  if b > 0 {
+    divides_combination(divisor, a, 1, b, -(a / b))
+    gcd_is_greatest(divisor, b, a % b)
+  }
+}
+
+pub proof fn divides_is_transitive(a: Int, b: Int, c: Int) {
+  require divides(a, b), divides(b, c)
+  claim divides(a, c)
+
+  divides_combination(a, b, c / b, 0, 0)
+}
+
+// What's coprime to a product, modulo a multiple of itself, is coprime to the product's factors.
+pub proof fn coprime_to_factor(part: Int, n: Int, a: Int, b: Int) {
+  require n > 0, a >= 0, b >= 0, divides(part, n), gcd(part, a * b % n) == 1
+  claim gcd(part, a) == 1
+
+  common = gcd(part, a)
+  gcd_divides(part, a)
+  divides_is_transitive(common, part, n)
+  divides_combination(common, a, b, n, -(a * b / n))
+  gcd_is_greatest(common, part, a * b % n)
+}

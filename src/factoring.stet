@@ -1,6 +1,7 @@
 // Splits a number into labeled pieces.
 import big { Nat }
 import ./curves
+import ./divisors
 import ./naturals { nat, one }
 import ./pieces { Piece, product }
 import ./plans { Level, Plan }
@@ -56,6 +57,7 @@ fn split(
   notify: fn(Event),
   edit found: List<Piece>,
 ) {
+  proved require start.suits(n, plan)
   claim product(found) == product(old found) * n.value().power(exponent)
 
   proof naturals.power_of_one(exponent)
@@ -64,6 +66,7 @@ fn split(
   label = strongest_label(n, plan.batches_at_once)
   if label == :composite and as_power(n) is some((root, degree)) {
     proof power_of_power(root.value(), degree, exponent)
+    proof start.suits_divisor(n, plan, root)
     split(root, degree * exponent, plan, start, notify, edit found)
     return
   }
@@ -71,6 +74,8 @@ fn split(
   if label == :composite and search.first_find(n, plan, start, notify) is some((find, next)) {
     (times, rest) = naturals.divide_out(n, find.factor)
     proof power_of_product(find.factor.value().power(times), rest.value(), exponent)
+    proof next.suits_divisor(n, plan, find.factor)
+    proof next.suits_divisor(n, plan, rest)
 
     // The same curve gets another turn, since it may have caught more than one prime.
     split(find.factor, times * exponent, plan, next, notify, edit found)
@@ -95,10 +100,14 @@ fn strongest_label(n: Nat, batches_at_once: Size) -> Label {
 // Returns a root and its degree, if a number that has been through trial division is a perfect
 // power. No curve can be relied on to split one, since a curve that finds p tends to find p^2.
 fn as_power(n: Nat) -> (Nat, Size)? {
+  require not n.is_zero()
   claim if result is some((root, degree)) { root.value().power(degree) == n.value() }
+  claim if result is some((root, _)) { divisors.divides(root.value(), n.value()) }
 
   for degree in sieve.primes_between(2, n.bit_length() / trial_bits) {
-    if naturals.exact_root(n, degree) is some(root) { return (root, degree) }
+    root = naturals.exact_root(n, degree) else continue
+    proof divisors.divides_multiple(root.value(), root.value().power(degree - 1))
+    return (root, degree)
   }
 
   none

@@ -86,6 +86,7 @@ pub fn divide_out(n: Nat, divisor: Nat) -> (Size, Nat) {
   require not n.is_zero(), is_below(one, divisor)
   claim divisor.value().power(result.0) * result.1.value() == n.value()
   claim result.1.value() % divisor.value() != 0
+  claim divisors.divides(result.1.value(), n.value())
 
   var times: Size = 0, rest = copy n
   loop {

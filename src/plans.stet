@@ -47,6 +47,30 @@ pub fn levels_up_to(digits: Digits) -> List<Level> {
 
 // After the largest seed comes the smallest, so every curve has a seed that can be given again.
 pub fn Plan.seed_of(self, curve: Size) -> Seed {
+  claim result == @seed_at(curve)
+
   seed_count = Int.max_value() - min_seed + 1
   min_seed + Int((i128(@first_seed) - min_seed + curve) % seed_count)
+}
+
+pub spec fn Plan.seed_at(self, curve: Int) -> Seed {
+  opaque
+
+  claim if curve == 0 { result == @first_seed }
+
+  min_seed + (@first_seed - min_seed + curve).floor_mod((1 << 63) - min_seed)
+}
+
+pub spec fn Plan.is_one_curve(self, seed: Seed, bounds: Bounds) -> Bool {
+  @first_seed == seed and @levels == [Level { bounds, curve_count: 1 }]
+}
+
+// The bounds of a curve, or none if it's past the last level.
+pub spec fn bounds_of(levels: [Level], curve: Int) -> Bounds? {
+  level = levels.first() else return none
+  if curve < level.curve_count {
+    level.bounds
+  } else {
+    bounds_of(levels[1..], curve - level.curve_count)
+  }
 }

@@ -101,6 +101,8 @@ fn Ring.form_of(self, n: Integer) -> List<F64> {
 
 // Returns the value in each lane of one way, below the modulus.
 pub fn Ring.values<ways>(self, x: Residues<ways>, way: Size) -> List<Nat> {
+  claim result.size == lanes
+
   // A product with a bare 1 divides by R, which takes the value out of Montgomery form.
   var ring = copy self, bare_one = @zeros<1>(), bare = @zeros<1>()
   bare_one[0] = [repeated(1.0)]

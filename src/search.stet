@@ -1,11 +1,18 @@
 // Tries a plan's curves on a number, on all cores, until one of them splits it.
+//
+// The claims say that this finds what a plain search would: one that tried a curve at a time, with
+// no screening, and skipped none. They take it as given that `batches_are_faithful`.
 import big { Nat }
 import parallel
-import ./attempts { Bounds, Outcome, Stage, batch_size }
+import ./attempts {
+  Bounds, Outcome, Stage, batch_size, batches_are_faithful, catches_only, plain_outcome,
+}
 import ./curves { Seed }
-import ./divisors { is_proper_divisor }
+import ./divisors { divides, gcd, is_proper_divisor }
 import ./naturals { one }
-import ./plans { Level, Plan }
+import ./plans { Level, Plan, bounds_of }
+
+part proofs/search
 
 // The curve with this seed and these bounds finds `factor` in `number`.
 pub type Find {
@@ -16,6 +23,9 @@ pub type Find {
   pub readonly stage: Stage,
 }
   claim is_proper_divisor(@factor.value(), @number.value())
+  claim if batches_are_faithful() {
+    plain_outcome(@number, @seed, @bounds) == some(:factor(@factor, @stage))
+  }
 
 pub type Event =
   | trying(Nat, Level)  // These curves are about to be tried on this number.
@@ -25,20 +35,116 @@ pub type Event =
 // `curve` have failed, and those from there up to `screened` catch no prime outside of `suspects`.
 pub data Position { curve: Size = 0, screened: Size = 0, suspects: Nat = one }
 
+// The position holds for this number, so its screened curves can be skipped.
+pub spec fn Position.suits(self, n: Nat, plan: Plan) -> Bool {
+  opaque
+  if batches_are_faithful() {
+    every curve in @curve..@screened {
+      bounds_of(plan.levels, curve) is some(bounds)
+        and catches_only(@suspects, n, plan.seed_at(curve), bounds)
+    }
+  } else {
+    true
+  }
+}
+
+// The bounds with which a curve splits `n` in a plain search, or none if it doesn't.
+spec fn splitting_bounds(n: Nat, seed: Seed, bounds: Bounds) -> Bounds? {
+  decreases bounds.b2
+
+  match try plain_outcome(n, seed, bounds) {
+    :nothing => none
+    :factor(_, _) => bounds
+    :everything => if bounds.b2 == 1 { none } else { splitting_bounds(n, seed, halved(bounds)) }
+  }
+}
+
+spec fn plain_split(n: Nat, plan: Plan, curve: Int) -> Bounds? {
+  splitting_bounds(n, plan.seed_at(curve), try bounds_of(plan.levels, curve))
+}
+
 // Returns the first find from `start` on, along with its position.
 pub fn first_find(n: Nat, plan: Plan, start: Position, notify: fn(Event)) -> (Find, Position)? {
+  require n.is_odd()
+  proved require start.suits(n, plan)
+  claim if result is some((find, position)) {
+    find.number == n
+      and find.seed == plan.seed_of(position.curve)
+      and position.curve >= start.curve
+      and position.suits(n, plan)
+  }
+
+  // The find is a plain search's, and no curve before it would have split the number.
+  claim if batches_are_faithful() and result is some((find, position)) {
+    plain_split(n, plan, position.curve) == some(find.bounds)
+      and every curve in start.curve..position.curve { plain_split(n, plan, curve) is none }
+  }
+
+  // It only gives up if none of the curves would.
+  claim if batches_are_faithful() and result is none {
+    every curve: Size {
+      if curve >= start.curve { plain_split(n, plan, curve) is none }
+    }
+  }
+
+  // A recorded seed and bounds give the same find again.
+  claim every record: Find {
+    if batches_are_faithful()
+        and record.number == n
+        and plan.is_one_curve(record.seed, record.bounds)
+        and start.curve == 0 {
+      result is some((find, _)) and find == record
+    }
+  }
+
+  prove every record: Find {
+    if batches_are_faithful()
+        and record.number == n
+        and plan.is_one_curve(record.seed, record.bounds) {
+      plain_split(n, plan, 0) == some(record.bounds)
+    }
+  }
+
   var next = start.curve, level_end: Size = 0
-  for level in plan.levels {
+  for done, level in plan.levels {
+    invariant next >= start.curve and next >= level_end
+    invariant every curve: Size {
+      if curve >= level_end {
+        bounds_of(plan.levels, curve) == bounds_of(plan.levels[done..], curve - level_end)
+      }
+    }
+
+    invariant if batches_are_faithful() {
+      every curve in start.curve..next { plain_split(n, plan, curve) is none }
+    }
+
+    spec level_start = level_end
     level_end += level.curve_count
+    prove every curve in level_start..level_end {
+      bounds_of(plan.levels, curve) == some(level.bounds)
+    }
+
     if next >= level_end { continue }
 
     notify(:trying(copy n, Level { ..level, curve_count: level_end - next }))
-    if next < start.screened and n.gcd(start.suspects) == one { next = start.screened }
+    if next < start.screened and naturals.proved_gcd(n, start.suspects) == one {
+      proof cleared_curves_fail(n, plan, start)
+      next = start.screened
+    }
 
     while next < level_end {
+      invariant next >= start.curve and next >= level_start
+      invariant if batches_are_faithful() {
+        every curve in start.curve..next { plain_split(n, plan, curve) is none }
+      }
+
       count = min(level_end - next, plan.batches_at_once * batch_size)
       (outcomes, suspects) = try_round(n, plan, next, count, level.bounds)
       for at, outcome in outcomes {
+        invariant if batches_are_faithful() {
+          every curve in start.curve..next + at { plain_split(n, plan, curve) is none }
+        }
+
         if find_from(outcome, n, plan.seed_of(next + at), level.bounds) is some(find) {
           notify(:found(find))
           return (find, Position { curve: next + at, screened: next + count, suspects })
@@ -55,38 +161,47 @@ pub fn first_find(n: Nat, plan: Plan, start: Position, notify: fn(Event)) -> (Fi
 // Returns the outcomes of `count` curves in a row, in order, and a multiple of each prime that they
 // might catch.
 fn try_round(n: Nat, plan: Plan, first: Size, count: Size, bounds: Bounds) -> (List<Outcome>, Nat) {
-  claim every outcome in result.0 { attempts.is_sound(outcome, n) }
+  require not n.is_zero()
+  claim result.0.size == count and are_right(result.0, result.1, n, plan, first, bounds)
 
   batches = parallel.filled_by(count.ceil_div(batch_size), batch => {
-    attempts.screen_and_try(n, seeds_from(plan, first + batch * batch_size), bounds)
+    try_batch(n, plan, first + batch * batch_size, bounds)
   })
 
-  prove every (batch, _) in batches {
-    every outcome in batch { attempts.is_sound(outcome, n) }
-  }
-
   var outcomes = List<Outcome>(), suspects = copy one
-  for (batch_outcomes, part) in take batches {
-    invariant every outcome in outcomes { attempts.is_sound(outcome, n) }
+  for done, (batch_outcomes, part) in batches {
+    invariant outcomes.size == done * batch_size
+    invariant are_right(outcomes, suspects, n, plan, first, bounds)
 
-    outcomes.append(batch_outcomes)
+    spec (before, next) = (suspects, first + outcomes.size)
     suspects = naturals.remainder(suspects.mul(part), n)
+    proof {
+      with_more_suspects(outcomes, before, part, suspects, n, plan, first, bounds)
+      with_more_suspects(batch_outcomes, part, before, suspects, n, plan, next, bounds)
+    }
+
+    outcomes.extend(batch_outcomes)
   }
 
   outcomes.truncate(count)
   (outcomes, suspects)
 }
 
-fn seeds_from(plan: Plan, first: Size) -> [Seed; batch_size] {
+fn try_batch(n: Nat, plan: Plan, first: Size, bounds: Bounds) -> (List<Outcome>, Nat) {
+  claim result.0.size == batch_size and are_right(result.0, result.1, n, plan, first, bounds)
+
   var seeds: [Seed; batch_size] = [plan.first_seed; batch_size]
   for lane in 0..batch_size { seeds[lane] = plan.seed_of(first + lane) }
-  seeds
+  attempts.screen_and_try(n, seeds, bounds)
 }
 
 // If a curve caught every prime at once, this halves its bounds until it misses some of them.
 // Otherwise a number whose primes are all small for the bounds would never be split.
 fn find_from(outcome: Outcome, n: Nat, seed: Seed, bounds: Bounds) -> Find? {
   proved require attempts.is_sound(outcome, n)
+  proved require if batches_are_faithful() { plain_outcome(n, seed, bounds) == some(outcome) }
+  claim if result is some(find) { find.number == n and find.seed == seed }
+  claim if batches_are_faithful() { result?.bounds == splitting_bounds(n, seed, bounds) }
 
   match outcome {
     :nothing => none
@@ -94,8 +209,12 @@ fn find_from(outcome: Outcome, n: Nat, seed: Seed, bounds: Bounds) -> Find? {
     :everything => {
       if bounds.b2 == 1 { return none }
 
-      halved = Bounds { b1: bounds.b1.ceil_div(2), b2: bounds.b2.ceil_div(2) }
-      find_from(attempts.try_curves(n, [seed; batch_size], halved)[0], n, seed, halved)
+      lower = halved(bounds)
+      find_from(attempts.try_alone(n, seed, lower), n, seed, lower)
     }
   }
+}
+
+fn halved(bounds: Bounds) -> Bounds {
+  Bounds { b1: bounds.b1.ceil_div(2), b2: bounds.b2.ceil_div(2) }
 }
