@@ -69,3 +69,25 @@ pub proof fn coprime_to_factor(part: Int, n: Int, a: Int, b: Int) {
   divides_combination(common, a, b, n, -(a * b / n))
   gcd_is_greatest(common, part, a * b % n)
 }
+
+pub proof fn divides_gcd_times(divisor: Int, a: Int, b: Int, times: Int) {
+  require a >= 0, b >= 0, divides(divisor, a * times), divides(divisor, b * times)
+  decreases b
+  claim divides(divisor, gcd(a, b) * times)
+
+  if b > 0 {
+    divides_combination(divisor, a * times, 1, b * times, -(a / b))
+    prove a % b * times == a * times - b * times * (a / b)
+    divides_gcd_times(divisor, b, a % b, times)
+  }
+}
+
+pub proof fn remainder_is(left: Int, n: Int, divisor: Int) {
+  require n >= 0, 0 <= left < divisor
+  claim divides(divisor, n - left) == (n % divisor == left)
+
+  divides_multiple(divisor, n / divisor)
+  if divides(divisor, n - left) {
+    divides_combination(divisor, n - left, 1, divisor, -(n / divisor))
+  }
+}

@@ -1,5 +1,5 @@
 import ./curves { Seed }
-import ./helpers { is_prime, mersenne, number }
+import ./helpers { is_small_prime, mersenne, number }
 
 // Writes the pieces as in "2^3 5 c77", with a letter before each that isn't proven.
 fn summary(found: [Piece]) -> Text {
@@ -32,7 +32,10 @@ test "a number below 2^32 is split into its primes, in order" (n: u32) {
   var total = 1, previous = 1
   for piece in without_curves(nat(Int(n) + 1)) {
     base = Int(piece.base.to_u64() else panic("a piece is larger than the number"))
-    expect is_prime(base) and piece.label == :proven and piece.exponent > 0 and base > previous
+    expect is_small_prime(base)
+      and piece.label == :proven
+      and piece.exponent > 0
+      and base > previous
     total *= base.pow(piece.exponent)
     previous = base
   }

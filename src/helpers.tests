@@ -10,7 +10,7 @@ pub fn mersenne(bits: Size) -> Nat {
 }
 
 // Tests a small number in the slow and obvious way.
-pub fn is_prime(n: Int) -> Bool {
+pub fn is_small_prime(n: Int) -> Bool {
   var divisor = 2
   while divisor * divisor <= n and n % divisor != 0 { divisor += 1 }
   n >= 2 and divisor * divisor > n

@@ -69,15 +69,10 @@ pub fn small_remainder(n: Nat, divisor: Int) -> Int {
 }
 
 pub fn power_mod(base: Nat, exponent: Nat, modulus: Nat) -> Nat {
-  claim result.value() == big.power(base.value(), exponent.value()) % modulus.value()
+  claim result.value() == base.value().power(exponent.value()) % modulus.value()
 
+  proof powers_agree(base.value(), exponent.value())
   big.pow_mod(base, exponent, modulus) else panic("the modulus is zero")
-}
-
-// Returns `(odd, twos)` such that `n` is `odd` times 2 to the power `twos`.
-pub fn split_off_twos(n: Nat) -> (Nat, Size) {
-  twos = n.trailing_zeros() else panic("zero has no odd part")
-  (n.shr(twos), twos)
 }
 
 // Returns `(times, rest)` such that `n` is `rest` times `divisor` to the power `times`, with as

@@ -1,5 +1,5 @@
 import ./factoring
-import ./helpers { is_prime }
+import ./helpers { is_small_prime }
 import ./plans { Plan }
 
 fn pieces_below(n: Int) -> List<Piece> {
@@ -8,7 +8,7 @@ fn pieces_below(n: Int) -> List<Piece> {
 
 test "with all of n - 1, it proves the primes and nothing else" {
   for n in 3..1200 by 2 {
-    expect (label_of(nat(n), pieces_below(n)) == :proven) == is_prime(n)
+    expect (label_of(nat(n), pieces_below(n)) == :proven) == is_small_prime(n)
   }
 }
 

@@ -1,8 +1,8 @@
-import ./helpers { is_prime, mersenne, number }
+import ./helpers { is_small_prime, mersenne, number }
 import ./sieve
 
 fn plain_label(n: Int) -> Label {
-  if is_prime(n) { :proven } else { :composite }
+  if is_small_prime(n) { :proven } else { :composite }
 }
 
 test "small numbers get an exact answer" {
@@ -49,7 +49,7 @@ test "Mersenne numbers" {
 test "the Lucas test passes every prime, and just the published composites" {
   fooled_by = [989, 3239, 5777, 10877]  // OEIS A217719
   for n in 3..11_000 by 2 {
-    expect passes_lucas_test(nat(n)) == (is_prime(n) or fooled_by.has(n))
+    expect passes_lucas_test(nat(n)) == (is_small_prime(n) or fooled_by.has(n))
   }
 }
 

@@ -1,9 +1,9 @@
-import ./helpers { is_prime }
+import ./helpers { is_small_prime }
 
 fn plain_primes(low: Int, high: Int) -> List<Int> {
   var primes = List<Int>()
   for n in low..=high {
-    if is_prime(n) { primes.push(n) }
+    if is_small_prime(n) { primes.push(n) }
   }
 
   primes
