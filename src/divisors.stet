@@ -91,3 +91,27 @@ pub proof fn remainder_is(left: Int, n: Int, divisor: Int) {
     divides_combination(divisor, n - left, 1, divisor, -(n / divisor))
   }
 }
+
+pub proof fn product_is_coprime(a: Int, b: Int, n: Int) {
+  require a > 0, b > 0, n >= 0, gcd(a, n) == 1, gcd(b, n) == 1
+  claim gcd(a * b, n) == 1
+
+  common = gcd(a * b, n)
+  gcd_divides(a * b, n)
+  divides_combination(common, n, b, 0, 0)
+  divides_gcd_times(common, a, n, b)
+  gcd_is_greatest(common, b, n)
+}
+
+pub proof fn power_is_coprime(base: Int, exponent: Int, n: Int) {
+  require base > 0, n >= 0, gcd(base, n) == 1
+  decreases max(exponent, 0)
+  claim base.power(exponent) > 0 and gcd(base.power(exponent), n) == 1
+
+  if exponent > 0 {
+    power_is_coprime(base, exponent - 1, n)
+    product_is_coprime(base, base.power(exponent - 1), n)
+  } else {
+    gcd_divides(1, n)
+  }
+}

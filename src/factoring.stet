@@ -3,7 +3,7 @@ import big { Nat }
 import ./curves
 import ./divisors
 import ./naturals { nat, one }
-import ./pieces { Piece, product }
+import ./pieces { Piece, are_pieces_of, are_supported, product }
 import ./plans { Level, Plan }
 import ./pocklington
 import ./primality { Label }
@@ -21,7 +21,7 @@ const max_bits_for_proof_curves = 333
 // Returns the pieces of a positive number, in rising order.
 pub fn factor(n: Nat, plan: Plan, notify: fn(Event)) -> List<Piece> {
   require not n.is_zero()
-  claim product(result) == n.value()
+  claim are_pieces_of(result, n.value())
 
   var found = List<Piece>()
   rest = remove_small_primes(n, edit found)
@@ -32,6 +32,7 @@ pub fn factor(n: Nat, plan: Plan, notify: fn(Event)) -> List<Piece> {
 // Does the trial division, and returns what's left of `n`.
 fn remove_small_primes(n: Nat, edit found: List<Piece>) -> Nat {
   claim product(found) * result.value() == product(old found) * n.value()
+  claim if are_supported(old found) { are_supported(found) }
 
   var rest = copy n
   for prime in trial_primes {
@@ -59,6 +60,7 @@ fn split(
 ) {
   proved require start.suits(n, plan)
   claim product(found) == product(old found) * n.value().power(exponent)
+  claim if are_supported(old found) { are_supported(found) }
 
   proof naturals.power_of_one(exponent)
   if n == one { return }
@@ -88,6 +90,8 @@ fn split(
 
 // Tries to prove a probable prime. The seeds are fixed, so a number always gets the same label.
 fn strongest_label(n: Nat, batches_at_once: Size) -> Label {
+  claim primality.is_supported(result, n)
+
   label = primality.label_of(n)
   if label != :probable { return label }
 

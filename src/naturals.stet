@@ -11,6 +11,13 @@ pub fn nat(n: Int) -> Nat {
   Nat.from_u64(u64(n))
 }
 
+pub fn is_one(n: Nat) -> Bool {
+  claim result == (n.value() == 1)
+
+  proof n.equals_by_value(one)
+  n == one
+}
+
 pub fn is_below(a: Nat, b: Nat) -> Bool {
   claim result == (a.value() < b.value())
 
@@ -132,7 +139,7 @@ pub fn exact_root(n: Nat, degree: Size) -> Nat? {
 }
 
 // The library's claims use a definition of powers of their own.
-proof fn powers_agree(base: Int, exponent: Int) {
+pub proof fn powers_agree(base: Int, exponent: Int) {
   claim big.power(base, exponent) == base.power(exponent)
 
   if exponent > 0 { powers_agree(base, exponent - 1) }

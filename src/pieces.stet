@@ -4,17 +4,30 @@ import ./naturals
 import ./primality { Label }
 
 // A number that divides the input `exponent` times. The label is about the base.
-pub data Piece { base: Nat, exponent: Size, label: Label }
+pub data Piece { base: Nat, exponent: Size, label: Label } where exponent > 0
 
 pub spec fn product(pieces: [Piece]) -> Int {
   last = pieces.last() else return 1
   product(pieces[..pieces.size - 1]) * last.base.value().power(last.exponent)
 }
 
+pub spec fn are_supported(pieces: [Piece]) -> Bool {
+  every piece in pieces { primality.is_supported(piece.label, piece.base) }
+}
+
+// The pieces multiply back to `n`, and none is labeled too strongly.
+pub spec fn are_pieces_of(pieces: [Piece], n: Int) -> Bool {
+  product(pieces) == n and are_supported(pieces)
+}
+
 // Adds a piece to a list that's in rising order, and merges it with one that has the same base.
 pub fn add(edit pieces: List<Piece>, take piece: Piece) {
   claim product(pieces)
     == product(old pieces) * (old piece).base.value().power((old piece).exponent)
+  claim if are_supported(old pieces)
+      and primality.is_supported((old piece).label, (old piece).base) {
+    are_supported(pieces)
+  }
 
   if pieces.last() is none or naturals.is_below(pieces[pieces.size - 1].base, piece.base) {
     pieces.push(piece)

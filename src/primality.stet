@@ -11,6 +11,10 @@ pub table Label | words: Str {
 
 // What a label promises about a number.
 pub spec fn is_supported(label: Label, n: Nat) -> Bool {
+  opaque
+
+  claim not result or n.value() >= 2
+
   n.value() >= 2 and match label {
     :proven => is_prime(n.value()) or not thirteen_bases_decide()
     :probable => is_strong_probable_prime(n.value(), 2) and lucas_verdict(n) == some(true)

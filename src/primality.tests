@@ -54,3 +54,16 @@ test "the Lucas test passes every prime, and just the published composites" {
 }
 
 test "the Lucas test ends on a large square" { expect not passes_lucas_test(mersenne(89).pow(2)) }
+
+// That a prime passes the Lucas test is the one thing about "composite" that isn't proved.
+test "the Lucas test agrees with the 13 strong tests, up to the next large prime" (
+  limbs: [u64; 2],
+) {
+  var n = Nat.from_limbs(limbs).add(deciding_limit).shl(1).add(one)
+  loop {
+    seems_prime = deciding_bases.all(base => passes_strong_test(n, base))
+    expect passes_lucas_test(n) == seems_prime
+    if seems_prime { return }
+    n = n.add(nat(2))
+  }
+}
