@@ -7,6 +7,7 @@ import system
 import ./attempts { Bound, Bounds }
 import ./curves { Seed, min_seed }
 import ./factoring
+import ./listings
 import ./naturals
 import ./plans { Digits, Level, Plan }
 import ./report
@@ -35,6 +36,13 @@ Options is cli.Cli {
 }
 
 fn parse_number(digits: Str) -> Nat? {
+  claim if result is some(number) { listings.spells(digits, number.value()) }
+
+  // Any number from 2 up is accepted.
+  claim every n: Nat {
+    if n.value() >= 2 and listings.spells(digits, n.value()) { result is not none }
+  }
+
   number = try Nat.parse_decimal(digits, system.no_limit)
   if naturals.is_below(naturals.one, number) { number } else { none }
 }
@@ -65,6 +73,15 @@ fn show(event: Event, is_quiet: Bool) {
 }
 
 fn main() -> u8 {
+  // The last thing that a run prints is a list of pieces that multiply back to the number on the
+  // command line, and have labels that hold.
+  claim after cli.read<Options>(_, _, _, _, _) returned options {
+    if parse_number(options.number) is not none {
+      last Stdout.write(text) returned _
+        and listings.is_listing_of(text, value_of_digits(options.number, 10))
+    }
+  }
+
   options = cli.read<Options>("ecfactor") catch e { return cli.report(e) }
   number = parse_number(options.number) else return cli.report(
     cli.invalid("ecfactor", "NUMBER must be at least 2, and written in digits alone")

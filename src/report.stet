@@ -1,5 +1,6 @@
 // Words the results.
 import big { Nat }
+import ./listings
 import ./pieces { Piece }
 import ./plans { Level }
 import ./search { Find }
@@ -17,16 +18,51 @@ pub fn find_lines(find: Find) -> Text {
 
 // Returns a line for each piece, with its label, the length of its base, and then the piece.
 pub fn piece_lines(found: [Piece]) -> Text {
-  bases = found.map(piece => piece.base.decimal())
-  width = bases.map(base => "{base.size}".size).max() else 0
+  claim listings.lists(result, found)
 
+  width = found.map(piece => "{piece.base.decimal().size}".size).max() else 0
   var lines = ""
-  for at, piece in found {
-    length = "{bases[at].size}".pad_start(width)
-    unit = if bases[at].size == 1 { "digit " } else { "digits" }
-    power = if piece.exponent == 1 { "" } else { "^{piece.exponent}" }
-    lines.add("{piece.label.words.pad_end(14)}  {length} {unit}  {bases[at]}{power}\n")
+  for done, piece in found {
+    invariant listings.lists(lines, found[..done])
+
+    line = piece_line(piece, width)
+    proof one_more_line(lines, line, found[..done], piece)
+    lines.add(line)
+    lines.push('\n')
   }
 
   lines
+}
+
+fn piece_line(piece: Piece, width: Size) -> Text {
+  claim listings.reads_as(result, piece) and not result.has('\n')
+
+  base = piece.base.decimal()
+  unit = if base.size == 1 { "digit " } else { "digits" }
+  front = "{piece.label.words.pad_end(14)}  {"{base.size}".pad_start(width)} {unit} "
+  power = if piece.exponent == 1 { "{base}" } else { "{base}^{piece.exponent}" }
+  proof {
+    decimal_back(piece.base.value())
+    decimal_back(piece.exponent)
+    parts_join(base, '^', decimal(piece.exponent))
+    parts_join(front, ' ', power)
+    prove listings.is_power(power, piece) and not power.has(' ') and not power.has('\n')
+    prove not front.has('\n')
+    prove listings.label_on(front + " " + power) == some(piece.label)
+  }
+
+  "{front} {power}"
+}
+
+proof fn one_more_line(text: [u8], line: [u8], pieces: [Piece], piece: Piece) {
+  require listings.lists(text, pieces), listings.reads_as(line, piece), not line.has('\n')
+  claim listings.lists(text + line + "\n", pieces + [piece])
+
+  parts_join(text + line, '\n', [])
+  if text.size > 0 {
+    before = text[..text.size - 1]
+    prove text == before + "\n"
+    parts_join(before, '\n', [])
+    parts_join(before, '\n', line)
+  }
 }

@@ -1,0 +1,46 @@
+// How a reader takes the list of pieces that's printed. It shares nothing with the code that writes
+// the list, and none of it is built into the program.
+import ./pieces { Piece, are_pieces_of }
+import ./primality { Label }
+
+// The text lists pieces that multiply back to `n`, and none of them is labeled too strongly.
+pub spec fn is_listing_of(text: [u8], n: Int) -> Bool {
+  any pieces: List<Piece> { lists(text, pieces) and are_pieces_of(pieces, n) }
+}
+
+// The text has a line for each piece, and nothing else.
+pub spec fn lists(text: [u8], pieces: [Piece]) -> Bool {
+  lines = text.parts('\n')
+  lines.size == pieces.size + 1
+    and lines[pieces.size].size == 0
+    and every at, piece in pieces { reads_as(lines[at], piece) }
+}
+
+pub spec fn reads_as(line: [u8], piece: Piece) -> Bool {
+  opaque
+  label_on(line) == some(piece.label) and is_power(line.parts(' ').last() else [], piece)
+}
+
+pub spec fn label_on(line: [u8]) -> Label? {
+  if line.starts_with("proven prime ") { return :proven }
+  if line.starts_with("probably prime ") { return :probable }
+  if line.starts_with("composite ") { :composite } else { none }
+}
+
+// The word is the piece's base, or its base and exponent as in 7^3.
+pub spec fn is_power(word: [u8], piece: Piece) -> Bool {
+  numbers = word.parts('^')
+  if numbers.size == 1 {
+    return spells(numbers[0], piece.base.value()) and piece.exponent == 1
+  }
+
+  numbers.size == 2
+    and spells(numbers[0], piece.base.value())
+    and spells(numbers[1], piece.exponent)
+}
+
+pub spec fn spells(digits: [u8], n: Int) -> Bool {
+  digits.size > 0
+    and (every digit in digits { '0' <= digit <= '9' })
+    and value_of_digits(digits, 10) == n
+}
