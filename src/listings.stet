@@ -1,7 +1,8 @@
-// How a reader takes the list of pieces that's printed. It shares nothing with the code that writes
-// the list, and none of it is built into the program.
+// How a reader takes the finds and the list of pieces that are printed. It shares nothing with the
+// code that writes them, and none of it is built into the program.
 import ./pieces { Piece, are_pieces_of }
 import ./primality { Label }
+import ./search { Find }
 
 // The text lists pieces that multiply back to `n`, and none of them is labeled too strongly.
 pub spec fn is_listing_of(text: [u8], n: Int) -> Bool {
@@ -43,4 +44,12 @@ pub spec fn spells(digits: [u8], n: Int) -> Bool {
   digits.size > 0
     and (every digit in digits { '0' <= digit <= '9' })
     and value_of_digits(digits, 10) == n
+}
+
+// The text names the find's factor, and ends with the options and the number that repeat it.
+pub spec fn records(text: [u8], find: Find) -> Bool {
+  seed = " --seed " + decimal(find.seed)
+  bounds = " --b1 " + decimal(find.bounds.b1) + " --b2 " + decimal(find.bounds.b2)
+  text.starts_with("found " + decimal(find.factor.value()) + " ")
+    and text.ends_with(" ecfactor" + seed + bounds + " " + decimal(find.number.value()) + "\n")
 }

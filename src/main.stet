@@ -54,6 +54,14 @@ fn levels_from(options: Options) -> List<Level> {
 }
 
 fn plan_from(options: Options) -> Plan {
+  // A record's options ask for just its curve.
+  claim if options.seed is some(seed)
+      and options.b1 is some(b1)
+      and options.b2 is some(b2)
+      and options.curves is none {
+    result.is_one_curve(seed, Bounds { b1, b2 })
+  }
+
   Plan {
     levels: levels_from(options),
     first_seed: options.seed else (min_seed + Random.below(1 << 32)),
@@ -63,6 +71,10 @@ fn plan_from(options: Options) -> Plan {
 
 // A find is written at once, so that it isn't lost if a long run is stopped.
 fn show(event: Event, is_quiet: Bool) {
+  claim if event is :found(find) {
+    last Stdout.write(text) returned _ and listings.records(text, find)
+  }
+
   match event {
     :trying(n, level) => if not is_quiet { io.print_error(report.progress_line(n, level)) }
     :found(find) => {

@@ -12,6 +12,8 @@ pub fn progress_line(n: Nat, level: Level) -> Text {
 
 // The seed and bounds are written as the command that finds the factor again.
 pub fn find_lines(find: Find) -> Text {
+  claim listings.records(result, find)
+
   curve = "--seed {find.seed} --b1 {find.bounds.b1} --b2 {find.bounds.b2}"
   "found {find.factor} in stage {find.stage}\n  to repeat: ecfactor {curve} {find.number}\n"
 }
