@@ -3,8 +3,9 @@
 // Only x is kept, as a ratio x : z, so a point is the same as its negative, and adding two points
 // takes their difference too. Modulo a prime, the point at infinity is the one whose z is 0.
 import big { Integer, Nat }
+import ./operands { Sum }
 import ./residues { Residues, Ring }
-import ./rows { Row, lanes }
+import ./rows { lanes }
 
 // Suyama's parameter sigma, which names a curve and a point on it. Some below 6 are singular.
 pub const min_seed = 6
@@ -20,8 +21,8 @@ pub type Curves {
   // inverse.
   a24: Residues<2>,
   // The rest is scratch space.
-  left: Residues<2>,
-  right: Residues<2>,
+  left: List<[Sum; 2]>,
+  right: List<[Sum; 2]>,
   product: Residues<2>,
 }
 
@@ -45,26 +46,25 @@ pub fn from_seeds(modulus: Nat, seeds: [Seed; lanes]) -> (Curves, Point) {
     if way == 0 { u.pow(3) } else { v.pow(3) }
   })
 
-  blank = ring.zeros<2>()
-  (Curves { ring, a24, left: blank, right: blank, product: blank }, start)
+  (Curves { a24, left: ring.blank(), right: ring.blank(), product: ring.blank(), ring }, start)
 }
 
-inline fn set_sum_and_difference(edit out: [[Row; 2]], pair: [[Row; 2]]) {
-  for at, [a, b] in pair { out[at] = [a + b, a - b] }
+inline fn set_sum_and_difference(edit out: [[Sum; 2]], pair: Residues<2>) {
+  for at, [a, b] in pair { out[at] = [a.plus(b), a.minus(b)] }
 }
 
 pub simd fn Curves.double(edit self, edit point: Point) {
   set_sum_and_difference(edit @left, point)
   @ring.square(edit @product, @left)
 
-  // The difference of those squares is 4 x z.
-  for at, [u, v] in @product { @left[at] = [v, u - v] }
-  @ring.multiply(edit @right, @left, @a24)
+  // The difference of those squares is 4 x z. The point is free to hold it times the fraction.
+  for at, [u, v] in @product { @left[at] = [v.widened(), u.minus(v)] }
+  @ring.multiply(edit point, @left, @a24)
 
   for at, [u, v] in @product {
-    [w, t] = @right[at]
-    @left[at] = [u, u - v]
-    @right[at] = [w, w + t]
+    [w, t] = point[at]
+    @left[at] = [u.widened(), u.minus(v)]
+    @right[at] = [w.widened(), w.plus(t)]
   }
 
   @ring.multiply(edit point, @left, @right)
@@ -73,13 +73,13 @@ pub simd fn Curves.double(edit self, edit point: Point) {
 // Sets `sum` to p + q, where `gap` is p - q. If it's p + q instead, the result is p - q.
 pub simd fn Curves.add(edit self, edit sum: Point, p: Point, q: Point, gap: Point) {
   set_sum_and_difference(edit @left, p)
-  for at, [x, z] in q { @right[at] = [x - z, x + z] }
+  for at, [x, z] in q { @right[at] = [x.minus(z), x.plus(z)] }
   @ring.multiply(edit @product, @left, @right)
 
   set_sum_and_difference(edit @left, @product)
   @ring.square(edit @product, @left)
 
-  for at, [x, z] in gap { @right[at] = [z, x] }
+  for at, [x, z] in gap { @right[at] = [z.widened(), x.widened()] }
   @ring.multiply(edit sum, @product, @right)
 }
 

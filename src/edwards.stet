@@ -8,27 +8,31 @@
 // or leaves all of its coordinates 0, and then they stay 0.
 import big { Integer, Nat }
 import ./curves { Point, Seed, u_and_v }
-import ./residues { Residues, Ring, Short }
-import ./rows { Row, fused, lanes, repeated, zeros }
+import ./operands { Limb, Reduced, Sum }
+import ./residues { Residues, Ring, Short, ShortProduct, Squares }
+import ./rows { lanes, zeros }
 
 // The ways are X, Z, Y and T, where x = X / Z, y = Y / Z and x y = T / Z.
 pub type Extended = Residues<4>
+
+// These are E, F, G and H, where x = E / G and y = H / F. Each times the next is a coordinate of
+// the Extended point, but a doubling has no need of T. For that, E's limbs have to be carried.
+type Fractions<e_units> = List<(Limb<e_units, 1835>, Limb<1, 2447>, Limb<2, 1585>, Limb<2, 1446>)>
 
 // A point on each curve.
 pub type Walker {
   pub readonly ring: Ring,
   a: Short,
-  // The ways are E, F, G and H, where x = E / G and y = H / F. Each times the next is a coordinate
-  // of the Extended point, but a doubling has no need of T. E has up to three times the limbs of a
-  // reduced value, G and H twice, and F once. None of them is above 2.5 times the modulus.
-  fractions: Residues<4>,
+  fractions: Fractions<3>,
   pub readonly extended: Extended,
   // The rest is scratch space.
-  squares: Residues<4>,
-  a_times: List<Row>,
-  left: Residues<5>,
-  right: Residues<5>,
-  products: Residues<5>,
+  carried: Fractions<1>,
+  squares: Squares,
+  a_times_square: ShortProduct<779>,
+  a_times_product: ShortProduct<862>,
+  left: List<[Sum; 5]>,
+  right: List<[Sum; 5]>,
+  products: List<[Limb<1, 723>; 5]>,
 }
 
 // Returns the start of the curve that `seed` names, as E, F, G and H.
@@ -62,70 +66,80 @@ pub fn Walker.new(take ring: Ring, seeds: [Seed; lanes]) -> Walker {
   // A product with `a` also divides by 4 to some power, which is made up for by scaling x.
   a = Short(ring, seeds.map(seed => a_of(seed)))
   starts = seeds.map(seed => start_of(seed))
+  start = ring.residues<4>((way, lane) => starts[lane][way].shl(if way == 0 { a.fours } else { 0 }))
   Walker {
-    fractions: ring.residues<4>(
-      (way, lane) => starts[lane][way].shl(if way == 0 { a.fours } else { 0 })
-    ),
     a,
+    fractions: start.map(([e, f, g, h]) => (e.widened(), f.widened(), g.widened(), h.widened())),
     extended: ring.zeros<4>(),
-    squares: ring.zeros<4>(),
-    a_times: List.filled(ring.limb_count(), zeros),
-    left: ring.zeros<5>(),
-    right: ring.zeros<5>(),
-    products: ring.zeros<5>(),
+    carried: start.map(([e, f, g, h]) => (e.widened(), f.widened(), g.widened(), h.widened())),
+    squares: Squares(ring),
+    a_times_square: ShortProduct(ring),
+    a_times_product: ShortProduct(ring),
+    left: ring.blank(),
+    right: ring.blank(),
+    products: ring.blank(),
     ring,
   }
 }
 
-pub fn Walker.move_to(edit self, point: [[Row; 4]]) {
-  for at, [x, z, y, _] in point { @fractions[at] = [x, z, z, y] }
+pub fn Walker.move_to(edit self, point: [[Reduced; 4]]) {
+  for at, [x, z, y, _] in point {
+    @fractions[at] = (x.widened(), z.widened(), z.widened(), y.widened())
+  }
 }
 
 // This overwrites `extended`.
 pub simd fn Walker.double(edit self) {
-  @ring.multiply_neighbors<3>(edit @extended, @fractions)
-  for edit limb in @extended { limb[3] = limb[0] + limb[2] }
-  @ring.square(edit @squares, @extended)
-  @ring.multiply_short(edit @a_times, @a, at => @squares[at][0])
+  @ring.multiply_neighbors(edit @extended, @fractions)
+  @squares.set(edit @ring, @extended)
+  @a_times_square.set(@ring, @a, at => @squares.limbs_at(at).0)
 
   var a_carry = zeros, f_carry = zeros
-  for at, [xx, zz, yy, sum_squared] in @squares {
-    a_xx = @ring.carried(@a_times[at], edit a_carry)
-    g = a_xx + yy
-    f = @ring.carried(fused(zz, repeated(-2.0), g), edit f_carry)
-    @fractions[at] = [sum_squared - xx - yy, f, g, a_xx - yy]
+  for at in 0..@fractions.size {
+    (xx, zz, yy, sum_squared) = @squares.limbs_at(at)
+    a_xx = @a_times_square.carried(@ring, at, edit a_carry)
+    g = a_xx.plus(yy)
+    f = @ring.carried(g.minus_twice(zz), edit f_carry)
+    @fractions[at] = (sum_squared.minus(xx).minus(yy), f, g.widened(), a_xx.minus(yy).widened())
   }
 }
 
 // Works out `extended`, for the current point.
 pub simd fn Walker.extend(edit self) {
   var carry = zeros
-  for edit limb in @fractions { limb[0] = @ring.carried(limb[0], edit carry) }
-  @ring.multiply_neighbors<4>(edit @extended, @fractions)
+  for at, (e, f, g, h) in @fractions { @carried[at] = (@ring.carried(e, edit carry), f, g, h) }
+  @ring.multiply_around(edit @extended, @carried)
 }
 
-// Moves to the sum of `extended` and `point`, or their difference if `sign` is -1.
-pub simd fn Walker.add(edit self, point: [[Row; 4]], sign: F64) {
+// Moves to the sum of `extended` and `point`, or to their difference.
+pub simd fn Walker.add(edit self, point: [[Reduced; 4]], is_subtracted: Bool) {
   for at, [x, z, y, t] in @extended {
     [other_x, other_z, other_y, other_t] = point[at]
-    @left[at] = [x, y, z, t, x - y]
-    @right[at] = [other_x * sign, other_y, other_t * sign, other_z, other_x * sign + other_y]
+    (signed_x, signed_t) = (other_x.negated_if(is_subtracted), other_t.negated_if(is_subtracted))
+    @left[at] = [x.widened(), y.widened(), z.widened(), t.widened(), x.minus(y)]
+    @right[at] = [
+      signed_x.widened(),
+      other_y.widened(),
+      signed_t.widened(),
+      other_z.widened(),
+      signed_x.plus(other_y),
+    ]
   }
 
   @ring.multiply(edit @products, @left, @right)
-  @ring.multiply_short(edit @a_times, @a, at => @products[at][0])
+  @a_times_product.set(@ring, @a, at => @products[at][0])
 
   var a_carry = zeros, f_carry = zeros
   for at, [xx, yy, zt, tz, crossed] in @products {
-    g = @ring.carried(@a_times[at], edit a_carry) + yy
-    f = @ring.carried(crossed + yy - xx, edit f_carry)
-    @fractions[at] = [tz + zt, f, g, tz - zt]
+    g = @a_times_product.carried(@ring, at, edit a_carry).plus(yy)
+    f = @ring.carried(crossed.plus(yy).minus(xx), edit f_carry)
+    @fractions[at] = (tz.plus(zt).widened(), f.widened(), g, tz.minus(zt))
   }
 }
 
 // Returns the same point on Montgomery's form of the curve, where its x is (1 + y) / (1 - y).
 pub fn Walker.montgomery_point(self) -> Point {
-  var point = @fractions.map(([_, f, _, h]) => [f + h, f - h])
-  @ring.reduce(edit point)
+  var point = @ring.zeros<2>()
+  @ring.reduce(edit point, @fractions.map(((_, f, _, h)) => [f.plus(h), f.minus(h)]))
   point
 }

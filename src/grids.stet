@@ -5,8 +5,8 @@
 // the babies one denominator. A block of giants has that times a denominator of its own, so once
 // the babies are scaled by the block's, their xs can just be subtracted.
 import ./curves { Curves, Pair, Point }
+import ./operands { Reduced }
 import ./residues { Residues, Ring }
-import ./rows { Row, zeros }
 
 // A stride with many small factors needs few baby points, since b has to be coprime to it. With
 // each of these, the babies come in fours.
@@ -20,19 +20,19 @@ pub fn stride_for(b2: Size) -> Int {
 // Returns the g whose g D is nearest to `n`.
 pub fn nearest_giant(n: Int, stride: Int) -> Int { (n + stride / 2) / stride }
 
-// The lists of rows hold one value after another.
+// The lists of limbs hold one value after another.
 pub type Grid {
   pub readonly stride: Int,
   pub readonly slots: List<u16?>,  // For each b, its baby's position, if it has one.
   pub readonly baby_count: Size,
   limb_count: Size,
-  baby_xs: List<Row>,
-  giant_xs: List<Row>,
+  baby_xs: List<Reduced>,
+  giant_xs: List<Reduced>,
   // This holds the points' zs until they've been used, and then the babies' scaled xs.
-  shared: List<Row>,
+  shared: List<Reduced>,
   pub readonly step: Point,  // This is D Q, once the grid has started.
   pair: Pair,
-  pub readonly baby_denominator: List<Row>,
+  pub readonly baby_denominator: List<Reduced>,
   scaler: Scaler,
 }
 
@@ -46,29 +46,30 @@ pub fn Grid.new(ring: Ring, stride: Int, block_size: Size) -> Grid {
   }
 
   limb_count = ring.limb_count()
+  zero: Reduced = operands.zero()
   Grid {
     stride,
     slots,
     baby_count,
     limb_count,
-    baby_xs: List.filled(baby_count * limb_count, zeros),
-    giant_xs: List.filled(block_size * limb_count, zeros),
-    shared: List.filled(max(baby_count, block_size) * limb_count, zeros),
+    baby_xs: List.filled(baby_count * limb_count, zero),
+    giant_xs: List.filled(block_size * limb_count, zero),
+    shared: List.filled(max(baby_count, block_size) * limb_count, zero),
     step: ring.zeros<2>(),
     pair: Pair.blank(ring),
-    baby_denominator: List.filled(limb_count, zeros),
+    baby_denominator: List.filled(limb_count, zero),
     scaler: Scaler(ring),
   }
 }
 
-pub inline fn Grid.baby_x(self, slot: Size) -> [Row] { @baby_xs.chunk(slot, @limb_count) }
+pub inline fn Grid.baby_x(self, slot: Size) -> [Reduced] { @baby_xs.chunk(slot, @limb_count) }
 
-pub inline fn Grid.scaled_baby_x(self, slot: Size) -> [Row] { @shared.chunk(slot, @limb_count) }
+pub inline fn Grid.scaled_baby_x(self, slot: Size) -> [Reduced] { @shared.chunk(slot, @limb_count) }
 
 // Returns a limb of the current block's own denominator.
-pub inline fn Grid.block_denominator(self, at: Size) -> Row { @scaler.factor[at][0] }
+pub inline fn Grid.block_denominator(self, at: Size) -> Reduced { @scaler.factor[at][0] }
 
-pub inline fn Grid.giant_x(self, at: Size) -> [Row] { @giant_xs.chunk(at, @limb_count) }
+pub inline fn Grid.giant_x(self, at: Size) -> [Reduced] { @giant_xs.chunk(at, @limb_count) }
 
 // Makes the babies, and gets ready to make giants from the one whose g is `first`.
 pub fn Grid.start(edit self, edit curves: Curves, point: Point, first: Int) {
@@ -83,7 +84,7 @@ pub fn Grid.start(edit self, edit curves: Curves, point: Point, first: Int) {
 
   @scaler.reset()
   @scaler.share_denominator(edit curves.ring, edit @baby_xs, @shared)
-  for at, [row, _] in @scaler.factor { @baby_denominator[at] = row }
+  for at, [limb, _] in @scaler.factor { @baby_denominator[at] = limb }
 
   @pair.climb_to(edit curves, @stride, point)
   @step.copy_from(@pair.low)
@@ -96,7 +97,7 @@ pub fn Grid.next_block(edit self, edit curves: Curves, count: Size) {
     @pair.advance(edit curves, @step)
   }
 
-  for at, row in @baby_denominator { @scaler.factor[at] = [row, row] }
+  for at, limb in @baby_denominator { @scaler.factor[at] = [limb, limb] }
   @scaler.share_denominator(edit curves.ring, edit @giant_xs[..count * @limb_count], @shared)
 }
 
@@ -106,7 +107,7 @@ pub fn Grid.scale_babies(edit self, edit ring: Ring) {
   @scaler.scale_all(edit ring, edit @shared[..@baby_xs.size])
 }
 
-simd fn store(point: Point, position: Size, edit xs: [Row], edit zs: [Row]) {
+simd fn store(point: Point, position: Size, edit xs: [Reduced], edit zs: [Reduced]) {
   start = position * point.size
   for at, [x, z] in point { (xs[start + at], zs[start + at]) = (x, z) }
 }
@@ -123,7 +124,7 @@ fn Scaler.reset(edit self) { @factor.copy_from(@one) }
 
 // Multiplies each x by the factor and by every other point's z. The product of the zs is left as
 // the factor.
-fn Scaler.share_denominator(edit self, edit ring: Ring, edit xs: [Row], zs: [Row]) {
+fn Scaler.share_denominator(edit self, edit ring: Ring, edit xs: [Reduced], zs: [Reduced]) {
   size = @factor.size
   count = xs.size / size
   for at in 0..count {
@@ -137,7 +138,7 @@ fn Scaler.share_denominator(edit self, edit ring: Ring, edit xs: [Row], zs: [Row
 }
 
 // Multiplies x by the factor, and the factor by z.
-simd fn Scaler.scale_point(edit self, edit ring: Ring, edit x: [Row], z: [Row]) {
+simd fn Scaler.scale_point(edit self, edit ring: Ring, edit x: [Reduced], z: [Reduced]) {
   for at in 0..@values.size { @values[at] = [x[at], z[at]] }
   ring.multiply(edit @scaled, @values, @factor)
   for at, [scaled_x, factor] in @scaled {
@@ -147,7 +148,7 @@ simd fn Scaler.scale_point(edit self, edit ring: Ring, edit x: [Row], z: [Row]) 
 }
 
 // Multiplies an even number of values by the factor.
-simd fn Scaler.scale_all(edit self, edit ring: Ring, edit xs: [Row]) {
+simd fn Scaler.scale_all(edit self, edit ring: Ring, edit xs: [Reduced]) {
   size = @factor.size
   for start in 0..xs.size by 2 * size {
     for at in 0..size { @values[at] = [xs[start + at], xs[start + size + at]] }

@@ -66,43 +66,129 @@ inline fn Ring.clear(self, high: Row, low: Row) -> (Row, Row) {
   (limb, fused(cleared, scale, fused(high, scale, repeated(-rounder))))
 }
 
-pub simd fn Ring.multiply<ways>(
+pub simd fn Ring.multiply<ways, size, a_units, a_size, b_units, b_size>(
   edit self,
-  edit product: [[Row; ways]],
-  a: [[Row; ways]],
-  b: [[Row; ways]],
+  edit product: [[Limb<1, size>; ways]],
+  a: [[Limb<a_units, a_size>; ways]],
+  b: [[Limb<b_units, b_size>; ways]],
 ) {
   require a.size == product.size, b.size == product.size
 
-  @reduce_product<ways, ways>(edit product, (at, way) => a[at][way], (at, way) => b[at][way], false)
-}
-
-// Multiplies each of the first few values in `x` by the next, where the last is next to the first.
-// The products share their differences of limbs.
-pub simd fn Ring.multiply_neighbors<ways>(edit self, edit product: [[Row; 4]], x: [[Row; 4]]) {
-  require x.size == product.size
-
-  @reduce_product<ways, 4>(
+  check_product<a_units, a_size, b_units, b_size, size>()
+  @reduce_product<ways, ways, size>(
     edit product,
-    (at, way) => x[at][way],
-    (at, way) => x[at][(way + 1) % 4],
+    (at, way) => a[at][way].row,
+    (at, way) => b[at][way].row,
     false,
   )
 }
 
-pub simd fn Ring.square<ways>(edit self, edit square: [[Row; ways]], a: [[Row; ways]]) {
+pub simd fn Ring.square<ways, units, size>(
+  edit self,
+  edit square: [[Reduced; ways]],
+  a: [[Limb<units, size>; ways]],
+) {
   require a.size == square.size
 
-  @reduce_product<ways, ways>(edit square, (at, way) => a[at][way], (at, way) => a[at][way], true)
+  check_product<units, size, units, size, 850>()
+  @reduce_product<ways, ways, 850>(
+    edit square,
+    (at, way) => a[at][way].row,
+    (at, way) => a[at][way].row,
+    true,
+  )
+}
+
+// Multiplies each of the first three values in `x` by the next. The products share their
+// differences of limbs.
+pub simd fn Ring.multiply_neighbors<u0, s0, u1, s1, u2, s2, u3, s3>(
+  edit self,
+  edit product: [[Reduced; 4]],
+  x: [(Limb<u0, s0>, Limb<u1, s1>, Limb<u2, s2>, Limb<u3, s3>)],
+) {
+  require x.size == product.size
+
+  check_product<u0, s0, u1, s1, 850>()
+  check_product<u1, s1, u2, s2, 850>()
+  check_product<u2, s2, u3, s3, 850>()
+  @reduce_product<3, 4, 850>(
+    edit product,
+    (at, way) => row_in(x[at], way),
+    (at, way) => row_in(x[at], way + 1),
+    false,
+  )
+}
+
+// Does the same, and also multiplies the last by the first.
+pub simd fn Ring.multiply_around<u0, s0, u1, s1, u2, s2, u3, s3>(
+  edit self,
+  edit product: [[Reduced; 4]],
+  x: [(Limb<u0, s0>, Limb<u1, s1>, Limb<u2, s2>, Limb<u3, s3>)],
+) {
+  require x.size == product.size
+
+  check_product<u0, s0, u1, s1, 850>()
+  check_product<u1, s1, u2, s2, 850>()
+  check_product<u2, s2, u3, s3, 850>()
+  check_product<u3, s3, u0, s0, 850>()
+  @reduce_product<4, 4, 850>(
+    edit product,
+    (at, way) => row_in(x[at], way),
+    (at, way) => row_in(x[at], way + 1),
+    false,
+  )
+}
+
+inline fn row_in<u0, s0, u1, s1, u2, s2, u3, s3>(
+  limbs: (Limb<u0, s0>, Limb<u1, s1>, Limb<u2, s2>, Limb<u3, s3>),
+  way: Size,
+) -> Row {
+  match way % 4 {
+    0 => limbs.0.row
+    1 => limbs.1.row
+    2 => limbs.2.row
+    else => limbs.3.row
+  }
+}
+
+// The squares of three reduced values x, z and y, and of x + y. The first three can't be as large
+// as the last, and a doubling on an Edwards curve has no room for them to be taken so.
+pub type Squares { limbs: Residues<4> }
+
+pub fn Squares.new(ring: Ring) -> Squares { Squares { limbs: ring.zeros<4>() } }
+
+pub simd fn Squares.set(edit self, edit ring: Ring, values: [[Reduced; 4]]) {
+  require values.size == @limbs.size
+
+  ring.reduce_product<4, 4, 850>(
+    edit @limbs,
+    (at, way) => with_sum(values[at], way),
+    (at, way) => with_sum(values[at], way),
+    true,
+  )
+}
+
+inline fn with_sum(limbs: [Reduced; 4], way: Size) -> Row {
+  if way == 3 { limbs[0].plus(limbs[2]).row } else { limbs[way].row }
+}
+
+pub inline fn Squares.limbs_at(
+  self,
+  at: Size,
+) -> (Limb<1, 556>, Limb<1, 556>, Limb<1, 556>, Limb<1, 723>) {
+  check_product<1, 850, 1, 850, 556>()
+  check_product<2, 1700, 2, 1700, 723>()
+  [xx, zz, yy, sum_squared] = @limbs[at]
+  (vouch_for(xx.row), vouch_for(zz.row), vouch_for(yy.row), vouch_for(sum_squared.row))
 }
 
 // A square's own pairs are already one product each, so its diagonal only has the terms of q m.
 //
 // `a` and `b` give an operand's limb at a position and way. `q` ends up holding the result, each
 // limb of which replaces one that's no longer needed.
-inline fn Ring.reduce_product<ways, width>(
+inline fn Ring.reduce_product<ways, width, q_size>(
   edit self,
-  edit q: [[Row; width]],
+  edit q: [[Limb<1, q_size>; width]],
   a: fn(Size, Size) -> Row,
   b: fn(Size, Size) -> Row,
   is_square: Bool,
@@ -118,7 +204,8 @@ inline fn Ring.reduce_product<ways, width>(
     (x, y) = (a(0, way), b(0, way))
     high = fused(x, y, bias)
     low = fused(x, y, bias - high)
-    (q[0][way], carry[way]) = @clear(high, low)
+    (limb, next_carry) = @clear(high, low)
+    (q[0][way], carry[way]) = (vouch_for(limb), next_carry)
     (diagonal.high[way], diagonal.low[way]) = if is_square { (bias, zeros) } else { (high, low) }
   }
 
@@ -136,7 +223,7 @@ inline fn Ring.reduce_product<ways, width>(
 
       (column.high[way], column.low[way]) = (diagonal.high[way], diagonal.low[way] + carry[way])
       column.add_pair(way, a, b, @scratch, 0, k, is_square)
-      column.add_product(way, q[0][way], m_limb)
+      column.add_product(way, q[0][way].row, m_limb)
     }
 
     @add_pairs(edit column, edit gaps_used, a, b, q, 1, k - 1, is_square)
@@ -146,7 +233,7 @@ inline fn Ring.reduce_product<ways, width>(
 
     for way in 0..ways {
       (limb, next_carry) = @clear(column.high[way], column.low[way])
-      (q[k][way], carry[way]) = (limb, next_carry)
+      (q[k][way], carry[way]) = (vouch_for(limb), next_carry)
       diagonal.add_product(way, limb, m_limb)
     }
   }
@@ -164,22 +251,22 @@ inline fn Ring.reduce_product<ways, width>(
     for way in 0..ways {
       column.low[way] = column.low[way] + carry[way]
       column.carry_to_high(way)
-      q[k - 1][way] = column.low[way]
+      q[k - 1][way] = vouch_for(column.low[way])
       carry[way] = fused(column.high[way], repeated(@radix.reciprocal), repeated(rounder))
     }
   }
 
-  for way in 0..ways { q[size - 1][way] = carry[way] }
+  for way in 0..ways { q[size - 1][way] = vouch_for(carry[way]) }
 }
 
 // Adds the terms between limbs `first` and `last` that the column's diagonal leaves out.
-inline fn Ring.add_pairs<ways, width>(
+inline fn Ring.add_pairs<ways, width, q_size>(
   self,
   edit column: Column<ways>,
   edit gaps_used: Size,
   a: fn(Size, Size) -> Row,
   b: fn(Size, Size) -> Row,
-  q: [[Row; width]],
+  q: [[Limb<1, q_size>; width]],
   first: Size,
   last: Size,
   is_square: Bool,
@@ -189,7 +276,7 @@ inline fn Ring.add_pairs<ways, width>(
     gap = repeated(@limb_gaps[gaps_used])
     for way in 0..ways {
       column.add_pair(way, a, b, @scratch, i, j, is_square)
-      column.add_product(way, q[i][way] - q[j][way], gap)
+      column.add_product(way, q[i][way].row - q[j][way].row, gap)
     }
 
     (i, j, gaps_used) = (i + 1, j - 1, gaps_used + 1)
@@ -239,15 +326,32 @@ pub fn Short.new(ring: Ring, values: [Integer]) -> Short {
   Short { limbs, fours: dropped_bits / 2 }
 }
 
-// Multiplies the reduced value x whose limbs `x_at` gives. The product is at most (M + |x|) / 2,
-// and its limbs still have to be `carried`.
-pub inline fn Ring.multiply_short(self, edit product: [Row], short: Short, x_at: fn(Size) -> Row) {
-  require product.size == @modulus_limbs.size
+// Room for a value times a Short, whose limbs haven't been carried.
+pub type ShortProduct<size> { limbs: List<Row> }
 
-  @add_limb_product(edit product, short.limbs[0], x_at, is_first: true)
+pub fn ShortProduct.new(ring: Ring) -> ShortProduct<size> {
+  ShortProduct { limbs: List.filled(ring.limb_count(), zeros) }
+}
+
+// Multiplies the value x whose limbs `x_at` gives. The product is at most (M + |x|) / 2.
+pub inline fn ShortProduct.set<size, x_size>(
+  edit self,
+  ring: Ring,
+  short: Short,
+  x_at: fn(Size) -> Limb<1, x_size>,
+) {
+  require @limbs.size == ring.modulus_limbs.size
+
+  at_most<501 + x_size / 2, size>()
+  ring.add_limb_product(edit @limbs, short.limbs[0], at => x_at(at).row, is_first: true)
   for factor in short.limbs[1..] {
-    @add_limb_product(edit product, factor, x_at, is_first: false)
+    ring.add_limb_product(edit @limbs, factor, at => x_at(at).row, is_first: false)
   }
+}
+
+// Returns a limb with its excess carried on. They have to be taken from the lowest up.
+pub inline fn ShortProduct.carried(self, ring: Ring, at: Size, edit carry: Row) -> Limb<1, size> {
+  ring.carried(vouch_for<max_exact_units, size>(@limbs[at]), edit carry)
 }
 
 // Adds a limb times x to `total`, or to nothing if it's the first, and divides by the radix.

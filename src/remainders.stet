@@ -5,6 +5,7 @@
 // this pays for sums of products in which each value is used many times.
 import big { Integer, Nat }
 import ./naturals { nat, small_remainder }
+import ./operands { Reduced }
 import ./residues { Ring }
 import ./rows { Divisor, Row, fused, repeated, zeros }
 import ./sieve
@@ -187,13 +188,14 @@ inline fn apply(
 pub inline fn Basis.split(
   self,
   edit scratch: Scratch,
-  x: [Quad],
+  x: [[Reduced; 4]],
   side: Side,
   store: fn(Size, Size, Row),
 ) {
   for at, limb in x {
     for way in 0..4 {
-      (scratch.halves[2 * at + 1][way], scratch.halves[2 * at][way]) = @half_radix.divide(limb[way])
+      (scratch.halves[2 * at + 1][way], scratch.halves[2 * at][way]) =
+        @half_radix.divide(limb[way].row)
     }
   }
 
@@ -204,7 +206,7 @@ pub inline fn Basis.split(
 }
 
 // Sets `x` to reduced values that are congruent to the sums of products that have these remainders.
-pub simd fn Basis.join(self, edit scratch: Scratch, edit x: [Quad], remainders: [Quad]) {
+pub simd fn Basis.join(self, edit scratch: Scratch, edit x: [[Reduced; 4]], remainders: [Quad]) {
   edit outputs = scratch.halves[..]
   apply(@from_remainders, remainders, outputs.size, (at, way, sum) => { outputs[at][way] = sum })
 
@@ -226,7 +228,7 @@ pub simd fn Basis.join(self, edit scratch: Scratch, edit x: [Quad], remainders: 
       high = @half_of(3 + 2 * at, outputs[3 + 2 * at][way], products[way], moduli[way])
       (high_carry, rest) = upper.divide(high)
       (carry, limb) = @radix.divide(fused(rest, repeated(@half_radix.value), low + carries[way]))
-      x[at][way] = limb
+      x[at][way] = operands.vouch_for(limb)
       carries[way] = carry + high_carry
     }
   }

@@ -21,7 +21,9 @@ fn check_sum(ring: Ring, lefts: [Residues<4>], rights: [Residues<4>]) {
 
   var joined = ring.zeros<4>()
   basis.join(edit scratch, edit joined, sums)
-  expect joined.all(limb => limb.all(row => row.floats.all(x => x.abs() <= ring.radix.value / 2.0)))
+  expect joined.all(
+    limb => limb.all(way => way.row.floats.all(x => x.abs() <= ring.radix.value / 2.0))
+  )
 
   // Nothing has divided by R, as a product in limbs would.
   r_bits = ring.limb_count() * ring.limb_bits
@@ -50,8 +52,8 @@ test "a sum of products agrees with the library's arithmetic" (half: List<u64>, 
 test "the most terms, each as large as a reduced value can be" {
   ring = Ring(mersenne(each(61, 192, 332, 607, 1146)))
   largest = naturals.divide(ring.modulus.mul(nat(85)), nat(100)).quotient.to_integer()
-  left = ring.limbs_of(largest).map(limb => [repeated(limb); 4])
-  right = left.map(([row, _, _, _]) => [row, -row, row, zeros])
+  left = ring.limbs_of(largest).map(limb => [operands.vouch_for<1, 850>(repeated(limb)); 4])
+  right = left.map(([limb, _, _, _]) => [limb, limb.negated_if(true), limb, operands.zero()])
   check_sum(ring, List.filled(max_terms, left), List.filled(max_terms, right))
 }
 

@@ -4,24 +4,26 @@
 // Montgomery form: x is kept as x R, where R is the radix to the number of limbs.
 //
 // Nothing is ever compared or conditionally subtracted. A product of a and b is at most
-// M / 2 + |a b| / R in size, and its limbs are at most half of the radix. Call a value *reduced* if
-// it has such limbs and is at most 0.85 M. Since R > 13 M, the product of two sums of two reduced
-// values is reduced again, so such a sum is just added limb by limb, with no carries.
+// M / 2 + |a b| / R in size, and its limbs are at most half of the radix. The types in
+// operands.stet keep track of how far each value has grown since.
 import big { Integer, Nat }
 import big/limbs
 import ./naturals { is_below, nat }
+import ./operands { Limb, Reduced, at_most, check_product, min_headroom, vouch_for }
 import ./rows { Divisor, Row, fused, lanes, repeated, rounder, zeros }
 
 part products
 
 const max_limb_bits = 50
-const min_headroom = 13
+
+// With any width of limb, a float holds this many halves of the radix exactly.
+const max_exact_units = 1 << (54 - max_limb_bits)
 
 // One product has too few independent steps to keep a core busy, so several are done side by side.
 const max_ways = 5
 
 // A value for each way and lane. Its lowest limbs come first.
-pub type Residues<ways> = List<[Row; ways]>
+pub type Residues<ways> = List<[Reduced; ways]>
 
 pub type Ring {
   pub readonly modulus: Nat,
@@ -77,19 +79,27 @@ pub fn Ring.limb_count(self) -> Size { @modulus_limbs.size }
 // Returns the limbs of a number that's at most M in size, as it is and not in Montgomery form.
 pub fn Ring.limbs_of(self, n: Integer) -> List<F64> { to_limbs(n, @limb_count(), @limb_bits) }
 
-pub fn Ring.zeros<ways>(self) -> Residues<ways> { List.filled(@limb_count(), [zeros; ways]) }
-
-pub fn Ring.ones<ways>(self) -> Residues<ways> {
-  @form_of(Integer.from_int(1)).map(limb => [repeated(limb); ways])
+// Returns zeros, in limbs that have room for what's to be put there.
+pub fn Ring.blank<ways, units, size>(self) -> List<[Limb<units, size>; ways]> {
+  List.filled(@limb_count(), [operands.zero<units, size>(); ways])
 }
 
-// Returns the reduced Residues that have `value_in(way, lane)` in each place.
+pub fn Ring.zeros<ways>(self) -> Residues<ways> { @blank() }
+
+pub fn Ring.ones<ways>(self) -> Residues<ways> {
+  @form_of(Integer.from_int(1)).map(limb => [vouch_for<1, 850>(repeated(limb)); ways])
+}
+
+// Returns the Residues that have `value_in(way, lane)` in each place.
 pub fn Ring.residues<ways>(self, value_in: fn(Size, Size) -> Integer) -> Residues<ways> {
   var result = @zeros<ways>()
   for way in 0..ways {
+    var way_rows = List.filled(@limb_count(), zeros)
     for lane in 0..lanes {
-      for at, limb in @form_of(value_in(way, lane)) { result[at][way].floats[lane] = limb }
+      for at, limb in @form_of(value_in(way, lane)) { way_rows[at].floats[lane] = limb }
     }
+
+    for at, row in way_rows { result[at][way] = vouch_for(row) }
   }
 
   result
@@ -100,18 +110,22 @@ fn Ring.form_of(self, n: Integer) -> List<F64> {
 }
 
 // Returns the value in each lane of one way, below the modulus.
-pub fn Ring.values<ways>(self, x: Residues<ways>, way: Size) -> List<Nat> {
+pub fn Ring.values<ways, units, size>(
+  self,
+  x: [[Limb<units, size>; ways]],
+  way: Size,
+) -> List<Nat> {
   claim result.size == lanes
 
   // A product with a bare 1 divides by R, which takes the value out of Montgomery form.
   var ring = copy self, bare_one = @zeros<1>(), bare = @zeros<1>()
-  bare_one[0] = [repeated(1.0)]
+  bare_one[0] = [vouch_for(repeated(1.0))]
   ring.multiply(edit bare, x.map(limb => [limb[way]]), bare_one)
 
   List.filled_by(lanes, lane => {
     var total = Integer.from_int(0)
-    for [row] in reverse bare {
-      limb = row.floats[lane].to_int() else panic("a limb isn't a number")
+    for [bare_limb] in reverse bare {
+      limb = bare_limb.row.floats[lane].to_int() else panic("a limb isn't a number")
       total = total.shl(@limb_bits).add_int(limb)
     }
 
@@ -120,16 +134,28 @@ pub fn Ring.values<ways>(self, x: Residues<ways>, way: Size) -> List<Nat> {
 }
 
 // Takes the limbs of a value from the lowest up, and returns them with their excess carried on. A
-// limb may still be a little over half of the radix, by the carry that it's given. The value has to
-// be at most 2.5 M, so that its top limb has no excess.
-pub inline fn Ring.carried(self, limb: Row, edit carry: Row) -> Row {
-  (excess, rest) = @radix.divide(limb)
-  rest + replace(edit carry, excess)
+// limb may still be a little over half of the radix, by the carry that it's given.
+pub inline fn Ring.carried<units, size>(
+  self,
+  limb: Limb<units, size>,
+  edit carry: Row,
+) -> Limb<1, size> {
+  at_most<size, operands.max_size>()  // So the top limb has no excess.
+  at_most<units, max_exact_units>()
+  (excess, rest) = @radix.divide(limb.row)
+  vouch_for(rest + replace(edit carry, excess))
 }
 
-// Reduces a sum of a few reduced values.
-pub simd fn Ring.reduce<ways>(self, edit x: [[Row; ways]]) {
-  require x.size == @modulus_limbs.size
+// Reduces a sum of a few values.
+pub simd fn Ring.reduce<ways, units, size>(
+  self,
+  edit reduced: [[Reduced; ways]],
+  x: [[Limb<units, size>; ways]],
+) {
+  require x.size == @modulus_limbs.size, reduced.size == x.size
+
+  // Each limb and its multiple of M's have to add up exactly.
+  at_most<units + size / 1000 + 1, max_exact_units>()
 
   // The top two limbs are enough to tell which multiple of M is nearest.
   m = @modulus_limbs[..]
@@ -137,7 +163,7 @@ pub simd fn Ring.reduce<ways>(self, edit x: [[Row; ways]]) {
   for at in max(m.size - 2, 0)..m.size {
     m_top = m_top * @radix.reciprocal + m[at]
     for way in 0..ways {
-      tops[way] = fused(tops[way], repeated(@radix.reciprocal), x[at][way])
+      tops[way] = fused(tops[way], repeated(@radix.reciprocal), x[at][way].row)
     }
   }
 
@@ -145,7 +171,8 @@ pub simd fn Ring.reduce<ways>(self, edit x: [[Row; ways]]) {
   for way in 0..ways { multiples[way] = rows.rounded(tops[way] * (-1.0 / m_top)) }
   for at in 0..m.size {
     for way in 0..ways {
-      x[at][way] = @carried(fused(multiples[way], repeated(m[at]), x[at][way]), edit carries[way])
+      limb = fused(multiples[way], repeated(m[at]), x[at][way].row)
+      reduced[at][way] = @carried(vouch_for<max_exact_units, 850>(limb), edit carries[way])
     }
   }
 }
@@ -157,7 +184,11 @@ pub fn Product.new<ways>(ring: Ring) -> Product<ways> {
   Product { value: ring.ones<ways>(), spare: ring.zeros<ways>() }
 }
 
-pub fn Product.multiply_by(edit self, edit ring: Ring, factor: [[Row; ways]]) {
+pub fn Product.multiply_by<ways, units, size>(
+  edit self,
+  edit ring: Ring,
+  factor: [[Limb<units, size>; ways]],
+) {
   ring.multiply(edit @spare, @value, factor)
   swap(edit @value, edit @spare)
 }

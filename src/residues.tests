@@ -14,8 +14,8 @@ fn check_rounds(modulus: Nat, seed: Int, rounds: Size) {
   var a = ring.residues<2>((way, lane) => xs[way * lanes + lane].to_integer())
   var b = ring.residues<2>((way, lane) => ys[way * lanes + lane].to_integer())
   for _ in 0..rounds {
-    plus = List.filled_by(a.size, at => [a[at][0] + b[at][0], a[at][1] + b[at][1]])
-    minus = List.filled_by(a.size, at => [a[at][0] - b[at][0], a[at][1] - b[at][1]])
+    plus = List.filled_by(a.size, at => [a[at][0].plus(b[at][0]), a[at][1].plus(b[at][1])])
+    minus = List.filled_by(a.size, at => [a[at][0].minus(b[at][0]), a[at][1].minus(b[at][1])])
     ring.multiply(edit a, plus, minus)
     ring.square(edit b, plus)
     for at in 0..xs.size {
@@ -71,14 +71,15 @@ test "a product of the largest limbs is exact" {
     size = F64(if at == count - 1 { 2 * top } else { 2 * half })
     turn = if at % 2 == 0 { size } else { -size }
     side = if at < count / 2 { size } else { -size }
-    [Row { floats: [size, -size, size - 1.0, 3.0 - size, turn, turn - turn.sign(), side, 0.0] }]
+    row = Row { floats: [size, -size, size - 1.0, 3.0 - size, turn, turn - turn.sign(), side, 0.0] }
+    [vouch_for<2, 2100>(row)]
   })
 
   var product = ring.zeros<1>(), square = ring.zeros<1>()
-  ring.multiply(edit product, a, a.map(limb => [-limb[0]]))
+  ring.multiply(edit product, a, a.map(limb => [limb[0].negated_if(true)]))
   ring.square(edit square, a)
   expected = ring.values(a, 0).map(x => remainder(x.mul(x), ring.modulus))
   expect ring.values(square, 0) == expected
-  expect ring.values(product.map(limb => [-limb[0]]), 0) == expected
-  expect (product + square).all(limb => limb[0].floats.all(x => x.abs() <= F64(half)))
+  expect ring.values(product.map(limb => [limb[0].negated_if(true)]), 0) == expected
+  expect (product + square).all(limb => limb[0].row.floats.all(x => x.abs() <= F64(half)))
 }

@@ -6,22 +6,26 @@
 import big { Nat }
 import ./curves { Curves, Point }
 import ./grids { Grid, nearest_giant }
+import ./operands { Sum }
 import ./residues { Product, Residues, Ring }
-import ./rows { Row }
 import ./sieve { Sieve }
 
 // How many giant points share a denominator.
 const block_size = 128
 
 // The product of the gaps so far. They're gathered until there's one for each way.
-type Gaps { product: Product<4>, waiting: Residues<4>, waiting_count: Size = 0, ones: Residues<4> }
-
-fn Gaps.new(ring: Ring) -> Gaps {
-  ones = ring.ones<4>()
-  Gaps { product: Product.new<4>(ring), waiting: ones, ones }
+type Gaps {
+  product: Product<4>,
+  waiting: List<[Sum; 4]>,
+  waiting_count: Size = 0,
+  ones: Residues<4>,
 }
 
-inline fn Gaps.include(edit self, edit ring: Ring, limb_at: fn(Size) -> Row) {
+fn Gaps.new(ring: Ring) -> Gaps {
+  Gaps { product: Product.new<4>(ring), waiting: ring.blank(), ones: ring.ones<4>() }
+}
+
+inline fn Gaps.include(edit self, edit ring: Ring, limb_at: fn(Size) -> Sum) {
   for at in 0..@waiting.size { @waiting[at][@waiting_count] = limb_at(at) }
   @waiting_count += 1
   if @waiting_count == 4 {
@@ -32,7 +36,7 @@ inline fn Gaps.include(edit self, edit ring: Ring, limb_at: fn(Size) -> Row) {
 
 fn Gaps.finish(edit self, edit ring: Ring) {
   for at in 0..@waiting.size {
-    for way in @waiting_count..4 { @waiting[at][way] = @ones[at][way] }
+    for way in @waiting_count..4 { @waiting[at][way] = @ones[at][way].widened() }
   }
 
   @product.multiply_by(edit ring, @waiting)
@@ -75,8 +79,8 @@ fn Workspace.cover_primes(
   @grid.start(edit curves, point, first)
 
   // A prime below D / 2 has no giant. It divides D or is some baby's b, so these zs catch it.
-  @gaps.include(edit curves.ring, at => @grid.baby_denominator[at])
-  @gaps.include(edit curves.ring, at => @grid.step[at][1])
+  @gaps.include(edit curves.ring, at => @grid.baby_denominator[at].widened())
+  @gaps.include(edit curves.ring, at => @grid.step[at][1].widened())
 
   while first <= last {
     count = min(block_size, last + 1 - first)
@@ -101,5 +105,5 @@ simd fn Workspace.cover_prime(edit self, edit ring: Ring, prime: Int, first: Int
   @last_giants[slot] = g
   giant_x = @grid.giant_x(g - first)
   baby_x = @grid.scaled_baby_x(slot)
-  @gaps.include(edit ring, at => giant_x[at] - baby_x[at])
+  @gaps.include(edit ring, at => giant_x[at].minus(baby_x[at]))
 }

@@ -8,9 +8,10 @@ import big { Nat }
 import parallel
 import ./curves { Curves, Point }
 import ./grids { Grid }
+import ./operands { Reduced, Sum }
 import ./remainders { Basis, Quad, Scratch, zero_tile }
 import ./residues { Product, Residues, Ring }
-import ./rows { Packed, Row, fused, lanes, packed, unpacked, zeros }
+import ./rows { Packed, fused, lanes, packed, unpacked, zeros }
 
 // More polynomials would make better use of each power, but wouldn't fit in a core's cache.
 const max_polynomials = 36
@@ -70,11 +71,12 @@ type Polynomials {
   basis: Basis,
   coefficients: List<[Packed; 4]>,  // Remainders, by prime, then group, then power.
   // The rest is scratch space.
-  polynomial: List<Quad>,           // Limbs, by term from the leading one down.
+  polynomial: List<[Reduced; 4]>,   // Limbs, by term from the leading one down.
   one: Residues<4>,
   factor: Residues<4>,
   scale: Residues<4>,
   product: Residues<4>,
+  difference: List<[Sum; 4]>,
   scratch: Scratch,
 }
 
@@ -85,11 +87,12 @@ fn Polynomials.new(ring: Ring, shape: Shape) -> Polynomials {
     shape,
     basis,
     coefficients: List.filled(coefficient_count, [[F32(0); lanes]; 4]),
-    polynomial: List.filled(shape.terms() * ring.limb_count(), [zeros; 4]),
+    polynomial: List.filled(shape.terms() * ring.limb_count(), [operands.zero<1, 850>(); 4]),
     one: ring.ones<4>(),
     factor: ring.zeros<4>(),
     scale: ring.zeros<4>(),
     product: ring.zeros<4>(),
+    difference: ring.blank(),
     scratch: Scratch(ring),
   }
 }
@@ -107,7 +110,7 @@ fn Polynomials.make_next(edit self, edit curves: Curves, edit grid: Grid) {
 // Makes four polynomials from the grid's block, a root at a time.
 simd fn Polynomials.multiply_out(edit self, edit ring: Ring, grid: Grid) {
   size = @one.size
-  @polynomial.fill([zeros; 4])
+  @polynomial.fill([operands.zero(); 4])
   @polynomial[..size].copy_from(@one)
   for degree in 0..@shape.degree {
     for way in 0..4 {
@@ -123,10 +126,10 @@ simd fn Polynomials.multiply_out(edit self, edit ring: Ring, grid: Grid) {
 
       edit next = @polynomial.chunk(term + 1, size)
       for at, limb in @product {
-        for way in 0..4 { next[at][way] = next[at][way] - limb[way] }
+        for way in 0..4 { @difference[at][way] = next[at][way].minus(limb[way]) }
       }
 
-      ring.reduce(edit next)
+      ring.reduce(edit next, @difference)
     }
   }
 }

@@ -4,7 +4,8 @@
 // in signed windows, each of which adds or subtracts one odd multiple of the point from a table.
 import ./edwards { Walker }
 import ./naturals { bits_at }
-import ./rows { Row, zeros }
+import ./operands { Reduced }
+import ./residues { Residues }
 
 // A longer number shares its table among more bits, but takes longer to multiply up.
 const max_words = 2048
@@ -12,9 +13,9 @@ const widths = [2, 3, 4, 5, 6, 7, 8, 9]
 
 pub type Multiplier {
   width: Size,
-  odd_multiples: List<[Row; 4]>,  // One point after another.
-  twice: List<[Row; 4]>,
-  identity: List<[Row; 4]>,
+  odd_multiples: List<[Reduced; 4]>,  // One point after another.
+  twice: Residues<4>,
+  identity: Residues<4>,
   // The factors that are waiting multiply to `word` times the number in the first of the `words`.
   word: u64 = 1,
   words: List<u64>,
@@ -26,11 +27,12 @@ pub fn Multiplier.new(walker: Walker, bits: Size) -> Multiplier {
   word_limit = min(bits / 64 + 3, max_words)
   additions = widths.map(width => 64 * word_limit / (width + 1) + table_size(width))
   width = widths[additions.find_min_by(count => count) else panic("there are several widths")]
+  zero: Reduced = operands.zero()
   Multiplier {
     width,
-    odd_multiples: List.filled(table_size(width) * walker.ring.limb_count(), [zeros; 4]),
+    odd_multiples: List.filled(table_size(width) * walker.ring.limb_count(), [zero; 4]),
     twice: walker.ring.zeros<4>(),
-    identity: walker.ring.ones<1>().map(([one]) => [zeros, one, one, zeros]),
+    identity: walker.ring.ones<1>().map(([one]) => [zero, one, one, zero]),
     words: List.filled_by(word_limit, at => u64(Int(at == 0))),
   }
 }
@@ -93,7 +95,7 @@ fn Multiplier.multiply_by_words(edit self, edit walker: Walker) {
     twos = window.trailing_zeros()
     for _ in twos..width { walker.double() }
     walker.extend()
-    walker.add(@odd_multiples.chunk(window.abs() >> (twos + 1), @twice.size), F64(window.sign()))
+    walker.add(@odd_multiples.chunk(window.abs() >> (twos + 1), @twice.size), window < 0)
     for _ in 0..twos { walker.double() }
     top -= width
   }
@@ -116,7 +118,7 @@ fn Multiplier.make_table(edit self, edit walker: Walker) {
   walker.move_to(@odd_multiples[..size])
   walker.extend()
   for at in 1..table_size(@width) {
-    walker.add(@twice, 1.0)
+    walker.add(@twice, false)
     walker.extend()
     @odd_multiples.chunk(at, size).copy_from(walker.extended)
   }
