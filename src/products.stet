@@ -29,7 +29,8 @@ inline fn Column.carry_to_high(edit self, way: Size) {
 // Call half of the radix a unit. If the operands' limbs multiply to at most 4 square units, each
 // limb adds at most 5 to a column, along with q m. That holds for each partial sum too, since a
 // pair is always counted either as itself or as its diagonal terms. The top limbs of operands up to
-// 2.5 M are so small that they add less than 1 more.
+// 2.5 M are so small that they add less than 1 more. That's proved in proofs/whole_product.stet,
+// which has to follow any change to the steps here.
 fn sums_are_exact(limb_count: Size, limb_bits: Size) -> Bool {
   room = 1 << (53 - limb_bits)
   high_stays_rounded = 5 * (limb_count - 1) + 1 <= room
@@ -351,7 +352,8 @@ pub inline fn ShortProduct.set<size, x_size>(
 
 // Returns a limb with its excess carried on. They have to be taken from the lowest up.
 pub inline fn ShortProduct.carried(self, ring: Ring, at: Size, edit carry: Row) -> Limb<1, size> {
-  ring.carried(vouch_for<max_exact_units, size>(@limbs[at]), edit carry)
+  at_most<size, operands.max_size>()
+  vouch_for(ring.carried_row(@limbs[at], edit carry))
 }
 
 // Adds a limb times x to `total`, or to nothing if it's the first, and divides by the radix.

@@ -12,7 +12,7 @@ import ./naturals { is_below, nat }
 import ./operands { Limb, Reduced, at_most, check_product, min_headroom, vouch_for }
 import ./rows { Divisor, Row, fused, lanes, repeated, rounder, zeros }
 
-part products
+part products, proofs/whole_product
 
 const max_limb_bits = 50
 
@@ -38,6 +38,8 @@ pub type Ring {
 
 pub fn Ring.new(modulus: Nat) -> Ring {
   require modulus.is_odd()
+  claim result.limb_bits <= max_limb_bits and sums_are_exact(result.limb_count(), result.limb_bits)
+  claim min_headroom * modulus.value() < big.power(2, result.limb_count() * result.limb_bits)
 
   var limb_bits = max_limb_bits
   while not sums_are_exact(limb_count(modulus, limb_bits), limb_bits) { limb_bits -= 1 }
@@ -58,7 +60,12 @@ pub fn Ring.new(modulus: Nat) -> Ring {
 }
 
 fn limb_count(modulus: Nat, limb_bits: Size) -> Size {
-  modulus.mul(nat(min_headroom)).bit_length().ceil_div(limb_bits)
+  require limb_bits > 0
+  claim min_headroom * modulus.value() < big.power(2, result * limb_bits)
+
+  bits = modulus.mul(nat(min_headroom)).bit_length()
+  proof big.power_of_two_is_monotonic(bits, bits.ceil_div(limb_bits) * limb_bits)
+  bits.ceil_div(limb_bits)
 }
 
 // Writes a number in signed limbs, with the lowest first.
@@ -142,8 +149,12 @@ pub inline fn Ring.carried<units, size>(
 ) -> Limb<1, size> {
   at_most<size, operands.max_size>()  // So the top limb has no excess.
   at_most<units, max_exact_units>()
-  (excess, rest) = @radix.divide(limb.row)
-  vouch_for(rest + replace(edit carry, excess))
+  vouch_for(@carried_row(limb.row, edit carry))
+}
+
+inline fn Ring.carried_row(self, limb: Row, edit carry: Row) -> Row {
+  (excess, rest) = @radix.divide(limb)
+  rest + replace(edit carry, excess)
 }
 
 // Reduces a sum of a few values.
@@ -172,7 +183,7 @@ pub simd fn Ring.reduce<ways, units, size>(
   for at in 0..m.size {
     for way in 0..ways {
       limb = fused(multiples[way], repeated(m[at]), x[at][way].row)
-      reduced[at][way] = @carried(vouch_for<max_exact_units, 850>(limb), edit carries[way])
+      reduced[at][way] = vouch_for(@carried_row(limb, edit carries[way]))
     }
   }
 }

@@ -56,15 +56,40 @@ fn from_limbs(limbs: [Int], limb_bits: Size) -> Integer {
   total
 }
 
-// Random values never come near the limits of a column, so these are built by hand. The sizes are
-// the most limbs that each width allows.
+// The most limbs that each width allows. A number has over 9,000 digits before it needs the last.
+fn each_full_width() -> (Size, Size) {
+  each(
+    (2, 50),
+    (4, 49),
+    (7, 48),
+    (13, 47),
+    (25, 46),
+    (48, 45),
+    (94, 44),
+    (187, 43),
+    (374, 42),
+    (746, 41),
+    (1491, 40),
+  )
+}
+
+// Returns a ring whose modulus has the largest top limb that there can be, and `limb_at` below
+// that.
+fn full_ring(count: Size, limb_bits: Size, limb_at: fn(Size) -> Int) -> Ring {
+  top = (1 << limb_bits) / min_headroom - 2
+  limbs = List.filled_by(count, at => if at == count - 1 { top } else { limb_at(at) })
+  ring = Ring(from_limbs(limbs, limb_bits).magnitude)
+  expect ring.limb_count() == count and ring.limb_bits == limb_bits
+  ring
+}
+
+// Random values never come near the limits of a column, so these are built by hand.
 test "a product of the largest limbs is exact" {
-  (count, limb_bits) = each((2, 50), (4, 49), (7, 48), (13, 47), (25, 46), (48, 45))
+  (count, limb_bits) = each_full_width()
+  expect not sums_are_exact(count + 1, limb_bits)
   half = 1 << (limb_bits - 1)
   top = 2 * half / min_headroom - 2
-  modulus_limbs = List.filled_by(count, at => if at == count - 1 { top } else { half - 1 })
-  var ring = Ring(from_limbs(modulus_limbs, limb_bits).magnitude)
-  expect ring.limb_count() == count and ring.limb_bits == limb_bits
+  var ring = full_ring(count, limb_bits, _ => half - 1)
 
   // With these signs, a column's products are all the same way up, or else its pairs are.
   a = List.filled_by(count, at => {
@@ -82,4 +107,154 @@ test "a product of the largest limbs is exact" {
   expect ring.values(square, 0) == expected
   expect ring.values(product.map(limb => [limb[0].negated_if(true)]), 0) == expected
   expect (product + square).all(limb => limb[0].row.floats.all(x => x.abs() <= F64(half)))
+}
+
+// Returns limbs that are nearly as large as their type allows. Their signs are all the same in the
+// first two lanes, and then alternate, turn halfway or are random.
+fn large_limbs<units, size>(ring: Ring, edit rng: random.Rng) -> List<[Limb<units, size>; 1]> {
+  (count, half) = (ring.limb_count(), 1 << (ring.limb_bits - 1))
+  largest = naturals.divide(ring.modulus.mul(nat(size)), nat(1000)).quotient
+  List.filled_by(count, at => {
+    // The top limb, and the next if that's 0, have to leave room for the ones below.
+    room = largest.shr(at * ring.limb_bits).to_u64() else u64.max_value()
+    most = Int((i128(room) - units).clamp(0, units * (half + max_carry)))
+    var row = zeros
+    for lane, sign in [1, -1, 1 - at % 2 * 2, if at < count / 2 { 1 } else { -1 }] {
+      row.floats[lane] = F64(sign * (most - rng.below(min(most, 3) + 1)))
+      row.floats[4 + lane] =
+        F64((1 - 2 * rng.below(2)) * (most - rng.below((most >> (8 * lane)) + 1)))
+    }
+
+    [vouch_for<units, size>(row)]
+  })
+}
+
+fn lane_of<units, size>(x: [[Limb<units, size>; 1]], lane: Size) -> List<Int> {
+  x.map(([limb]) => {
+    whole = limb.row.floats[lane].to_int() else panic("a limb isn't a number")
+    expect F64(whole) == limb.row.floats[lane]
+    whole
+  })
+}
+
+// Checks that a lane's limbs and its value are no larger than its type says, and returns the value.
+fn checked_value<units, size>(ring: Ring, x: [[Limb<units, size>; 1]], lane: Size) -> Integer {
+  limbs = lane_of(x, lane)
+  value = from_limbs(limbs, ring.limb_bits)
+  expect limbs.all(limb => limb.abs() <= units * ((1 << (ring.limb_bits - 1)) + max_carry))
+  expect not is_below(ring.modulus.mul(nat(size)), value.magnitude.mul(nat(1000)))
+  value
+}
+
+fn expect_congruent(ring: Ring, a: Integer, b: Integer) {
+  expect naturals.floor_remainder(a.sub(b), ring.modulus).is_zero()
+}
+
+fn check_product_limbs<size, a_units, a_size, b_units, b_size>(
+  ring: Ring,
+  product: [[Limb<1, size>; 1]],
+  a: [[Limb<a_units, a_size>; 1]],
+  b: [[Limb<b_units, b_size>; 1]],
+  is_square: Bool,
+) {
+  for lane in 0..lanes {
+    whole = WholeProduct {
+      a: lane_of(a, lane).map(limb => i128(limb)),
+      b: lane_of(b, lane).map(limb => i128(limb)),
+      m: ring.modulus_limbs.map(limb => i128(limb.to_int() else panic("a limb isn't a number"))),
+      inverse: ring.inverse.to_int() else panic("the inverse isn't a number"),
+      half: 1 << (ring.limb_bits - 1),
+      is_square,
+    }
+
+    expect whole.m.all(limb => limb.abs() <= whole.half) and whole.inverse.abs() <= whole.half
+    expect lane_of(product, lane).map(limb => i128(limb)) == whole.limbs()
+    expect_congruent(
+      ring,
+      checked_value(ring, product, lane).shl(ring.limb_count() * ring.limb_bits),
+      checked_value(ring, a, lane).mul(checked_value(ring, b, lane)),
+    )
+  }
+}
+
+// These are the largest operands that the formulas have.
+fn check_largest_products(take ring: Ring, edit rng: random.Rng) {
+  (a, b) = (large_limbs<2, 1700>(ring, edit rng), large_limbs<2, 1700>(ring, edit rng))
+  var of_sums = ring.blank<1, 1, 723>(), product = ring.zeros<1>()
+  ring.multiply(edit of_sums, a, b)
+  check_product_limbs(ring, of_sums, a, b, false)
+  ring.square(edit product, a)
+  check_product_limbs(ring, product, a, a, true)
+
+  (e, f) = (large_limbs<4, 1835>(ring, edit rng), large_limbs<1, 2447>(ring, edit rng))
+  ring.multiply(edit product, e, f)
+  check_product_limbs(ring, product, e, f, false)
+}
+
+// Returns a ring for each of the shorter full widths, with the limbs of its modulus at their
+// limits.
+fn each_full_ring(edit rng: random.Rng) -> Ring {
+  (count, limb_bits) =
+    each((2, 50), (4, 49), (7, 48), (13, 47), (25, 46), (48, 45), (94, 44), (187, 43))
+  turn = each(1, 2, count / 2)
+  full_ring(
+    count,
+    limb_bits,
+    at => (1 - at / turn % 2 * 2) * ((1 << (limb_bits - 1)) - 1 - 2 * rng.below(9)),
+  )
+}
+
+test "the floats give the limbs that the whole numbers do, at each width's limit" {
+  var rng = random.new(1)
+  check_largest_products(each_full_ring(edit rng), edit rng)
+}
+
+test "and with any other modulus" (limbs: List<u64>, seed: Int) {
+  var rng = random.new(seed)
+  check_largest_products(Ring(Nat.from_limbs(limbs.first_items(7)).shl(1).add(nat(11))), edit rng)
+}
+
+test "the largest value times the largest Short is exact, and fits its type" {
+  var rng = random.new(2)
+  ring = each_full_ring(edit rng)
+
+  // These are nearly all ones in binary, or have limbs of nearly half of the radix.
+  bits = each(ring.limb_bits - 2, 254)
+  halves = from_limbs(List.filled(7, (1 << (ring.limb_bits - 1)) - 1), ring.limb_bits)
+  values = List.filled_by(lanes, lane => {
+    size = if lane % 4 < 2 { halves.magnitude.low_bits(bits) } else { mersenne(bits) }
+    Integer.from_sign_and_magnitude(lane % 3 == 1, size)
+  })
+
+  short = Short(ring, values)
+  x = large_limbs<1, 723>(ring, edit rng)
+  var product: ShortProduct<862> = ShortProduct(ring), carry = zeros
+  product.set(ring, short, at => x[at][0])
+  carried = List.filled_by(x.size, at => [product.carried(ring, at, edit carry)])
+  for lane, value in values {
+    expect_congruent(
+      ring,
+      checked_value(ring, carried, lane).shl(2 * short.fours),
+      checked_value(ring, x, lane).mul(value),
+    )
+  }
+}
+
+test "the largest sum is reduced, even if the top limb of the modulus is 0" {
+  var rng = random.new(3)
+  ring = each_full_ring(edit rng)
+  smallest = Ring(one.shl((ring.limb_count() - 1) * ring.limb_bits - 3).add(one))
+  expect smallest.modulus_limbs.last() == 0.0
+  for chosen in [ring, smallest] {
+    sum = large_limbs<3, 3893>(chosen, edit rng)
+    var reduced = chosen.zeros<1>()
+    chosen.reduce(edit reduced, sum)
+    for lane in 0..lanes {
+      expect_congruent(
+        chosen,
+        checked_value(chosen, reduced, lane),
+        checked_value(chosen, sum, lane),
+      )
+    }
+  }
 }
