@@ -16,6 +16,11 @@ pub const max_terms = 32
 // Remainders are signed, so these many products of them stay within 2^53.
 const max_prime_bits = 25
 
+// A remainder also has to fit in a Packed.
+claim max_terms << (2 * (max_prime_bits - 1)) <= 1 << 53 and max_prime_bits - 1 <= 24
+
+const exact_limit = F64(1 << 53)
+
 // How many numbers to look through at a time for those primes.
 const prime_span = 1024
 
@@ -67,7 +72,7 @@ pub fn Basis.new(ring: Ring) -> Basis {
   })
 
   modulus = ring.modulus.to_integer()
-  Basis {
+  basis = Basis {
     primes: primes.map(prime => Divisor(prime)),
     radix: ring.radix,
     half_radix: Divisor(1 << low_bits),
@@ -77,6 +82,51 @@ pub fn Basis.new(ring: Ring) -> Basis {
     less_product: outputs_of(ring, product.to_integer().neg(), 0.0),
     less_modulus: [0.0, 0.0].list() + halves_of(ring, modulus.neg()),
   }
+
+  if basis.largest_sum() >= exact_limit { panic("the sums of remainders wouldn't be exact") }
+  basis
+}
+
+// Returns the most that any sum in `split` or `join` could come to, with these very weights.
+fn Basis.largest_sum(self) -> F64 {
+  // Dividing by a reciprocal can leave a remainder that's a little over half of the prime.
+  remainders = @primes.map(prime => prime.value / 2.0 + 1.0)
+  high_half = @radix.value * @half_radix.reciprocal / 2.0 + 1.0
+  halves = List.filled_by(@less_product.size - 2, at => if at % 2 == 0 {
+    @half_radix.value / 2.0
+  } else {
+    high_half
+  })
+
+  var largest = 0.0
+  for output in 0..@primes.size {
+    largest = max(
+      largest,
+      max(largest_output(@to_left, halves, output), largest_output(@to_right, halves, output)),
+    )
+  }
+
+  products = largest_output(@from_remainders, remainders, 0) + 1.0
+  moduli = largest_output(@from_remainders, remainders, 1) + products * @less_product[1].abs() + 1.0
+  for output in 2..@less_product.size {
+    less = products * @less_product[output].abs() + moduli * @less_modulus[output].abs()
+
+    // A low half is then given the rest of its limb, and a carry.
+    largest =
+      max(largest, largest_output(@from_remainders, remainders, output) + less + @radix.value)
+  }
+
+  largest
+}
+
+// Returns the most that a matrix's output could be, if its inputs are at most these.
+fn largest_output(weights: [Weights], inputs: [F64], output: Size) -> F64 {
+  var total = 0.0
+  for input, weight in weights.chunk(output / 4, inputs.size) {
+    total += weight[output % 4].abs() * inputs[input]
+  }
+
+  total
 }
 
 pub fn Scratch.new(ring: Ring) -> Scratch {
@@ -85,6 +135,10 @@ pub fn Scratch.new(ring: Ring) -> Scratch {
 
 // Returns the largest primes whose sums stay exact, and their product.
 fn choose_primes(ring: Ring) -> (List<Int>, Nat) {
+  // A sum of products of reduced values is then within half of P, so its remainders decide it.
+  claim result.1.value() >= 2 * max_terms * ring.modulus.value() * ring.modulus.value()
+  claim every prime in result.0 { prime < 1 << max_prime_bits }
+
   least_product = ring.modulus.pow(2).mul(nat(2 * max_terms))
   var prime_bits = max_prime_bits
   while not sums_are_exact(ring, least_product.bit_length() / (prime_bits - 1) + 1, prime_bits) {
@@ -93,7 +147,11 @@ fn choose_primes(ring: Ring) -> (List<Int>, Nat) {
 
   var primes = List<Int>(), product = copy naturals.one, end: Size = 1 << prime_bits
   loop {
+    invariant end <= 1 << max_prime_bits and every prime in primes { prime < 1 << max_prime_bits }
+
     for prime in reverse sieve.primes_between(end - prime_span, end - 1) {
+      invariant every chosen in primes { chosen < 1 << max_prime_bits }
+
       primes.push(prime)
       product = product.mul(nat(prime))
       if not naturals.is_below(product, least_product) { return (primes, product) }

@@ -23,7 +23,7 @@ const min_b1 = 2_000
 const min_b2 = 200_000
 
 // The tables for a sweep grow with the square of the number's length.
-const max_bits = 8_192
+pub const max_bits = 8_192
 
 // Each stride's primes are the first few of these.
 const wheel_primes = [2, 3, 5, 7, 11, 13]

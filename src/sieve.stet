@@ -54,6 +54,8 @@ fn mark_primes(edit is_prime: [Bool], first: Int, odd_primes: [Int]) {
 
 // Returns the primes from `low` to `high`, inclusive.
 pub fn primes_between(low: Int, high: Size) -> List<Int> {
+  claim every prime in result { low <= prime <= high }
+
   var primes = List<Int>(), sieve = Sieve(high)
   sieve.each_prime(low, high, prime => primes.push(prime))
   primes

@@ -23,9 +23,13 @@ const babies_per_part = 60
 
 // The giants are taken in passes, each of which makes `4 * groups` polynomials.
 type Shape { passes: Size, groups: Size, degree: Size }
+  claim @degree + 1 <= remainders.max_terms  // So a value's sums of remainders are exact.
 
 // A baby's powers cost about as much as its values when there are as many of each.
 fn Shape.new(giant_count: Size) -> Shape {
+  require giant_count > 0
+  claim result.passes * result.groups * 4 * result.degree >= giant_count
+
   passes = giant_count.ceil_div(max_polynomials * max_degree)
   least_size = giant_count.ceil_div(passes)
   groups = max(least_size.isqrt(), least_size.ceil_div(max_degree)).ceil_div(4)
