@@ -10,15 +10,21 @@ import ./residues { Residues, Ring }
 
 // A stride with many small factors needs few baby points, since b has to be coprime to it. With
 // each of these, the babies come in fours.
-const strides = [30, 210, 630, 2310, 4620, 9240]
+pub const strides = [30, 210, 630, 2310, 4620, 9240]
 
 // Babies cost about as much as giants when D^2 is a few times B2.
 pub fn stride_for(b2: Size) -> Int {
+  claim strides.has(result)
+
   strides.last_where(stride => stride * stride <= 6 * b2) else strides[0]
 }
 
 // Returns the g whose g D is nearest to `n`.
-pub fn nearest_giant(n: Int, stride: Int) -> Int { (n + stride / 2) / stride }
+pub fn nearest_giant(n: Int, stride: Int) -> Int {
+  claim if n >= 0 and stride > 0 { (n - result * stride).abs() <= stride / 2 }
+
+  (n + stride / 2) / stride
+}
 
 // The lists of limbs hold one value after another.
 pub type Grid {

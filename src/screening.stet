@@ -7,11 +7,12 @@
 //   of order 1 or 2. Each of those is a multiple by at most B2 + D, of Q or of a point before it.
 // - A giant and a baby have the same x when g D + b or g D - b takes Q to infinity.
 //
-// So this catches every such prime, by faster methods than the stages can use.
+// So this catches every such prime, by faster methods than the stages can use. coverage.stet proves
+// that it looks for every such order.
 import big { Nat }
+import ./coverage { Coverage, highest_power }
 import ./curves { Seed }
 import ./edwards { Walker }
-import ./grids
 import ./naturals { one }
 import ./rows { lanes }
 import ./sieve { Sieve }
@@ -24,9 +25,6 @@ const min_b2 = 200_000
 
 // The tables for a sweep grow with the square of the number's length.
 pub const max_bits = 8_192
-
-// Each stride's primes are the first few of these.
-const wheel_primes = [2, 3, 5, 7, 11, 13]
 
 pub fn is_worthwhile(n: Nat, b1: Size, b2: Size) -> Bool {
   (b1 >= min_b1 or b2 >= min_b2) and n.bit_length() <= max_bits
@@ -43,27 +41,24 @@ pub fn suspects(n: Nat, seeds: [Seed; lanes], b1: Size, b2: Size) -> Nat {
 }
 
 // Returns a multiple of each prime that each curve might catch.
-fn suspects_by_lane(n: Nat, seeds: [Seed; lanes], b1: Size, b2: Size) -> List<Nat> {
+pub fn suspects_by_lane(n: Nat, seeds: [Seed; lanes], b1: Size, b2: Size) -> List<Nat> {
   var (batch, _) = curves.from_seeds(n, seeds)
-  stride = grids.stride_for(b2)
-  reach = b2 + stride
-  point = multiplied_start(Walker(batch.ring, seeds), b1, stride, 2 * reach)
+  coverage = Coverage(b2)
+  point = multiplied_start(Walker(batch.ring, seeds), b1, coverage.powers)
 
   // If stage 1 has something for every curve, stage 2 won't be run, however high its bound is.
   if batch.ring.values(point, 1).all(z => n.gcd(z) != one) { return List.filled(lanes, Nat.zero()) }
 
-  // What's left of the order is coprime to the stride. If it's low, a power of the next prime
-  // brings it into this range.
-  next_prime = wheel_primes.first_where(prime => stride % prime != 0) else panic("13 is never used")
-  gaps = sweeps.run(edit batch, point, stride, reach / next_prime, reach)
+  gaps = sweeps.run(edit batch, point, coverage.stride, coverage.low, coverage.high)
   List.filled_by(lanes, lane => gaps[lane].mul(edwards.bad_primes(seeds[lane])))
 }
 
-// Returns Q times enough powers of the stride's primes to clear them from any order up to `limit`.
-fn multiplied_start(take walker: Walker, b1: Size, stride: Int, limit: Size) -> curves.Point {
+// Returns Q times the extra powers.
+fn multiplied_start(take walker: Walker, b1: Size, powers: [Int]) -> curves.Point {
   // The prime powers up to B1 multiply to about e^B1.
-  var multiplier = Multiplier(walker, 3 * b1 / 2 + 5 * limit.bit_width()), primes = Sieve(b1)
-  multiply_by_prime_powers(edit walker, edit multiplier, edit primes, b1, stride, limit)
+  bits = 3 * b1 / 2 + powers.sum(power => power.bit_width())
+  var multiplier = Multiplier(walker, bits), primes = Sieve(b1)
+  multiply_by_prime_powers(edit walker, edit multiplier, edit primes, b1, powers)
   walker.montgomery_point()
 }
 
@@ -72,21 +67,11 @@ fn multiply_by_prime_powers(
   edit multiplier: Multiplier,
   edit primes: Sieve,
   b1: Size,
-  stride: Int,
-  limit: Size,
+  powers: [Int],
 ) {
   claim never allocates
 
   primes.each_prime(2, b1, prime => multiplier.include(edit walker, highest_power(prime, b1)))
-  for prime in wheel_primes {
-    if stride % prime == 0 { multiplier.include(edit walker, highest_power(prime, limit)) }
-  }
-
+  for power in powers { multiplier.include(edit walker, power) }
   multiplier.finish(edit walker)
-}
-
-fn highest_power(prime: Int, limit: Size) -> Int {
-  var power = 1
-  while power <= limit / prime { power *= prime }
-  power
 }

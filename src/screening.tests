@@ -1,4 +1,5 @@
 import ./attempts { Bounds }
+import ./grids
 import ./helpers { mersenne }
 import ./naturals { nat, small_remainder }
 import ./stage_one

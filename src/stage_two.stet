@@ -75,7 +75,7 @@ fn Workspace.cover_primes(
 
   stride = @grid.stride
   var first = max(nearest_giant(b1 + 1, stride), 1)
-  last = nearest_giant(b2, stride)
+  last = last_giant(b2, stride)
   @grid.start(edit curves, point, first)
 
   // A prime below D / 2 has no giant. It divides D or is some baby's b, so these zs catch it.
@@ -93,6 +93,13 @@ fn Workspace.cover_primes(
   }
 
   @gaps.finish(edit curves.ring)
+}
+
+fn last_giant(b2: Size, stride: Int) -> Int {
+  // Screening only looks this far, so no giant and baby may reach further.
+  claim if stride > 0 { result * stride + stride / 2 <= b2 + stride }
+
+  nearest_giant(b2, stride)
 }
 
 // `first` is the g of the current block's first giant.

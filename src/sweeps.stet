@@ -46,9 +46,7 @@ fn Shape.terms(self) -> Size { @degree + 1 }
 pub fn run(edit curves: Curves, point: Point, stride: Int, low: Size, high: Size) -> List<Nat> {
   require low <= high
 
-  first = max(grids.nearest_giant(low, stride), 1)
-  last = max(grids.nearest_giant(high, stride), 1)
-  shape = Shape(last + 1 - first)
+  (first, shape) = giants_for(stride, low, high)
   var grid = Grid(curves.ring, stride, 4 * shape.degree)
   var polynomials = Polynomials(curves.ring, shape), gaps = Product.new<4>(curves.ring)
   grid.start(edit curves, point, first)
@@ -67,6 +65,21 @@ pub fn run(edit curves: Curves, point: Point, stride: Int, low: Size, high: Size
   }
 
   gaps.totals(curves.ring)
+}
+
+// Returns the g of the first giant, and the shape of the run of giants from there.
+fn giants_for(stride: Int, low: Size, high: Size) -> (Int, Shape) {
+  require low <= high, stride > 0
+
+  // Each number in the range is a baby's, or is within a baby of one of the giants.
+  claim every n in low..=high {
+    g = grids.nearest_giant(n, stride)
+    g == 0 or result.0 <= g < result.0 + result.1.passes * result.1.groups * 4 * result.1.degree
+  }
+
+  first = max(grids.nearest_giant(low, stride), 1)
+  last = max(grids.nearest_giant(high, stride), 1)
+  (first, Shape(last + 1 - first))
 }
 
 // The polynomials of one pass. Each Quad is for a group of four of them.
