@@ -37,3 +37,7 @@ test "no order is lost between passes" {
   before = each(0, 575, 576, 1151)
   expect is_caught(seed, 30, order - 30 * before, order + 30 * (1151 - before))
 }
+
+test "the order that src/check_screening takes as given" {
+  expect textbook.curve_with_large_order(prime) == (7, 250_027)
+}
