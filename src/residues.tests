@@ -214,6 +214,48 @@ test "and with any other modulus" (limbs: List<u64>, seed: Int) {
   check_largest_products(Ring(Nat.from_limbs(limbs.first_items(7)).shl(1).add(nat(11))), edit rng)
 }
 
+// Returns limbs near `size` for an `a` that makes each limb of q nearly as large as it can be.
+fn limbs_for_largest_q(ring: Ring, size: Int, b: Integer) -> List<Int> {
+  radix = i128(1 << ring.limb_bits)
+  inverse = ring.inverse.to_int() else panic("the inverse isn't a number")
+  var limbs = List<Int>(), total = Integer.from_int(0)
+  for _ in 1..ring.limb_count() {
+    (total_low, b_low) = (lowest_limb(ring, total), lowest_limb(ring, b))
+    qs = List.filled_by(300, less => {
+      q = ((total_low + (size - less) * b_low).floor_mod(radix) * inverse).floor_mod(radix)
+      Int(if q > radix / 2 { q - radix } else { q })
+    })
+
+    best = qs.find_max_by(q => q) else panic("there are several")
+    expect qs[best] > radix / 20 * 9
+    limbs.push(size - best)
+    total = total
+      .add(b.mul_int(size - best))
+      .add(ring.modulus.to_integer().mul_int(qs[best]))
+      .shr(ring.limb_bits)
+  }
+
+  limbs + [0]
+}
+
+fn lowest_limb(ring: Ring, n: Integer) -> i128 {
+  naturals.floor_remainder(n, one.shl(ring.limb_bits)).to_u64() else panic("that's one limb")
+}
+
+// With random limbs of q, a column only comes to four fifths of its limit.
+test "a column whose terms of q m are as large as they can be too" {
+  (count, limb_bits) = each((4, 49), (7, 48), (13, 47), (25, 46), (48, 45), (94, 44), (187, 43))
+  half = 1 << (limb_bits - 1)
+  var ring = full_ring(count, limb_bits, at => half - 1 - if at == 0 { 2 * 48_271 } else { 0 })
+  b_limbs = List.filled(count - 1, 2 * half - 1) + [0]
+  a_limbs = limbs_for_largest_q(ring, 2 * half, from_limbs(b_limbs, limb_bits))
+  a = a_limbs.map(limb => [vouch_for<2, 2100>(repeated(F64(limb)))])
+  b = b_limbs.map(limb => [vouch_for<2, 2100>(repeated(F64(limb)))])
+  var product = ring.zeros<1>()
+  ring.multiply(edit product, a, b)
+  check_product_limbs(ring, product, a, b, false)
+}
+
 test "the largest value times the largest Short is exact, and fits its type" {
   var rng = random.new(2)
   ring = each_full_ring(edit rng)
