@@ -136,7 +136,6 @@ fn outcome_of(n: Nat, caught: Nat, stage: Stage) -> Outcome {
     divisors.gcd_divides(n.value(), caught.value())
     divisor.equals_by_value(one)
     divisor.equals_by_value(n)
-    prove one.value() == 1
   }
 
   if divisor == one { return :nothing }

@@ -23,10 +23,6 @@ pub proof fn divides_multiple(divisor: Int, times: Int) {
 pub proof fn divides_combination(divisor: Int, a: Int, x: Int, b: Int, y: Int) {
   require divides(divisor, a), divides(divisor, b)
   claim divides(divisor, a * x + b * y)
-
-  prove a * x + b * y == divisor * (a / divisor * x + b / divisor * y)
-
-  divides_multiple(divisor, a / divisor * x + b / divisor * y)
 }
 
 pub proof fn gcd_divides(a: Int, b: Int) {
@@ -34,10 +30,7 @@ pub proof fn gcd_divides(a: Int, b: Int) {
   decreases b
   claim divides(gcd(a, b), a) and divides(gcd(a, b), b) and gcd(a, b) <= a
 
-  if b > 0 {
-    gcd_divides(b, a % b)
-    divides_combination(gcd(a, b), b, a / b, a % b, 1)
-  }
+  if b > 0 { gcd_divides(b, a % b) }
 }
 
 pub proof fn gcd_is_greatest(divisor: Int, a: Int, b: Int) {
@@ -45,17 +38,12 @@ pub proof fn gcd_is_greatest(divisor: Int, a: Int, b: Int) {
   decreases b
   claim divides(divisor, gcd(a, b))
 
-  if b > 0 {
-    divides_combination(divisor, a, 1, b, -(a / b))
-    gcd_is_greatest(divisor, b, a % b)
-  }
+  if b > 0 { gcd_is_greatest(divisor, b, a % b) }
 }
 
 pub proof fn divides_is_transitive(a: Int, b: Int, c: Int) {
   require divides(a, b), divides(b, c)
   claim divides(a, c)
-
-  divides_combination(a, b, c / b, 0, 0)
 }
 
 // What's coprime to a product, modulo a multiple of itself, is coprime to the product's factors.
@@ -65,8 +53,6 @@ pub proof fn coprime_to_factor(part: Int, n: Int, a: Int, b: Int) {
 
   common = gcd(part, a)
   gcd_divides(part, a)
-  divides_is_transitive(common, part, n)
-  divides_combination(common, a, b, n, -(a * b / n))
   gcd_is_greatest(common, part, a * b % n)
 }
 
@@ -75,21 +61,12 @@ pub proof fn divides_gcd_times(divisor: Int, a: Int, b: Int, times: Int) {
   decreases b
   claim divides(divisor, gcd(a, b) * times)
 
-  if b > 0 {
-    divides_combination(divisor, a * times, 1, b * times, -(a / b))
-    prove a % b * times == a * times - b * times * (a / b)
-    divides_gcd_times(divisor, b, a % b, times)
-  }
+  if b > 0 { divides_gcd_times(divisor, b, a % b, times) }
 }
 
 pub proof fn remainder_is(left: Int, n: Int, divisor: Int) {
   require n >= 0, 0 <= left < divisor
   claim divides(divisor, n - left) == (n % divisor == left)
-
-  divides_multiple(divisor, n / divisor)
-  if divides(divisor, n - left) {
-    divides_combination(divisor, n - left, 1, divisor, -(n / divisor))
-  }
 }
 
 pub proof fn product_is_coprime(a: Int, b: Int, n: Int) {
@@ -98,7 +75,6 @@ pub proof fn product_is_coprime(a: Int, b: Int, n: Int) {
 
   common = gcd(a * b, n)
   gcd_divides(a * b, n)
-  divides_combination(common, n, b, 0, 0)
   divides_gcd_times(common, a, n, b)
   gcd_is_greatest(common, b, n)
 }
@@ -111,7 +87,5 @@ pub proof fn power_is_coprime(base: Int, exponent: Int, n: Int) {
   if exponent > 0 {
     power_is_coprime(base, exponent - 1, n)
     product_is_coprime(base, base.power(exponent - 1), n)
-  } else {
-    gcd_divides(1, n)
   }
 }

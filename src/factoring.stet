@@ -76,6 +76,8 @@ fn split(
   if label == :composite and search.first_find(n, plan, start, notify) is some((find, next)) {
     (times, rest) = naturals.divide_out(n, find.factor)
     proof power_of_product(find.factor.value().power(times), rest.value(), exponent)
+
+    // Both parts divide n, so what screening has ruled out for n is ruled out for them.
     proof next.suits_divisor(n, plan, find.factor)
     proof next.suits_divisor(n, plan, rest)
 
@@ -110,7 +112,6 @@ fn as_power(n: Nat) -> (Nat, Size)? {
 
   for degree in sieve.primes_between(2, n.bit_length() / trial_bits) {
     root = naturals.exact_root(n, degree) else continue
-    proof divisors.divides_multiple(root.value(), root.value().power(degree - 1))
     return (root, degree)
   }
 

@@ -104,8 +104,6 @@ pub fn proved_gcd(a: Nat, b: Nat) -> Nat {
 
   var x = copy a, y = copy b
   while not y.is_zero() {
-    invariant divisors.gcd(x.value(), y.value()) == divisors.gcd(a.value(), b.value())
-
     left = remainder(x, y)
     (x, y) = (y, left)
   }

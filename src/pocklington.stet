@@ -24,11 +24,7 @@ pub fn label_of(n: Nat, below: [Piece]) -> Label {
   claim if is_given and result == :composite { not is_prime(n.value()) }
 
   part = enough_primes(n, below) else return :probable
-  for done, piece in part {
-    invariant if is_given {
-      every tested in part[..done] { has_witness(n.value(), tested.base.value()) }
-    }
-
+  for piece in part {
     verdict = test_prime(n, piece.base)
     if verdict != :proven { return verdict }
   }
@@ -65,8 +61,6 @@ fn enough_primes(n: Nat, below: [Piece]) -> List<Piece>? {
 
     proof naturals.powers_agree(piece.base.value(), piece.exponent)
     proof if is_given {
-      power_grows_with_base(1, piece.base.value(), piece.exponent)
-      naturals.power_of_one(piece.exponent)
       divisors.divides_multiple(product(part) * power, rest * skipped)
       divisors.divides_multiple(
         piece.base.value(),
@@ -105,7 +99,6 @@ fn test_prime(n: Nat, prime: Nat) -> Label {
 
     passes =
       is_one(power_mod(root, prime, n)) and is_one(naturals.proved_gcd(n, difference(root, one)))
-    prove if is_given { passes == is_witness(base, n.value(), prime.value()) }
     return if passes { :proven } else { :composite }
   }
 

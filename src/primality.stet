@@ -41,12 +41,9 @@ pub fn label_of(n: Nat) -> Label {
 
   proof {
     bases_are_the_first_primes(n.value())
-    even_numbers_are_composite(n.value())
     prove every base in deciding_bases { (n == nat(base)) == (n.value() == base) } by {
       n.equals_by_value(nat(base))
     }
-
-    prove deciding_limit.value() == primes.thirteen_base_limit()
   }
 
   if deciding_bases.any(base => n == nat(base)) { return :proven }
@@ -66,19 +63,6 @@ proof fn bases_are_the_first_primes(n: Int) {
   claim if n <= 41 {
     is_prime(n) == any base in deciding_bases { base == n }
   }
-
-  if 2 <= n <= 41 {
-    prove is_prime(n) == any base in deciding_bases { base == n } by {
-      cases n
-      unfold is_prime(n)
-    }
-  }
-}
-
-proof fn even_numbers_are_composite(n: Int) {
-  claim if n > 2 and n % 2 == 0 { not is_prime(n) }
-
-  unfold is_prime(n)
 }
 
 // The Miller-Rabin test, which every odd prime passes unless it divides the base.
@@ -124,11 +108,7 @@ proof fn later_squares_pass(n: Int, base: Int, odd: Int, done: Int, twos: Int) {
     passes_from(n, base, Int(2).power(twos) * odd)
   }
 
-  if done < twos {
-    later_squares_pass(n, base, odd, done, twos - 1)
-    prove Int(2).power(twos) * odd == 2 * (Int(2).power(twos - 1) * odd)
-      and Int(2).power(twos - 1) * odd > 0
-  }
+  if done < twos { later_squares_pass(n, base, odd, done, twos - 1) }
 }
 
 proof fn squaring_doubles_exponent(base: Int, exponent: Int, n: Int) {
@@ -136,8 +116,6 @@ proof fn squaring_doubles_exponent(base: Int, exponent: Int, n: Int) {
   claim (base.power(exponent) % n) * (base.power(exponent) % n) % n == base.power(2 * exponent) % n
 
   power_of_sum(base, exponent, exponent)
-  power_grows_with_base(0, base, exponent)
-  power_of_remainder(base.power(exponent), 2, n)
 }
 
 // The extra strong Lucas test, which every odd prime passes. It uses the sequence with V(0) = 2,

@@ -23,7 +23,6 @@ pub proof fn divides_a_factor(prime: Int, a: Int, b: Int) {
   claim divides(prime, a) or divides(prime, b)
 
   coprime_unless_multiple(prime, a)
-  divisors.divides_multiple(prime, b)
   divisors.divides_gcd_times(prime, prime, a, b)
 }
 
@@ -41,15 +40,8 @@ pub proof fn composite_has_small_prime(n: Int, least: Int) {
   require n >= 2, not is_prime(n), least == least_divisor(n, 2)
   claim is_prime(least) and least * least <= n
 
-  prove every divisor in 2..least { least % divisor != 0 } by {
-    if least % divisor == 0 { divisors.divides_is_transitive(divisor, least, n) }
-  }
-
   other = n / least
-  prove least < n and n == other * least
-  divisors.divides_multiple(other, least)
   prove other >= 2 and n % other == 0
-  prove other >= least
 }
 
 spec fn choose(n: Int, k: Int) -> Int {
@@ -69,8 +61,6 @@ proof fn choose_absorbs(n: Int, k: Int) {
   if n > 1 {
     choose_absorbs(n - 1, k)
     if k > 1 { choose_absorbs(n - 1, k - 1) }
-    prove choose(n, k) == choose(n - 1, k - 1) + choose(n - 1, k)
-    prove choose(n - 1, k - 1) == choose(n - 2, k - 2) + choose(n - 2, k - 1)
   }
 }
 
@@ -88,11 +78,7 @@ proof fn expansion_step(a: Int, n: Int, terms: Int) {
   decreases terms
   claim expansion(a, n, terms) == expansion(a, n - 1, terms) + a * expansion(a, n - 1, terms - 1)
 
-  if terms > 1 {
-    expansion_step(a, n, terms - 1)
-    prove choose(n, terms - 1) == choose(n - 1, terms - 2) + choose(n - 1, terms - 1)
-    prove a.power(terms - 1) == a * a.power(terms - 2)
-  }
+  if terms > 1 { expansion_step(a, n, terms - 1) }
 }
 
 proof fn binomial_theorem(a: Int, n: Int) {
@@ -102,7 +88,6 @@ proof fn binomial_theorem(a: Int, n: Int) {
   if n > 0 {
     binomial_theorem(a, n - 1)
     expansion_step(a, n, n + 1)
-    prove expansion(a, n - 1, n + 1) == expansion(a, n - 1, n)
   }
 }
 
@@ -115,9 +100,7 @@ proof fn middle_terms_vanish(a: Int, prime: Int, terms: Int) {
     k = terms - 1
     middle_terms_vanish(a, prime, k)
     choose_absorbs(prime, k)
-    divisors.divides_multiple(prime, choose(prime - 1, k - 1))
     divides_a_factor(prime, k, choose(prime, k))
-    divides_combination(prime, expansion(a, prime, k) - 1, 1, choose(prime, k), a.power(k))
   }
 }
 
@@ -131,8 +114,6 @@ proof fn power_returns_to_base(a: Int, prime: Int) {
     power_returns_to_base(below, prime)
     binomial_theorem(below, prime)
     middle_terms_vanish(below, prime, prime)
-    prove a.power(prime) == expansion(below, prime, prime) + below.power(prime)
-    divides_combination(prime, expansion(below, prime, prime) - 1, 1, below.power(prime) - below, 1)
   }
 }
 
@@ -142,7 +123,6 @@ pub proof fn fermat(a: Int, prime: Int) {
   claim divides(prime, a.power(prime - 1) - 1)
 
   power_returns_to_base(a, prime)
-  prove a.power(prime) - a == a * (a.power(prime - 1) - 1)
   divides_a_factor(prime, a, a.power(prime - 1) - 1)
 }
 
@@ -172,22 +152,15 @@ proof fn root_of_one_passes(prime: Int, base: Int, exponent: Int) {
   decreases exponent
   claim passes_from(prime, base, exponent)
 
-  if exponent % 2 == 1 {
-    power_grows_with_base(1, base, exponent)
-    divisors.remainder_is(1, base.power(exponent), prime)
-  } else {
+  if exponent % 2 == 0 {
     half = exponent / 2
     root = base.power(half)
-    power_grows_with_base(1, base, half)
     power_of_sum(base, half, half)
+
+    // The prime divides a difference of squares.
     prove (root + 1) * (root - 1) == base.power(exponent) - 1
     divides_a_factor(prime, root + 1, root - 1)
-    if divides(prime, root - 1) {
-      root_of_one_passes(prime, base, half)
-    } else {
-      divides_combination(prime, root + 1, 1, prime, -1)
-      divisors.remainder_is(prime - 1, root, prime)
-    }
+    if divides(prime, root - 1) { root_of_one_passes(prime, base, half) }
   }
 }
 

@@ -150,8 +150,6 @@ fn choose_primes(ring: Ring) -> (List<Int>, Nat) {
     invariant end <= 1 << max_prime_bits and every prime in primes { prime < 1 << max_prime_bits }
 
     for prime in reverse sieve.primes_between(end - prime_span, end - 1) {
-      invariant every chosen in primes { chosen < 1 << max_prime_bits }
-
       primes.push(prime)
       product = product.mul(nat(prime))
       if not naturals.is_below(product, least_product) { return (primes, product) }

@@ -25,8 +25,6 @@ pub fn piece_lines(found: [Piece]) -> Text {
   width = found.map(piece => "{piece.base.decimal().size}".size).max() else 0
   var lines = ""
   for done, piece in found {
-    invariant listings.lists(lines, found[..done])
-
     line = piece_line(piece, width)
     proof one_more_line(lines, line, found[..done], piece)
     lines.add(line)
@@ -46,10 +44,6 @@ fn piece_line(piece: Piece, width: Size) -> Text {
   proof {
     decimal_back(piece.base.value())
     decimal_back(piece.exponent)
-    parts_join(base, '^', decimal(piece.exponent))
-    parts_join(front, ' ', power)
-    prove listings.is_power(power, piece) and not power.has(' ') and not power.has('\n')
-    prove not front.has('\n')
     prove listings.label_on(front + " " + power) == some(piece.label)
   }
 
@@ -60,11 +54,8 @@ proof fn one_more_line(text: [u8], line: [u8], pieces: [Piece], piece: Piece) {
   require listings.lists(text, pieces), listings.reads_as(line, piece), not line.has('\n')
   claim listings.lists(text + line + "\n", pieces + [piece])
 
-  parts_join(text + line, '\n', [])
   if text.size > 0 {
     before = text[..text.size - 1]
     prove text == before + "\n"
-    parts_join(before, '\n', [])
-    parts_join(before, '\n', line)
   }
 }

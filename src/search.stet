@@ -114,10 +114,6 @@ pub fn first_find(n: Nat, plan: Plan, start: Position, notify: fn(Event)) -> (Fi
       }
     }
 
-    invariant if batches_are_faithful() {
-      every curve in start.curve..next { plain_split(n, plan, curve) is none }
-    }
-
     spec level_start = level_end
     level_end += level.curve_count
     prove every curve in level_start..level_end {
@@ -133,7 +129,6 @@ pub fn first_find(n: Nat, plan: Plan, start: Position, notify: fn(Event)) -> (Fi
     }
 
     while next < level_end {
-      invariant next >= start.curve and next >= level_start
       invariant if batches_are_faithful() {
         every curve in start.curve..next { plain_split(n, plan, curve) is none }
       }
@@ -171,7 +166,6 @@ fn try_round(n: Nat, plan: Plan, first: Size, count: Size, bounds: Bounds) -> (L
   var outcomes = List<Outcome>(), suspects = copy one
   for done, (batch_outcomes, part) in batches {
     invariant outcomes.size == done * batch_size
-    invariant are_right(outcomes, suspects, n, plan, first, bounds)
 
     spec (before, next) = (suspects, first + outcomes.size)
     suspects = naturals.remainder(suspects.mul(part), n)

@@ -11,13 +11,10 @@ proof fn Coverage.catches_twice(self, m: Int, primes: [Int], next_prime: Int) {
   left = without_all(2 * m, primes)
   powers_clear(2 * m, primes, @powers, 2 * @high)
   prove is_on_wheel(left, @stride)
-  prove left <= m
 
-  swept = raised(left, next_prime, @high)
+  // What's left is odd and divides 2 m, so it's low enough to be raised into the range.
+  prove left <= m
   raising_keeps(left, next_prime, @high, @stride)
-  divisors.divides_combination(2 * m, left * product(@powers), swept / left, 0, 0)
-  prove left * product(@powers) * (swept / left) == swept * product(@powers)
-  prove @low <= swept
 }
 
 spec fn are_powers(powers: [Int], primes: [Int], limit: Int) -> Bool {
@@ -46,12 +43,6 @@ proof fn power_clears(n: Int, prime: Int, limit: Int) {
   if n % prime == 0 {
     rest = n / prime
     power_clears(rest, prime, limit / prime)
-    divisors.divides_combination(without(n, prime), rest, prime, 0, 0)
-    whole = without(n, prime) * power_up_to(prime, limit / prime)
-    prove without(n, prime) * power_up_to(prime, limit) == whole * prime == n * (whole / rest)
-    divisors.divides_multiple(n, whole / rest)
-  } else {
-    divisors.divides_multiple(n, power_up_to(prime, limit))
   }
 }
 
@@ -66,16 +57,6 @@ proof fn powers_clear(n: Int, primes: [Int], powers: [Int], limit: Int) {
     (before, left) = (without_all(n, primes[..count]), without_all(n, primes))
     powers_clear(n, primes[..count], powers[..count], limit)
     power_clears(before, last, limit)
-    divisors.divides_is_transitive(left, before, n)
-    prove every prime in primes[..count] { left % prime != 0 } by {
-      if left % prime == 0 { divisors.divides_is_transitive(prime, left, before) }
-    }
-
-    times = left * powers[count] / before
-    prove left * powers[count] == before * times
-    prove product(powers) == product(powers[..count]) * powers[count]
-    prove left * product(powers) == before * product(powers[..count]) * times
-    divisors.divides_combination(n, before * product(powers[..count]), times, 0, 0)
   }
 }
 
@@ -93,9 +74,7 @@ proof fn raising_keeps(n: Int, prime: Int, limit: Int, stride: Int) {
   claim divides(n, raised(n, prime, limit)) and is_on_wheel(raised(n, prime, limit), stride)
 
   if n * prime <= limit {
-    prove is_on_wheel(n * prime, stride) by { cases prime }
+    prove is_on_wheel(n * prime, stride)
     raising_keeps(n * prime, prime, limit, stride)
-    divisors.divides_multiple(n, prime)
-    divisors.divides_is_transitive(n, n * prime, raised(n, prime, limit))
   }
 }

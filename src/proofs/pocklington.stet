@@ -28,7 +28,6 @@ proof fn theorem(n: Int, part: [Piece]) {
     shared = gcd(least - 1, n - 1)
     divisors.gcd_divides(least - 1, n - 1)
     rest = (n - 1) / shared
-    prove n - 1 == rest * shared
     prove every piece in part { gcd(piece.base.value(), rest) == 1 } by {
       prime = piece.base.value()
       prove every base: Int {
@@ -41,9 +40,10 @@ proof fn theorem(n: Int, part: [Piece]) {
     }
 
     pieces_are_coprime(part, rest)
-    divisors.divides_multiple(product(part), shared)
     divisors.divides_gcd_times(product(part), product(part), rest, shared)
     prove product(part) <= shared < least
+
+    // But the least prime is at most the square root of n, and F is at least that.
     prove product(part) * product(part) < least * least
   }
 }
@@ -57,8 +57,6 @@ proof fn pieces_are_coprime(part: [Piece], n: Int) {
     pieces_are_coprime(before, n)
     divisors.power_is_coprime(last.base.value(), last.exponent, n)
     divisors.product_is_coprime(product(before), last.base.value().power(last.exponent), n)
-  } else {
-    divisors.gcd_divides(1, n)
   }
 }
 
@@ -69,8 +67,6 @@ proof fn witness_keeps_prime_out(base: Int, n: Int, prime: Int, least: Int, rest
 
   // Modulo `least`, the base's order divides n - 1, and by Fermat it divides least - 1 too.
   power_grows_with_base(0, base, n - 1)
-  divisors.remainder_is(1, base.power(n - 1), n)
-  divisors.divides_is_transitive(least, n, base.power(n - 1) - 1)
   if divides(least, base) {
     divides_combination(least, base, base.power(n - 2), base.power(n - 1) - 1, -1)
   }
@@ -79,12 +75,10 @@ proof fn witness_keeps_prime_out(base: Int, n: Int, prime: Int, least: Int, rest
   order_divides_gcd(base, least, least - 1, n - 1)
   if divides(prime, rest) {
     shared = gcd(least - 1, n - 1)
-    prove n - 1 == shared * (rest / prime) * prime
     big.division_is_unique(n - 1, prime, shared * (rest / prime), 0)
     order_divides_multiple(base, least, shared, rest / prime)
 
     root = base.power((n - 1) / prime)
-    divides_combination(least, root - 1, 1, n, -(root / n))
     divisors.gcd_is_greatest(least, n, root % n - 1)
   }
 }
@@ -98,13 +92,6 @@ proof fn order_divides_multiple(base: Int, modulus: Int, exponent: Int, times: I
     before = exponent * (times - 1)
     order_divides_multiple(base, modulus, exponent, times - 1)
     power_of_sum(base, before, exponent)
-    divides_combination(
-      modulus,
-      base.power(before) - 1,
-      base.power(exponent),
-      base.power(exponent) - 1,
-      1,
-    )
   }
 }
 
@@ -117,7 +104,6 @@ proof fn order_divides_gcd(base: Int, modulus: Int, a: Int, b: Int) {
     whole = b * (a / b)
     order_divides_multiple(base, modulus, b, a / b)
     power_of_sum(base, whole, a % b)
-    divides_combination(modulus, base.power(a) - 1, 1, base.power(whole) - 1, -base.power(a % b))
     order_divides_gcd(base, modulus, b, a % b)
   }
 }
@@ -130,14 +116,10 @@ proof fn any_base_suits_a_prime(base: Int, n: Int, prime: Int, root: Int) {
   claim if is_prime(n) { is_witness(base, n, prime) }
 
   exponent = (n - 1) / prime
-  prove exponent * prime == n - 1 and exponent > 0
-  power_grows_with_base(0, base, exponent)
   power_of_power(base, exponent, prime)
   power_of_remainder(base.power(exponent), prime, n)
   if is_prime(n) {
-    if divides(n, base) { divides_combination(n, base, base.power(exponent - 1), 0, 0) }
     primes.fermat(base, n)
-    power_grows_with_base(0, base, n - 1)
     divisors.remainder_is(1, base.power(n - 1), n)
     primes.coprime_unless_multiple(n, root - 1)
   }

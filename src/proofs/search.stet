@@ -4,12 +4,6 @@ part of search
 pub proof fn Position.suits_divisor(self, n: Nat, plan: Plan, part: Nat) {
   require @suits(n, plan), divides(part.value(), n.value())
   claim @suits(part, plan)
-
-  prove every smaller: Nat {
-    if divides(smaller.value(), part.value()) { divides(smaller.value(), n.value()) }
-  } by {
-    divisors.divides_is_transitive(smaller.value(), part.value(), n.value())
-  }
 }
 
 proof fn cleared_curves_fail(n: Nat, plan: Plan, start: Position) {

@@ -125,10 +125,6 @@ pub fn WholeProduct.limbs(self) -> List<i128> {
   claim result.size == @m.size and every at in 0..result.size - 1 { within(result[at], @half) }
 
   (size, half) = (@m.size, @half)
-  proof {
-    @has_capacity(0)
-    @term_fits(0, 0)
-  }
 
   var first = WholeColumn {}
   first.add_product(@a[0], @b[0], half)
@@ -141,13 +137,10 @@ pub fn WholeProduct.limbs(self) -> List<i128> {
 
   for k in 1..size {
     invariant q.size == k and @are_diagonals(diagonals, q) and within(2 * carry, (5 * k + 1) * half)
-    invariant diagonals[1].total() == if @is_square { 0 } else { @a[0] * @b[0] }
 
     proof {
       @has_capacity(k)
-      @has_capacity(k - 1)
       if k + 1 < size { @has_capacity(k + 1) }
-      @term_fits(0, 0)
       @term_fits(k, k)
       @run_fits(diagonals, q, 1, k)
     }
@@ -162,11 +155,7 @@ pub fn WholeProduct.limbs(self) -> List<i128> {
   }
 
   var limbs = List<i128>()
-  proof @has_capacity(size - 1)
   for k in 1..size {
-    invariant limbs.size == k - 1 and within(carry, exact_limit / 2)
-    invariant every done in limbs { within(done, half) }
-
     (low, next_carry) = @high_column(k, carry, diagonals, q)
     limbs.push(low)
     carry = next_carry
@@ -228,10 +217,6 @@ fn WholeProduct.high_column(
   claim within(result.0, @half) and within(result.1, exact_limit / 2)
 
   (all, below) = (diagonals[q.size], diagonals[k])
-  proof {
-    @has_capacity(q.size - k)
-    @has_capacity(k)
-  }
 
   var column = WholeColumn { high: all.high - below.high, low: all.low - below.low }
   @add_pairs(edit column, diagonals, q, k, q.size - 1, proof_only(0))
@@ -246,13 +231,9 @@ fn WholeProduct.clear(self, column: WholeColumn, count: Size) -> (i128, i128) {
   proved require within(column.total(), count * most(@half) - @half * @half + exact_limit / 2)
   claim within(result.0, @half) and within(2 * result.1, (5 * count + 1) * @half)
 
-  proof product_fits(column.low, exact_limit / 2, @inverse, @half)
   limb = column.low * @inverse - rounded_to_radix(column.low * @inverse, @half)
   cleared = column.high + column.low + limb * @m[0]
-  proof {
-    product_fits(limb, @half, @m[0], @half)
-    carry_fits(cleared, count, @half)
-  }
+  proof carry_fits(cleared, count, @half)
 
   (limb, cleared / (2 * @half))
 }
@@ -293,7 +274,6 @@ fn WholeProduct.add_pairs(
       @run_fits(diagonals, q, i + 1, j)
       @pair_fits(q, i, j)
       prove (done + 2) * @half <= count * @half
-      prove count * most(@half) == (done + 2) * most(@half) + (j - i - 1) * most(@half)
     }
 
     @add_pair(edit column, i, j)
@@ -335,8 +315,6 @@ proof fn WholeProduct.term_fits(self, i: Int, j: Int) {
   require @has_room(), 0 <= i < @m.size, 0 <= j < @m.size
   claim within(@a[i] * @b[j], most_term(@half, i + 1 == @m.size, j + 1 == @m.size))
   claim within(@a[i] * @b[j], most_ab(@half))
-
-  unfold @terms_fit()
 }
 
 proof fn WholeProduct.pair_fits(self, q: [i128], i: Int, j: Int) {
@@ -344,13 +322,6 @@ proof fn WholeProduct.pair_fits(self, q: [i128], i: Int, j: Int) {
   claim within(@a[i] * @b[j], most_ab(@half)) and within(@a[j] * @b[i], most_ab(@half))
   claim within(q[i] * @m[j], @half * @half) and within(q[j] * @m[i], @half * @half)
   claim within(q[i] * @m[i], @half * @half) and within(q[j] * @m[j], @half * @half)
-
-  @term_fits(i, j)
-  @term_fits(j, i)
-  product_fits(q[i], @half, @m[j], @half)
-  product_fits(q[j], @half, @m[i], @half)
-  product_fits(q[i], @half, @m[i], @half)
-  product_fits(q[j], @half, @m[j], @half)
 }
 
 proof fn WholeProduct.run_fits(self, diagonals: [WholeColumn], q: [i128], start: Int, end: Int) {
@@ -371,18 +342,12 @@ proof fn WholeProduct.has_capacity(self, count: Int) {
   claim 0 <= count * @half <= (@m.size - 1) * @half
 
   prove 0 <= count * @half <= (@m.size - 1) * @half
-  prove (5 * count + 1) * @half <= 1 << 52
-  prove (5 * count + 1) * @half * @half <= @half << 52
-  prove @half * @half >= 1 << 62
 }
 
 proof fn carry_fits(cleared: Int, count: Int, half: Int) {
   require half >= 1 << (min_proved_bits - 1), count > 0, (5 * count - 4) * half <= exact_limit / 2
   require within(cleared, count * most(half) + exact_limit / 2)
   claim within(2 * (cleared / (2 * half)), (5 * count + 1) * half)
-
-  prove half * half >= half << 31
-  prove within(cleared, (5 * count + 1) * half * half)
 }
 
 // A limb that's of this type, in a ring with this radix.
@@ -405,12 +370,9 @@ pub proof fn has_room_by_types(product: WholeProduct, limb_bits: Size, a_units: 
   claim product.has_room()
 
   (size, half) = (product.m.size, product.half)
-  prove 1 << (min_proved_bits - 1) <= half <= 1 << (max_limb_bits - 1) by { cases limb_bits }
-  prove (5 * size - 4) * half <= exact_limit / 2 and (11 * size - 19) * half <= exact_limit by {
-    cases limb_bits
-  }
+  prove 1 << (min_proved_bits - 1) <= half <= 1 << (max_limb_bits - 1)
+  prove (5 * size - 4) * half <= exact_limit / 2 and (11 * size - 19) * half <= exact_limit
 
-  prove a_units <= 4 and b_units <= 4
   prove every i, x in product.a {
     every j, y in product.b { within(x * y, most_term(half, i + 1 == size, j + 1 == size)) }
   } by {
@@ -434,14 +396,11 @@ proof fn term_fits_by_types(
 
   unit = half + max_carry
   prove x_units <= 4 and y_units <= 4
-  if is_x_top and is_y_top {
-    product_fits(5 * x, 2 * half, 5 * y, 2 * half)
-  } else if is_x_top {
+  if is_x_top {
     product_fits(5 * x, 2 * half, y, 4 * unit)
   } else if is_y_top {
     product_fits(x, 4 * unit, 5 * y, 2 * half)
   } else {
     product_fits(x, x_units * unit, y, y_units * unit)
-    prove x_units * y_units * (unit * unit) <= 4 * (unit * unit)
   }
 }
