@@ -106,3 +106,13 @@ test "the same with bounds that are screened" {
   expect batch.0.any(outcome => outcome is :factor(_, _)) and parts[2].gcd(batch.1) == one
   expect_faithful(batch, n, parts, seeds, bounds)
 }
+
+// Trial division keeps these from the search, but `batches_are_faithful` is about every number.
+test "the same with tiny primes" {
+  parts = [nat(each(1, 3, 25, 7 * 11)), nat(each(1, 2_147_483_647))]
+  n = parts[0].mul(parts[1])
+  seeds: [Seed; batch_size] = [6, 7, 8, 9, 10, 11, 12, 13]
+  suspects = screening.suspects(n, seeds, 3, 20)
+  bounds = Bounds { b1: 3, b2: 20 }
+  expect_faithful((try_curves_on(suspects, n, seeds, bounds), suspects), n, parts, seeds, bounds)
+}
