@@ -40,22 +40,50 @@ AVX2 alone it's about four times slower. The time grows with the square of the n
 Numbers of over about 2,400 digits aren't screened. `slow/load.py` times an evening's mix of numbers.
 
 ## What's proved and what's tested
+The proofs are about runs that finish, and take the library's big integers as given.
+
 Proved:
-- The pieces that the factoring code returns multiply back to the number that it was given. That
-  holds whatever the curves compute. Reading the number and printing the pieces are only tested.
-- The loops of both stages never allocate. Each batch of curves allocates to set up a stage, and to
-  take the common divisors after it.
-- Nor do screening's loops, which multiply the point, make the polynomials and evaluate them. It
-  allocates to set each of those up, which for the last is once for every 60 points.
+- **The product.** Any number from 2 up is accepted, and the last thing that a run prints is a list
+  whose pieces, read back from the text, multiply to that number. That holds whatever the curves
+  compute. The lengths and the order of the pieces are only tested.
+- **The labels** in that list.
+  - A "proven prime" is prime, given the published limit below which the 13 strong tests decide.
+    Pocklington's theorem and its use are proved here.
+  - A "probably prime" has passed the strong test to base 2 and this program's Lucas test.
+  - A "composite" isn't prime, or else has failed that Lucas test. That it's the Lucas test of
+    Baillie-PSW, and that every prime passes it, is only tested.
+- **A find** is a proper divisor of its number, and is printed with its own seed, bounds and number.
+- **The search, given one thing that's only tested:** that in a screened batch each curve finds what
+  it would by itself, and finds nothing in a divisor that has none of the batch's suspects.
+  - A find is what its recorded seed and bounds give, and a search of its number with those options
+    returns it again. That the printed command gets as far as that search is only tested.
+  - The search returns the first find that trying one curve at a time would, and only gives up if
+    there's none. So neither the number of cores nor skipping screened curves changes a find.
+- **What screening looks for.** Its extra powers and its range cover every order that divides twice
+  a number up to B2 plus the stride, and a sweep has enough giants for that range. That the stages
+  catch no other orders is argued in src/screening.stet, and tested.
+- **A product's columns stay within what a float holds exactly,** for limbs of 32 to 50 bits and any
+  operands that the types allow. That's proved of the same steps in whole numbers, since the prover
+  can't follow the floats. That the floats give the same limbs is only tested.
+- **The inner loops never allocate.** Those are the loops of both stages, and screening's, which
+  multiply the point, make the polynomials and evaluate them. Each batch allocates to set those up,
+  which for the last is once for every 60 points, and to take the common divisors.
+
+Checked by the compiler:
+- Each operand's type says how large it may be, so a formula with one addition too many doesn't
+  compile. That products, carries and reductions give no more than their types say is only tested.
+
+Checked at run time:
+- Before a sweep, that its conversions to and from remainders by small primes will be exact, for any
+  values. Tests show that this can't fail at any length that's screened.
 
 Only tested:
-- The labels, against division, known pseudoprimes and Python. "Proven prime" relies on published
-  theorems and on this tested code.
-- That a recorded seed and bounds find the same factor again, and that the number of cores doesn't
-  change the output.
-- That screening passes on every prime that the stages would catch, against the stages and against
-  orders of points.
-- That the program finds just what its first version did, lucky finds included.
+- That screening's curves and sweeps catch what it looks for. That's tried on each baby of each
+  stride, each giant of two passes, every seed modulo three small primes, and thousands of the
+  stages' catches at real bounds.
 - That a curve finds each factor that its bounds cover, against orders of points that are worked out
   separately.
-- The modular arithmetic, against the library's big integers, including that its floats stay exact.
+- That the program finds just what its first version did, lucky finds included.
+- That the modular arithmetic gives the right values, against the library's big integers. The largest
+  limbs are tried at each width down to 40 bits in a product, which is about 18,000 digits, and at
+  each width that's screened in the remainders.

@@ -16,7 +16,7 @@ import ./rows { lanes, zeros }
 pub type Extended = Residues<4>
 
 // These are E, F, G and H, where x = E / G and y = H / F. Each times the next is a coordinate of
-// the Extended point, but a doubling has no need of T. For that, E's limbs have to be carried.
+// the Extended point, but a doubling has no need of T, which takes an E that's been carried.
 type Fractions<e_units> = List<(Limb<e_units, 1835>, Limb<1, 2447>, Limb<2, 1585>, Limb<2, 1446>)>
 
 // A point on each curve.
