@@ -64,7 +64,8 @@ Proved:
   catch no other orders is argued in src/screening.stet, and tested.
 - **A product's columns stay within what a float holds exactly,** for limbs of 32 to 50 bits and any
   operands that the types allow. That's proved of the same steps in whole numbers, since the prover
-  can't follow the floats. That the floats give the same limbs is only tested.
+  can't follow the floats. That the floats give the same limbs is only tested, and so is that the
+  modulus's own limbs are in range.
 - **The inner loops never allocate.** Those are the loops of both stages, and screening's, which
   multiply the point, make the polynomials and evaluate them. Each batch allocates to set those up,
   which for the last is once for every 60 points, and to take the common divisors.
