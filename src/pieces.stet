@@ -7,8 +7,30 @@ import ./primality { Label }
 pub data Piece { base: Nat, exponent: Size, label: Label } where exponent > 0
 
 pub spec fn product(pieces: [Piece]) -> Int {
+  claim result >= 0
+
   last = pieces.last() else return 1
   product(pieces[..pieces.size - 1]) * last.base.value().power(last.exponent)
+}
+
+pub proof fn product_of_both(front: [Piece], back: [Piece]) {
+  claim product(front + back) == product(front) * product(back)
+
+  if back.size > 0 { product_of_both(front, back[..back.size - 1]) }
+}
+
+pub fn multiply(pieces: [Piece]) -> Nat {
+  claim result.value() == product(pieces)
+
+  var total = copy naturals.one
+  for done, piece in pieces {
+    invariant total.value() == product(pieces[..done])
+
+    proof naturals.powers_agree(piece.base.value(), piece.exponent)
+    total = total.mul(piece.base.pow(piece.exponent))
+  }
+
+  total
 }
 
 pub spec fn are_supported(pieces: [Piece]) -> Bool {

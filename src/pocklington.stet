@@ -24,13 +24,10 @@ pub fn label_of(n: Nat, below: [Piece]) -> Label {
   claim if is_given and result == :composite { not is_prime(n.value()) }
 
   part = enough_primes(n, below) else return :probable
-  for piece in part {
-    verdict = test_prime(n, piece.base)
-    if verdict != :proven { return verdict }
-  }
-
-  proof if is_given and thirteen_bases_decide() { theorem(n.value(), part) }
-  :proven
+  cofactor = naturals.divide(difference(n, one), pieces.multiply(part)).quotient
+  verdict = test_primes(n, part, power_mod(nat(first_base), cofactor, n))
+  proof if is_given and verdict == :proven and thirteen_bases_decide() { theorem(n.value(), part) }
+  verdict
 }
 
 // Returns the pieces of an F that's large enough. It takes the largest first, to need few of them.
@@ -82,15 +79,55 @@ spec fn is_usable(piece: Piece, n: Int) -> Bool {
   primality.is_supported(:proven, piece.base) and divides(piece.base.value(), n - 1)
 }
 
-// Returns `:proven` if some base meets the theorem's conditions for this prime of n - 1.
-fn test_prime(n: Nat, prime: Nat) -> Label {
-  spec is_given = n.value() >= 2 and prime.value() >= 2 and divides(prime.value(), n.value() - 1)
+// Returns `:proven` if each of these primes of n - 1 meets the theorem's conditions. `power` is the
+// first base to the power of the rest of n - 1.
+//
+// A prime such as 1477! + 1 needs hundreds of them, and a power of the base for each would take
+// minutes. So each half of the pieces shares the work of raising it to the other half.
+fn test_primes(n: Nat, part: [Piece], power: Nat) -> Label {
+  require part.size > 0
+  spec is_given = is_first_power(power.value(), n.value(), product(part))
+    and every piece in part { piece.base.value() >= 2 }
+  claim if is_given and result == :proven {
+    every piece in part { has_witness(n.value(), piece.base.value()) }
+  }
+
+  claim if is_given and result == :composite { not is_prime(n.value()) }
+
+  if part is [piece] {
+    repeats = piece.base.pow(piece.exponent - 1)
+    proof naturals.powers_agree(piece.base.value(), piece.exponent - 1)
+    proof if is_given {
+      raising_leaves_rest(power.value(), n.value(), repeats.value(), piece.base.value())
+    }
+
+    return test_prime(n, piece.base, power_mod(power, repeats, n))
+  }
+
+  (front, back) = (part[..part.size / 2], part[part.size / 2..])
+  proof if is_given {
+    pieces.product_of_both(front, back)
+    prove front + back == part
+    raising_leaves_rest(power.value(), n.value(), product(back), product(front))
+    raising_leaves_rest(power.value(), n.value(), product(front), product(back))
+  }
+
+  verdict = test_primes(n, front, power_mod(power, pieces.multiply(back), n))
+  if verdict != :proven { return verdict }
+  test_primes(n, back, power_mod(power, pieces.multiply(front), n))
+}
+
+// Returns `:proven` if some base meets the theorem's conditions for this prime of n - 1. The first
+// base nearly always does, and its root is given.
+fn test_prime(n: Nat, prime: Nat, first_root: Nat) -> Label {
+  spec is_given =
+    prime.value() >= 2 and is_first_power(first_root.value(), n.value(), prime.value())
   claim if is_given and result == :proven { has_witness(n.value(), prime.value()) }
   claim if is_given and result == :composite { not is_prime(n.value()) }
 
   exponent = naturals.divide(difference(n, one), prime).quotient
   for base in first_base..first_base + base_count {
-    root = power_mod(nat(base), exponent, n)
+    root = if base == first_base { first_root } else { power_mod(nat(base), exponent, n) }
     if is_one(root) or root.is_zero() { continue }
 
     proof if is_given {

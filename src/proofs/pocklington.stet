@@ -12,6 +12,21 @@ spec fn has_witness(n: Int, prime: Int) -> Bool {
   any base: Int { is_witness(base, n, prime) }
 }
 
+// `power` is the first base to the power (n - 1) / `divisor`, modulo n.
+spec fn is_first_power(power: Int, n: Int, divisor: Int) -> Bool {
+  n >= 2 and divides(divisor, n - 1) and power == Int(first_base).power((n - 1) / divisor) % n
+}
+
+proof fn raising_leaves_rest(power: Int, n: Int, exponent: Int, rest: Int) {
+  require exponent >= 0, rest >= 0, is_first_power(power, n, exponent * rest)
+  claim is_first_power(power.power(exponent) % n, n, rest)
+
+  cofactor = (n - 1) / (exponent * rest)
+  big.division_is_unique(n - 1, rest, cofactor * exponent, 0)
+  power_of_power(first_base, cofactor, exponent)
+  power_of_remainder(Int(first_base).power(cofactor), exponent, n)
+}
+
 proof fn theorem(n: Int, part: [Piece]) {
   require n >= 2, divides(product(part), n - 1), product(part) * product(part) >= n
   require every piece in part {
