@@ -68,6 +68,21 @@ test "--b1 tries one curve, or as many as --curves says" with scenarios {
   })
 }
 
+// The curve catches both primes at once, and takes out just one copy of each.
+test "a prime that's listed isn't also left inside a composite" with scenarios {
+  expected = """
+    found 1000036000099 in stage 2
+      to repeat: ecfactor --seed 9 --b1 200 --b2 20000 1000039000207000297
+    proven prime    7 digits  1000003^2
+    proven prime    7 digits  1000033
+
+    """
+  with_tool(() => {
+    expect run_command("-q --seed 9 --b1 200 1000039000207000297")
+      == CommandResult { stdout: expected }
+  })
+}
+
 test "options that are out of range or don't go together are refused" with scenarios {
   (options, message) = each(
     ("--seed 5", "--seed"),
