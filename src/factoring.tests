@@ -1,3 +1,4 @@
+import ./attempts { Bounds }
 import ./curves { Seed }
 import ./helpers { is_small_prime, mersenne, number }
 
@@ -69,6 +70,22 @@ test "a product of primes past trial division is split completely" (choices: [u8
     .chunks_by(prime => prime)
     .map(run => Piece { base: nat(run[0]), exponent: run.size, label: :proven })
   expect with_curves(n, seed) == expected
+}
+
+// One curve often catches several of these primes at once, and then can't tell them apart.
+test "no two pieces share a prime, even if the curves run out" {
+  var n = one
+  for prime in [65_537, 65_539, 65_543] { n = n.mul(nat(prime).pow(each(1, 2, 5))) }
+
+  levels: List<Level> = [Level { bounds: Bounds { b1: 20, b2: 3_000 }, curve_count: 1 }]
+  found = factor(n, Plan { levels, first_seed: each(6..14), batches_at_once: 1 }, _ => {})
+  expect pieces.multiply(found) == n
+  for at, piece in found {
+    expect as_power(piece.base) is none
+    for earlier in found[..at] {
+      expect naturals.is_below(earlier.base, piece.base) and earlier.base.gcd(piece.base) == one
+    }
+  }
 }
 
 test "what the curves can't split stays composite" {

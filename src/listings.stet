@@ -4,7 +4,7 @@ import ./pieces { Piece, are_pieces_of }
 import ./primality { Label }
 import ./search { Find }
 
-// The text lists pieces that multiply back to `n`, and none of them is labeled too strongly.
+// The text lists pieces that multiply back to `n`, have labels that hold, and are apart.
 pub spec fn is_listing_of(text: [u8], n: Int) -> Bool {
   any pieces: List<Piece> { lists(text, pieces) and are_pieces_of(pieces, n) }
 }

@@ -1,5 +1,6 @@
 // The pieces that a number has been split into.
 import big { Nat }
+import ./divisors { gcd }
 import ./naturals
 import ./primality { Label }
 
@@ -37,9 +38,20 @@ pub spec fn are_supported(pieces: [Piece]) -> Bool {
   every piece in pieces { primality.is_supported(piece.label, piece.base) }
 }
 
-// The pieces multiply back to `n`, and none is labeled too strongly.
+// No composite piece has a factor in common with another piece.
+pub spec fn are_apart(pieces: [Piece]) -> Bool {
+  every at, piece in pieces {
+    every other_at, other in pieces { at == other_at or is_apart(piece, other) }
+  }
+}
+
+pub spec fn is_apart(a: Piece, b: Piece) -> Bool {
+  (a.label != :composite and b.label != :composite) or gcd(a.base.value(), b.base.value()) == 1
+}
+
+// The pieces multiply back to `n`, none is labeled too strongly, and none would split another.
 pub spec fn are_pieces_of(pieces: [Piece], n: Int) -> Bool {
-  product(pieces) == n and are_supported(pieces)
+  product(pieces) == n and are_supported(pieces) and are_apart(pieces)
 }
 
 // Adds a piece to a list that's in rising order, and merges it with one that has the same base.
