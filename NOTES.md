@@ -15,13 +15,15 @@
    prime up to B2.
 5. The inner loop doesn't allocate.
 6. Screening only saves time. It never changes what a curve finds.
+7. No two pieces have a factor in common, so a prime's exponent counts all of its copies.
 
 ## Other rules
 - The number is at least 2, and is written in decimal digits alone. It can have any length.
 - A run that finishes exits with 0, even if a piece is still composite. A wrong option or number
   exits with 2.
 - Pieces are listed in rising order. A label and a length are about the base, and not its power.
-- Primes below 65,536 and perfect powers are found without a curve, so they have no seed.
+- Primes below 65,536, perfect powers and a factor that two pieces share are found without a curve,
+  so they have no seed.
 - If a curve catches every prime of a number at once, its bounds are halved until it doesn't, even
   with `--b1`. The record has the halved bounds.
 - After a find, both parts go on from the same curve and bounds. The effort doesn't start again.

@@ -46,6 +46,8 @@ Proved:
 - **The product.** Any number from 2 up is accepted, and the last thing that a run prints is a list
   whose pieces, read back from the text, multiply to that number. That holds whatever the curves
   compute. The lengths and the order of the pieces are only tested.
+- **A composite piece has no factor in common with another piece** in that list. That no prime is
+  listed twice is only tested.
 - **The labels** in that list.
   - A "proven prime" is prime, given the published limit below which the 13 strong tests decide.
     Pocklington's theorem and its use are proved here.

@@ -3,7 +3,7 @@ import big { Nat }
 import ./curves
 import ./divisors
 import ./naturals { nat, one }
-import ./pieces { Piece, are_pieces_of, are_supported, product }
+import ./pieces { Piece, are_apart, are_pieces_of, are_supported, product }
 import ./plans { Level, Plan }
 import ./pocklington
 import ./primality { Label }
@@ -33,6 +33,7 @@ pub fn factor(n: Nat, plan: Plan, notify: fn(Event)) -> List<Piece> {
 fn remove_small_primes(n: Nat, edit found: List<Piece>) -> Nat {
   claim product(found) * result.value() == product(old found) * n.value()
   claim if are_supported(old found) { are_supported(found) }
+  claim if are_apart(old found) { are_apart(found) }
 
   var rest = copy n
   for prime in trial_primes {
@@ -41,7 +42,7 @@ fn remove_small_primes(n: Nat, edit found: List<Piece>) -> Nat {
 
     base = nat(prime)
     (exponent, quotient) = naturals.divide_out(rest, base)
-    pieces.add(edit found, Piece { base, exponent, label: primality.label_of(base) })
+    add_piece(Piece { base, exponent, label: primality.label_of(base) }, edit found)
     rest = quotient
   }
 
@@ -61,6 +62,7 @@ fn split(
   proved require start.suits(n, plan)
   claim product(found) == product(old found) * n.value().power(exponent)
   claim if are_supported(old found) { are_supported(found) }
+  claim if are_apart(old found) { are_apart(found) }
 
   proof naturals.power_of_one(exponent)
   if n == one { return }
@@ -87,7 +89,37 @@ fn split(
     return
   }
 
-  pieces.add(edit found, Piece { base: n, exponent, label })
+  add_piece(Piece { base: n, exponent, label }, edit found)
+}
+
+// A curve that catches p and q at once can split p^2 q into p q and p. So if a piece has a factor
+// in common with an earlier one, that splits them both.
+fn add_piece(piece: Piece, edit found: List<Piece>) {
+  claim product(found) == product(old found) * piece.base.value().power(piece.exponent)
+  claim if are_supported(old found) and primality.is_supported(piece.label, piece.base) {
+    are_supported(found)
+  }
+
+  claim if are_apart(old found) { are_apart(found) }
+
+  other = pieces.remove_overlap(edit found, piece) else return pieces.add(edit found, piece)
+  common = naturals.proved_gcd(piece.base, other.base)
+  (times, rest) = naturals.divide_out(piece.base, common)
+  (other_times, other_rest) = naturals.divide_out(other.base, common)
+  exponent = times * piece.exponent + other_times * other.exponent
+  proof {
+    power_of_product(common.value().power(times), rest.value(), piece.exponent)
+    power_of_product(common.value().power(other_times), other_rest.value(), other.exponent)
+    power_of_power(common.value(), times, piece.exponent)
+    power_of_power(common.value(), other_times, other.exponent)
+    power_of_sum(common.value(), times * piece.exponent, other_times * other.exponent)
+  }
+
+  // The curves couldn't split either piece, so they wouldn't split their divisors.
+  no_curves = Plan { levels: [], first_seed: curves.min_seed, batches_at_once: 1 }
+  split(common, exponent, no_curves, Position {}, _ => {}, edit found)
+  split(rest, piece.exponent, no_curves, Position {}, _ => {}, edit found)
+  split(other_rest, other.exponent, no_curves, Position {}, _ => {}, edit found)
 }
 
 // Tries to prove a probable prime. The seeds are fixed, so a number always gets the same label.
