@@ -24,9 +24,7 @@ pub fn multiply(pieces: [Piece]) -> Nat {
   claim result.value() == product(pieces)
 
   var total = copy naturals.one
-  for done, piece in pieces {
-    invariant total.value() == product(pieces[..done])
-
+  for piece in pieces {
     proof naturals.powers_agree(piece.base.value(), piece.exponent)
     total = total.mul(piece.base.pow(piece.exponent))
   }

@@ -107,7 +107,8 @@ fn test_primes(n: Nat, part: [Piece], power: Nat) -> Label {
   (front, back) = (part[..part.size / 2], part[part.size / 2..])
   proof if is_given {
     pieces.product_of_both(front, back)
-    prove front + back == part
+
+    // Raising to one half leaves just the other out of the exponent.
     raising_leaves_rest(power.value(), n.value(), product(back), product(front))
     raising_leaves_rest(power.value(), n.value(), product(front), product(back))
   }

@@ -22,7 +22,6 @@ proof fn raising_leaves_rest(power: Int, n: Int, exponent: Int, rest: Int) {
   claim is_first_power(power.power(exponent) % n, n, rest)
 
   cofactor = (n - 1) / (exponent * rest)
-  big.division_is_unique(n - 1, rest, cofactor * exponent, 0)
   power_of_power(first_base, cofactor, exponent)
   power_of_remainder(Int(first_base).power(cofactor), exponent, n)
 }
