@@ -5,20 +5,28 @@
   unless the user asks for another size.
 - The spec doesn't say which number a recorded seed is replayed on. A curve can catch several
   primes at once, so a record names the number that was split, which may be a divisor of the input.
+- If a curve catches every prime at once, halving its bounds can lose them all at once too, and then
+  the curve finds nothing. One curve with `--b1 11000` left 16 of 100 products of two 10-digit primes
+  as `composite`. Should it try the bounds in between? That would split more of them, but would change
+  what some seeds print.
+- The spec doesn't say how long a number may be. Each part is tested for primality before it gets a
+  curve, which is slow past about 10,000 digits: 1000003^3001 takes 45 s, and the 42,000 digits of
+  C(140000, 70000) take 8 minutes. If such numbers matter, those tests could be put off.
 
 ## Rules that must always hold
 1. The pieces multiply back to my number.
 2. No piece is labeled more strongly than the tests support. "Proven prime" has a proof, "probably
    prime" has failed no test, and "composite" has failed one.
 3. A recorded seed and bounds find the same factor again, on any machine and any number of cores.
-4. A curve doesn't miss a factor that its bounds cover: every prime power up to B1, and one further
-   prime up to B2.
+4. A curve catches every prime that its bounds cover: every prime power up to B1, and one further
+   prime from there up to B2. Primes that it catches together may stay together.
 5. The inner loop doesn't allocate.
 6. Screening only saves time. It never changes what a curve finds.
 7. No two pieces have a factor in common, so a prime's exponent counts all of its copies.
 
 ## Other rules
-- The number is at least 2, and is written in decimal digits alone. It can have any length.
+- The number is at least 2, and is written in decimal digits alone. It can be as long as the system
+  lets an argument be, which on Linux is 131,071 digits.
 - A run that finishes exits with 0, even if a piece is still composite. A wrong option or number
   exits with 2.
 - Pieces are listed in rising order. A label and a length are about the base, and not its power.
