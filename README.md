@@ -36,10 +36,10 @@ the two stages are run modulo just those primes, and they decide what's found.
 
 On four cores with AVX-512, a 20-digit factor of a 100-digit number took 0.15 s on average. Giving
 up on such a number took 1.2 s and 12 MB with the default effort, and 12 s with `--digits 30`. With
-AVX2 alone it's about four times slower. A curve's time grows with the square of the number's length,
-and numbers of over about 2,400 digits aren't screened. A label's time grows with the cube: a prime
-of 5,000 digits takes a few seconds to test, and about twice that if it can be proved.
-`slow/load.py` times an evening's mix of numbers.
+AVX2 alone it's about four times slower. A curve's time grows with the square of the number's
+length, and numbers of over about 2,400 digits aren't screened. A label's time grows with the cube:
+a prime of 5,000 digits takes a few seconds to test, and two or three times that if it can be
+proved. `slow/load.py` times an evening's mix of numbers.
 
 ## What's proved and what's tested
 The proofs are about runs that finish, and take the library's big integers as given.
@@ -87,8 +87,8 @@ Only tested:
 - That screening's curves and sweeps catch what it looks for. That's tried on each baby of each
   stride, each giant of two passes, every seed modulo three small primes, and thousands of the
   stages' catches at real bounds.
-- That a curve catches each prime that its bounds cover, against orders of points that are worked out
-  separately. If it catches all of a number's primes at once, it may not split them.
+- That a curve catches each prime that its bounds cover, against orders of points that are worked
+  out separately. If it catches all of a number's primes at once, it may not split them.
 - That a prime which passes the tests gets a proof when enough of n - 1 is known, and in good time.
 - That the program finds just what its first version did, lucky finds included.
 - That the modular arithmetic gives the right values, against the library's big integers. The largest
