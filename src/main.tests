@@ -83,6 +83,21 @@ test "a prime that's listed isn't also left inside a composite" with scenarios {
   })
 }
 
+// 2750 and 275000 catch both primes, and 1375 and 137500 catch neither.
+test "primes that a halving loses together are split by the bounds in between" with scenarios {
+  expected = """
+    found 4167399773 in stage 2
+      to repeat: ecfactor --seed 987900 --b1 2407 --b2 240625 19929044463426454121
+    proven prime    10 digits  4167399773
+    proven prime    10 digits  4782129277
+
+    """
+  with_tool(() => {
+    expect run_command("-q --seed 987900 --b1 11000 19929044463426454121")
+      == CommandResult { stdout: expected }
+  })
+}
+
 test "options that are out of range or don't go together are refused" with scenarios {
   (options, message) = each(
     ("--seed 5", "--seed"),
