@@ -19,7 +19,8 @@
    prime" has failed no test, and "composite" has failed one.
 3. A recorded seed and bounds find the same factor again, on any machine and any number of cores.
 4. A curve catches every prime that its bounds cover: every prime power up to B1, and one further
-   prime from there up to B2. Primes that it catches together may stay together.
+   prime from there up to B2. A curve that catches all of a number's primes splits it, unless
+   lowering each bound by at most 1 has lost them all at once, or bounds of 1 still catch them all.
 5. The inner loop doesn't allocate.
 6. Screening only saves time. It never changes what a curve finds.
 7. No two pieces have a factor in common, so a prime's exponent counts all of its copies.

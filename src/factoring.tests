@@ -1,6 +1,8 @@
-import ./attempts { Bounds }
+import random
+import ./attempts { Bounds, Outcome }
 import ./curves { Seed }
 import ./helpers { is_small_prime, mersenne, number }
+import ./textbook
 
 // Writes the pieces as in "2^3 5 c77", with a letter before each that isn't proven.
 fn summary(found: [Piece]) -> Text {
@@ -85,6 +87,77 @@ test "no two pieces share a prime, even if the curves run out" {
     for earlier in found[..at] {
       expect naturals.is_below(earlier.base, piece.base) and earlier.base.gcd(piece.base) == one
     }
+  }
+}
+
+// Returns a curve's last try, by the steps that README.md gives.
+fn last_try(n: Nat, seed: Seed, own_bounds: Bounds) -> (Bounds, Outcome) {
+  var bounds = own_bounds, caught_all: Bounds? = none, caught_none: Bounds? = none
+  loop {
+    outcome = attempts.try_alone(n, seed, bounds)
+    match outcome {
+      :factor(_, _) => return (bounds, outcome)
+      :everything => caught_all = bounds
+      :nothing => caught_none = bounds
+    }
+
+    high = caught_all else return (bounds, outcome)
+    (low_b1, low_b2) = if caught_none is some(low) { (low.b1, low.b2) } else { (0, 0) }
+    next = Bounds { b1: high.b1 - (high.b1 - low_b1) / 2, b2: high.b2 - (high.b2 - low_b2) / 2 }
+    if next == high { return (bounds, outcome) }
+    bounds = next
+  }
+}
+
+fn first_split(n: Nat, plan: Plan) -> (Seed, Bounds, Outcome)? {
+  for curve, level in plan.levels.flat_map(level => List.filled(level.curve_count, level)) {
+    (bounds, outcome) = last_try(n, plan.seed_of(curve), level.bounds)
+    if outcome is :factor(_, _) { return (plan.seed_of(curve), bounds, outcome) }
+  }
+
+  none
+}
+
+// Returns primes that a curve covers at about the same B1, so one halving often loses them all.
+fn alike_primes(edit rng: random.Rng, seed: Seed, count: Size) -> List<Int> {
+  start = 65_537 + rng.below(100_000)
+  need = 20 + rng.below(150)
+  var primes = List<Int>()
+  for prime in sieve.primes_between(start, start + 10_000) {
+    if primes.size == count { break }
+
+    model = textbook.curve(seed, prime) else continue
+    if need <= textbook.covering_bound(model.order_primes()) < 2 * need { primes.push(prime) }
+  }
+
+  primes
+}
+
+test "each part of a number is split by the first curve and bounds that can" (draw: Int) {
+  var rng = random.new(draw), n = one
+  first_seed = 6 + rng.below(1 << 32)
+  for prime in alike_primes(edit rng, first_seed, 2 + rng.below(3)) {
+    n = n.mul(nat(prime).pow(1 + rng.below(6) / 5))
+  }
+
+  if rng.below(2) == 0 { n = n.mul(mersenne(61)) }
+
+  b1 = 1 + rng.below(400)
+  b2 = b1 * [1, 2, 10, 100][rng.below(4)]
+  levels = List.filled_by(1 + rng.below(2), at => {
+    Level { bounds: Bounds { b1: b1 * 3.pow(at), b2: b2 * 3.pow(at) }, curve_count: 1 + at }
+  })
+
+  plan = Plan { levels, first_seed, batches_at_once: 1 }
+  var finds = List<search.Find>()
+  found = factor(n, plan, event => if event is :found(find) { finds.push(find) })
+  for piece in found {
+    if piece.label == :composite { expect first_split(piece.base, plan) is none }
+  }
+
+  for find in finds {
+    expect first_split(find.number, plan)
+      == (find.seed, find.bounds, :factor(find.factor, find.stage))
   }
 }
 

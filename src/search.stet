@@ -63,6 +63,35 @@ spec fn plain_split(n: Nat, plan: Plan, curve: Int) -> Bounds? {
   splitting_bounds(n, plan.seed_at(curve), try bounds_of(plan.levels, curve))
 }
 
+// These are the only excuses for a curve that doesn't split `n`, however its bounds are searched.
+// It catches nothing, or else it catches every prime and they go together at some lower bounds.
+spec fn may_fail(n: Nat, seed: Seed, bounds: Bounds) -> Bool {
+  match plain_outcome(n, seed, bounds) {
+    some(:nothing) => true
+    some(:everything) => any edge: Bounds {
+      edge.b1 <= bounds.b1 and edge.b2 <= bounds.b2 and go_together(n, seed, edge)
+    }
+    else => false
+  }
+}
+
+// These bounds catch every prime. Either they're 1, or lowering each by at most 1 loses them all.
+spec fn go_together(n: Nat, seed: Seed, edge: Bounds) -> Bool {
+  if plain_outcome(n, seed, edge) != some(:everything) { return false }
+  if edge == Bounds { b1: 1, b2: 1 } { return true }
+
+  any lower: Bounds {
+    0 <= edge.b1 - lower.b1 <= 1
+      and 0 <= edge.b2 - lower.b2 <= 1
+      and plain_outcome(n, seed, lower) == some(:nothing)
+  }
+}
+
+spec fn may_pass_over(n: Nat, plan: Plan, curve: Int) -> Bool {
+  bounds = bounds_of(plan.levels, curve) else return true
+  may_fail(n, plan.seed_at(curve), bounds)
+}
+
 // Returns the first find from `start` on, along with its position.
 pub fn first_find(n: Nat, plan: Plan, start: Position, notify: fn(Event)) -> (Find, Position)? {
   require n.is_odd()
@@ -84,6 +113,14 @@ pub fn first_find(n: Nat, plan: Plan, start: Position, notify: fn(Event)) -> (Fi
   claim if batches_are_faithful() and result is none {
     every curve: Size {
       if curve >= start.curve { plain_split(n, plan, curve) is none }
+    }
+  }
+
+  // Whatever a plain search would do, this never gives up on a curve without an excuse.
+  claim every curve: Size {
+    is_passed_over = if result is some((_, position)) { curve < position.curve } else { true }
+    if batches_are_faithful() and curve >= start.curve and is_passed_over {
+      may_pass_over(n, plan, curve)
     }
   }
 
@@ -130,14 +167,14 @@ pub fn first_find(n: Nat, plan: Plan, start: Position, notify: fn(Event)) -> (Fi
 
     while next < level_end {
       invariant if batches_are_faithful() {
-        every curve in start.curve..next { plain_split(n, plan, curve) is none }
+        every curve in start.curve..next { is_spent(n, plan, curve) }
       }
 
       count = min(level_end - next, plan.batches_at_once * batch_size)
       (outcomes, suspects) = try_round(n, plan, next, count, level.bounds)
       for at, outcome in outcomes {
         invariant if batches_are_faithful() {
-          every curve in start.curve..next + at { plain_split(n, plan, curve) is none }
+          every curve in start.curve..next + at { is_spent(n, plan, curve) }
         }
 
         if find_from(outcome, n, plan.seed_of(next + at), level.bounds) is some(find) {
@@ -196,6 +233,7 @@ fn find_from(outcome: Outcome, n: Nat, seed: Seed, bounds: Bounds) -> Find? {
   proved require if batches_are_faithful() { plain_outcome(n, seed, bounds) == some(outcome) }
   claim if result is some(find) { find.number == n and find.seed == seed }
   claim if batches_are_faithful() { result?.bounds == splitting_bounds(n, seed, bounds) }
+  claim if batches_are_faithful() and result is none { may_fail(n, seed, bounds) }
 
   match outcome {
     :nothing => none

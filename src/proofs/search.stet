@@ -6,10 +6,15 @@ pub proof fn Position.suits_divisor(self, n: Nat, plan: Plan, part: Nat) {
   claim @suits(part, plan)
 }
 
+// The search has nothing more to get from this curve.
+spec fn is_spent(n: Nat, plan: Plan, curve: Int) -> Bool {
+  plain_split(n, plan, curve) is none and may_pass_over(n, plan, curve)
+}
+
 proof fn cleared_curves_fail(n: Nat, plan: Plan, start: Position) {
   require n.is_odd(), start.suits(n, plan), gcd(n.value(), start.suspects.value()) == 1
   claim if batches_are_faithful() {
-    every curve in start.curve..start.screened { plain_split(n, plan, curve) is none }
+    every curve in start.curve..start.screened { is_spent(n, plan, curve) }
   }
 }
 
