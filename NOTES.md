@@ -5,10 +5,6 @@
   unless the user asks for another size.
 - The spec doesn't say which number a recorded seed is replayed on. A curve can catch several
   primes at once, so a record names the number that was split, which may be a divisor of the input.
-- If a curve catches every prime at once, halving its bounds can lose them all at once too, and then
-  the curve finds nothing. With `--b1 11000`, that left 10 of 100 products of two 10-digit primes as
-  `composite` though the bounds covered both, as `--seed 987900` does 19929044463426454121. Should
-  it try the bounds in between? That would split more of them, but change what some seeds print.
 - The spec doesn't say how long a number may be. Each part is tested for primality before it gets a
   curve, which is slow past about 10,000 digits: 1000003^3001 takes 45 s, and the 42,000 digits of
   C(140000, 70000) take 8 minutes. If such numbers matter, those tests could be put off.
@@ -33,8 +29,6 @@
 - Pieces are listed in rising order. A label and a length are about the base, and not its power.
 - Primes below 65,536, perfect powers and a factor that two pieces share are found without a curve,
   so they have no seed.
-- If a curve catches every prime of a number at once, its bounds are halved until it doesn't, even
-  with `--b1`. The record has the halved bounds.
 - After a find, both parts go on from the same curve and bounds. The effort doesn't start again.
 - `--digits` is rounded up to a multiple of 5, from 10. It buys about as many curves as such a factor
   takes on average, so a factor of just that length is missed about a third of the time.

@@ -29,6 +29,20 @@ divides the input several times is written as `7^3`, and one that's `composite` 
 | probably prime | It passes the Baillie-PSW test, and no proof was found |
 | composite | It failed a test that every prime passes |
 
+## When a curve catches every prime
+A curve that catches every prime of a number at once hasn't split it, so it tries lower bounds. That
+goes for the input and for each part of it, even with `--b1`.
+
+1. Both bounds are halved, rounding up, for as long as they catch every prime.
+2. Once a try catches none, each next bound is halfway between that of the latest try that caught
+   all and that of the latest try that caught none, rounded up.
+
+The first try that splits the number is the find, and the record has that try's bounds and stage.
+The curve finds nothing once the next bounds would be those of the latest try that caught all. By
+then, lowering each bound by at most 1 has lost every prime at once, or bounds of 1 still catch them
+all. The search goes on to its next curve, if it has one. A curve that catches nothing with its own
+bounds gets no further tries.
+
 ## Speed
 Each core runs eight curves at once in vector registers. A batch of curves is first screened by
 faster methods, for the primes that it might catch. There are nearly always none. If there are any,
@@ -64,6 +78,9 @@ Proved:
     returns it again. That the printed command gets as far as that search is only tested.
   - The search returns the first find that trying one curve at a time would, and only gives up if
     there's none. So neither the number of cores nor skipping screened curves changes a find.
+  - A curve that catches all of a number's primes splits it, unless some bounds up to its own catch
+    them all, and either are 1 or lose them all when each is lowered by at most 1. That no piece is
+    left which one of the run's curves could split is only tested.
 - **What screening looks for.** Its extra powers and its range cover every order that divides twice
   a number up to B2 plus the stride, and a sweep has enough giants for that range. That the stages
   catch no other orders is argued in src/screening.stet, and tested.
@@ -88,9 +105,10 @@ Only tested:
   stride, each giant of two passes, every seed modulo three small primes, and thousands of the
   stages' catches at real bounds.
 - That a curve catches each prime that its bounds cover, against orders of points that are worked
-  out separately. If it catches all of a number's primes at once, it may not split them.
+  out separately.
 - That a prime which passes the tests gets a proof when enough of n - 1 is known, and in good time.
-- That the program finds just what its first version did, lucky finds included.
+- That the program finds just what its first version did, lucky finds included, in runs where no
+  halving loses every prime. In the others, that the first version's records are still good.
 - That the modular arithmetic gives the right values, against the library's big integers. The largest
   limbs are tried at each width down to 40 bits in a product, which is about 18,000 digits, and at
   each width that's screened in the remainders.

@@ -68,17 +68,17 @@ test "--b1 tries one curve, or as many as --curves says" with scenarios {
   })
 }
 
-// The curve catches both primes at once, and takes out just one copy of each.
+// The curve takes out just one copy of each prime, and no lower bounds that it tries part them.
 test "a prime that's listed isn't also left inside a composite" with scenarios {
   expected = """
     found 1000036000099 in stage 2
-      to repeat: ecfactor --seed 9 --b1 200 --b2 20000 1000039000207000297
+      to repeat: ecfactor --seed 452 --b1 200 --b2 20000 1000039000207000297
     proven prime    7 digits  1000003^2
     proven prime    7 digits  1000033
 
     """
   with_tool(() => {
-    expect run_command("-q --seed 9 --b1 200 1000039000207000297")
+    expect run_command("-q --seed 452 --b1 200 1000039000207000297")
       == CommandResult { stdout: expected }
   })
 }
@@ -94,6 +94,22 @@ test "primes that a halving loses together are split by the bounds in between" w
     """
   with_tool(() => {
     expect run_command("-q --seed 987900 --b1 11000 19929044463426454121")
+      == CommandResult { stdout: expected }
+  })
+}
+
+test "a part of the number gets the bounds in between too" with scenarios {
+  expected = """
+    found 1000036000099 in stage 2
+      to repeat: ecfactor --seed 9 --b1 200 --b2 20000 1000039000207000297
+    found 1000033 in stage 2
+      to repeat: ecfactor --seed 9 --b1 125 --b2 12500 1000036000099
+    proven prime    7 digits  1000003^2
+    proven prime    7 digits  1000033
+
+    """
+  with_tool(() => {
+    expect run_command("-q --seed 9 --b1 200 1000039000207000297")
       == CommandResult { stdout: expected }
   })
 }

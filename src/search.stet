@@ -5,7 +5,7 @@
 import big { Nat }
 import parallel
 import ./attempts {
-  Bounds, Outcome, Stage, batch_size, batches_are_faithful, catches_only, plain_outcome,
+  Bound, Bounds, Outcome, Stage, batch_size, batches_are_faithful, catches_only, plain_outcome,
 }
 import ./curves { Seed }
 import ./divisors { divides, gcd, is_proper_divisor }
@@ -50,12 +50,31 @@ pub spec fn Position.suits(self, n: Nat, plan: Plan) -> Bool {
 
 // The bounds with which a curve splits `n` in a plain search, or none if it doesn't.
 spec fn splitting_bounds(n: Nat, seed: Seed, bounds: Bounds) -> Bounds? {
-  decreases bounds.b2
-
   match try plain_outcome(n, seed, bounds) {
     :nothing => none
     :factor(_, _) => bounds
-    :everything => if bounds.b2 == 1 { none } else { splitting_bounds(n, seed, halved(bounds)) }
+    :everything => splitting_bounds_between(n, seed, 0, 0, bounds)
+  }
+}
+
+// The low bounds are the latest that caught no prime, or 0, and `high` the latest that caught all.
+spec fn splitting_bounds_between(
+  n: Nat,
+  seed: Seed,
+  low_b1: Int,
+  low_b2: Int,
+  high: Bounds,
+) -> Bounds? {
+  require 0 <= low_b1 <= high.b1, low_b1 <= low_b2 <= high.b2
+  decreases high.b1 - low_b1 + high.b2 - low_b2
+
+  next = Bounds { b1: (low_b1 + high.b1 + 1) / 2, b2: (low_b2 + high.b2 + 1) / 2 }
+  if next == high { return none }
+
+  match try plain_outcome(n, seed, next) {
+    :nothing => splitting_bounds_between(n, seed, next.b1, next.b2, high)
+    :factor(_, _) => next
+    :everything => splitting_bounds_between(n, seed, low_b1, low_b2, next)
   }
 }
 
@@ -226,7 +245,7 @@ fn try_batch(n: Nat, plan: Plan, first: Size, bounds: Bounds) -> (List<Outcome>,
   attempts.screen_and_try(n, seeds, bounds)
 }
 
-// If a curve caught every prime at once, this halves its bounds until it misses some of them.
+// If a curve caught every prime at once, this looks for lower bounds that catch just some of them.
 // Otherwise a number whose primes are all small for the bounds would never be split.
 fn find_from(outcome: Outcome, n: Nat, seed: Seed, bounds: Bounds) -> Find? {
   proved require attempts.is_sound(outcome, n)
@@ -238,15 +257,33 @@ fn find_from(outcome: Outcome, n: Nat, seed: Seed, bounds: Bounds) -> Find? {
   match outcome {
     :nothing => none
     :factor(factor, stage) => Find { number: copy n, factor, seed, bounds, stage }
-    :everything => {
-      if bounds.b2 == 1 { return none }
-
-      lower = halved(bounds)
-      find_from(attempts.try_alone(n, seed, lower), n, seed, lower)
-    }
+    :everything => find_between(n, seed, none, bounds)
   }
 }
 
-fn halved(bounds: Bounds) -> Bounds {
-  Bounds { b1: bounds.b1.ceil_div(2), b2: bounds.b2.ceil_div(2) }
+// `high` is the latest try that caught every prime, and `low` the latest that caught none. Until
+// there's one of those, each try halves the bounds.
+fn find_between(n: Nat, seed: Seed, low: Bounds?, high: Bounds) -> Find? {
+  proved require if batches_are_faithful() { plain_outcome(n, seed, high) == some(:everything) }
+  proved require if low is some(lower) {
+    lower.b1 <= high.b1 and lower.b2 <= high.b2 and plain_outcome(n, seed, lower) == some(:nothing)
+  }
+
+  claim if result is some(find) { find.number == n and find.seed == seed }
+  claim if batches_are_faithful() {
+    result?.bounds == splitting_bounds_between(n, seed, low?.b1 else 0, low?.b2 else 0, high)
+  }
+
+  claim if batches_are_faithful() and result is none { may_fail(n, seed, high) }
+
+  bounds = Bounds { b1: halfway(low?.b1, high.b1), b2: halfway(low?.b2, high.b2) }
+  if bounds == high { return none }
+
+  match attempts.try_alone(n, seed, bounds) {
+    :nothing => find_between(n, seed, bounds, high)
+    :factor(factor, stage) => Find { number: copy n, factor, seed, bounds, stage }
+    :everything => find_between(n, seed, low, bounds)
+  }
 }
+
+fn halfway(low: Bound?, high: Bound) -> Bound { ((low else 0) + high).ceil_div(2) }

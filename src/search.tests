@@ -65,6 +65,16 @@ test "bounds that catch every prime are lowered, and the lower ones are recorded
   expect attempts.try_curves(n, [find.seed; 8], find.bounds)[0] == :factor(find.factor, find.stage)
 }
 
+// Seed 565 loses both primes in a step of 1. Seed n still catches both with bounds of 1, and seed
+// n + 1 with bounds of 2 but not 1.
+test "a curve that can't part its primes finds nothing, and the search goes on" {
+  n = nat(470_010_529_687)
+  (first_seed, failures) = each((565, 1), (470_010_529_687, 2))
+  plan = Plan { levels: [level(2_000, 200_000, 3)], first_seed, batches_at_once: 1 }
+  expect attempts.try_alone(n, first_seed, plan.levels[0].bounds) == :everything
+  expect find_from_curve(n, plan, 0) is some((_, curve)) and curve == failures
+}
+
 // The second prime is either caught in the same round as the first, or not at all.
 test "skipping the curves that were screened doesn't change what a divisor gets" {
   rest = nat(each(10_000_000_019, 2_305_843_009_213_693_951)).mul(helpers.mersenne(89))
