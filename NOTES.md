@@ -1,13 +1,7 @@
 # Notes
 
 ## Open questions
-- The spec doesn't say when to give up. The search stops after the curves for 25-digit factors,
-  unless the user asks for another size.
-- The spec doesn't say which number a recorded seed is replayed on. A curve can catch several
-  primes at once, so a record names the number that was split, which may be a divisor of the input.
-- The spec doesn't say how long a number may be. Each part is tested for primality before it gets a
-  curve, which is slow past about 10,000 digits: 1000003^3001 takes 45 s, and the 42,000 digits of
-  C(140000, 70000) take 8 minutes. If such numbers matter, those tests could be put off.
+None.
 
 ## Rules that must always hold
 1. The pieces multiply back to my number.
@@ -23,7 +17,9 @@
 
 ## Other rules
 - The number is at least 2, and is written in decimal digits alone. It can be as long as the system
-  lets an argument be, which on Linux is 131,071 digits.
+  lets an argument be, which on Linux is 131,071 digits. Past about 10,000 digits it may be slow.
+- The search stops after the curves for 25-digit factors, unless the user asks for another size.
+- A record names the number that was split, which may be a divisor of the input.
 - A run that finishes exits with 0, even if a piece is still composite. A wrong option or number
   exits with 2.
 - Pieces are listed in rising order. A label and a length are about the base, and not its power.

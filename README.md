@@ -55,6 +55,10 @@ length, and numbers of over about 2,400 digits aren't screened. A label's time g
 a prime of 5,000 digits takes a few seconds to test, and two or three times that if it can be
 proved. `slow/load.py` times an evening's mix of numbers.
 
+Numbers past about 10,000 digits are accepted, and may be slow, since each part is tested for
+primality before it gets a curve. 1000003^3001 takes 45 s, and the 42,000 digits of C(140000, 70000)
+take 8 minutes.
+
 ## What's proved and what's tested
 The proofs are about runs that finish, and take the library's big integers as given.
 
