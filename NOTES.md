@@ -14,6 +14,12 @@ None.
 5. The inner loop doesn't allocate.
 6. Screening only saves time. It never changes what a curve finds.
 7. No two pieces have a factor in common, so a prime's exponent counts all of its copies.
+8. A work file only saves time. However often a search is stopped and taken up, on any number of
+   cores, it ends by printing what one unbroken run would.
+9. Killing a run at any moment, even while it writes, never spoils its work file. It loses at most
+   the curves under way and five seconds of earlier work.
+10. Rules 1, 2, 3 and 7 hold whatever a work file holds.
+11. A run without `--work` touches no file. `--status` and a run that's refused change none.
 
 ## Other rules
 - The number is at least 2, and is written in decimal digits alone. It can be as long as the system
@@ -21,7 +27,8 @@ None.
 - The search stops after the curves for 25-digit factors, unless the user asks for another size.
 - A record names the number that was split, which may be a divisor of the input.
 - A run that finishes exits with 0, even if a piece is still composite. A wrong option or number
-  exits with 2.
+  exits with 2, and so does a work file that's damaged or disagrees with the options. One that can't
+  be read or written stops the run with 74, after its finds and with no pieces.
 - Pieces are listed in rising order. A label and a length are about the base, and not its power.
 - Primes below 65,536, perfect powers and a factor that two pieces share are found without a curve,
   so they have no seed.
@@ -30,3 +37,8 @@ None.
   takes on average, so a factor of just that length is missed about a third of the time.
 - A seed is from 6 to 2^63 - 1, and 6 follows the largest. Bounds and `--curves` are at most 10^15.
 - A given piece gets the same label in every run, whatever the options.
+- A run with `--work` writes the file as it starts, so a read-only file gives 74 even if no curve is
+  left to try. `--status` only needs to read it.
+- A work file keeps no labels, and its finds aren't taken on trust. Going on and `--status` both test
+  each piece again, and run each find's curve again, which gets no progress line.
+- For `--status`, the curve that split a number counts as one that both of its parts have had.
