@@ -18,10 +18,10 @@ const trial_primes: List<Int> = sieve.primes_between(2, 1 << trial_bits)
 const proof_digits = 15
 const max_bits_for_proof_curves = 333
 
-// Returns the pieces of a positive number, in rising order.
-pub fn factor(n: Nat, plan: Plan, notify: fn(Event)) -> List<Piece> {
+// Returns the pieces of a positive number, in rising order. It stops if `notify` fails.
+pub fn factor<E>(n: Nat, plan: Plan, notify: fn(Event) fails E) -> List<Piece> {
   require not n.is_zero()
-  claim are_pieces_of(result, n.value())
+  claim if succeeds { are_pieces_of(result, n.value()) }
 
   var found = List<Piece>()
   rest = remove_small_primes(n, edit found)
@@ -51,16 +51,19 @@ fn remove_small_primes(n: Nat, edit found: List<Piece>) -> Nat {
 
 // Adds the pieces of `n` to the power `exponent`, where `n` has been through trial division.
 // `start` is where the search of a multiple of it left off.
-fn split(
+fn split<E>(
   n: Nat,
   exponent: Size,
   plan: Plan,
   start: Position,
-  notify: fn(Event),
+  notify: fn(Event) fails E,
   edit found: List<Piece>,
 ) {
   proved require start.suits(n, plan)
-  claim product(found) == product(old found) * n.value().power(exponent)
+  claim if succeeds {
+    product(found) == product(old found) * n.value().power(exponent)
+  }
+
   claim if are_supported(old found) { are_supported(found) }
   claim if are_apart(old found) { are_apart(found) }
 
@@ -75,7 +78,7 @@ fn split(
     return
   }
 
-  if label == :composite and search.first_find(n, plan, start, notify) is some((find, next)) {
+  if label == :composite and search.next_find(n, plan, start, notify) is some((find, next)) {
     (times, rest) = naturals.divide_out(n, find.factor)
     proof power_of_product(find.factor.value().power(times), rest.value(), exponent)
 

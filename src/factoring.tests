@@ -2,6 +2,7 @@ import random
 import ./attempts { Bounds, Outcome }
 import ./curves { Seed }
 import ./helpers { is_small_prime, mersenne, number }
+import ./histories { History, Tried }
 import ./textbook
 
 // Writes the pieces as in "2^3 5 c77", with a letter before each that isn't proven.
@@ -150,7 +151,7 @@ test "each part of a number is split by the first curve and bounds that can" (dr
 
   plan = Plan { levels, first_seed, batches_at_once: 1 }
   var finds = List<search.Find>()
-  found = factor(n, plan, event => if event is :found(find) { finds.push(find) })
+  found = factor(n, plan, event => if event is :found(find, _) { finds.push(find) })
   for piece in found {
     if piece.label == :composite { expect first_split(piece.base, plan) is none }
   }
@@ -181,4 +182,77 @@ test "a prime past the limit of the strong tests is proven if n - 1 splits far e
 test "a prime whose n - 1 has a factor that's only probably prime isn't proven" {
   n = mersenne(521).mul(nat(336)).add(one)
   expect summary(without_curves(n)) == "p{n}"
+}
+
+type Stopped {}
+
+// Returns a number with several primes, some repeated, and curves that find only some of them.
+fn drawn_search(edit rng: random.Rng) -> (Nat, Plan) {
+  primes = [65_537, 65_539, 65_543, 1_000_003, 99_999_989, 10_000_000_019]
+  var n = if rng.below(2) == 0 { one } else { mersenne(61) }
+  for _ in 0..2 + rng.below(5) { n = n.mul(nat(primes[rng.below(primes.size)])) }
+
+  levels =
+    [10, 40].map(b1 => Level { bounds: plans.usual_bounds(b1), curve_count: 1 + rng.below(12) })
+  (n, Plan { levels, first_seed: 6 + rng.below(1 << 32), batches_at_once: 1 })
+}
+
+// Returns the finds and the pieces, and adds to the history.
+fn run_with(edit history: History, n: Nat, plan: Plan) -> (List<search.Find>, List<Piece>) {
+  var finds = List<search.Find>()
+  found = factor(n, Plan { ..plan, earlier: history }, event => {
+    event.add_to(edit history)
+    if event is :found(find, _) { finds.push(find) }
+  })
+
+  (finds, found)
+}
+
+fn run_unbroken(n: Nat, plan: Plan) -> (List<search.Find>, List<Piece>) {
+  var history = History {}
+  run_with(edit history, n, plan)
+}
+
+test "a search that's stopped and taken up, at any efforts, ends as an unbroken one" (draw: Int) {
+  var rng = random.new(draw), history = History {}
+  (n, plan) = drawn_search(edit rng)
+  lower = Plan { ..plan, levels: [plan.levels[0]] }
+  for _ in 0..1 + rng.below(3) {
+    effort = if rng.below(3) == 0 { lower } else { plan }
+    var events_left = rng.below(15)
+    _ = factor(n, Plan { ..effort, batches_at_once: 1 + rng.below(3), earlier: history }, event => {
+      if events_left == 0 { fail Stopped {} }
+      events_left -= 1
+      event.add_to(edit history)
+    }) catch Stopped(_) {
+      continue
+    }
+  }
+
+  expect run_with(edit history, n, lower) == run_unbroken(n, lower)
+  expect run_with(edit history, n, plan) == run_unbroken(n, plan)
+
+  // Nothing is left to try.
+  _ = factor(n, Plan { ..plan, earlier: history }, event => { expect event is :found(_, _) })
+}
+
+test "a history that's made up gives no false find or piece" (draw: Int) {
+  var rng = random.new(draw), history = History {}
+  (n, plan) = drawn_search(edit rng)
+  _ = run_with(edit history, n, plan)
+  for part in history.by_number.keys() {
+    made_up: Nat? = if rng.below(3) == 0 { none } else { nat([0, 1, 7, 65_537][rng.below(4)]) }
+    history.by_number[part] = Tried { failed: rng.below(12), factor: made_up }
+  }
+
+  (finds, found) = run_with(edit history, n, plan)
+  expect pieces.multiply(found) == n
+  for find in finds {
+    expect attempts.try_alone(find.number, find.seed, find.bounds)
+      == :factor(find.factor, find.stage)
+  }
+
+  for at, piece in found {
+    expect found[..at].all(earlier => earlier.base.gcd(piece.base) == one)
+  }
 }

@@ -71,13 +71,14 @@ fn plan_from(options: Options) -> Plan {
 
 // A find is written at once, so that it isn't lost if a long run is stopped.
 fn show(event: Event, is_quiet: Bool) {
-  claim if event is :found(find) {
+  claim if event is :found(find, _) {
     last Stdout.write(text) returned _ and listings.records(text, find)
   }
 
   match event {
     :trying(n, level) => if not is_quiet { io.print_error(report.progress_line(n, level)) }
-    :found(find) => {
+    :failed(_, _, _) => {}
+    :found(find, _) => {
       Stdout.write(report.find_lines(find))
       _ = Stdout.flush()  // The runtime reports lost output, and sets the exit code.
     }

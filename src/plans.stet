@@ -1,14 +1,19 @@
 // Says which curves to try, in what order and with what bounds.
 import ./attempts { Bound, Bounds }
 import ./curves { Seed, min_seed }
+import ./histories { History }
 
 // A run of curves with the same bounds.
 pub data Level { bounds: Bounds, curve_count: Size }
 
 // Curves are numbered from 0 across all of the levels, and take consecutive seeds. What's found
 // doesn't depend on how many batches run at once.
-pub data Plan { levels: List<Level>, first_seed: Seed, batches_at_once: Size }
-  where batches_at_once > 0
+pub data Plan {
+  levels: List<Level>,
+  first_seed: Seed,
+  batches_at_once: Size,
+  earlier: History = History {},  // What earlier runs got from these same curves.
+} where batches_at_once > 0
 
 // The length of the largest factors to look for.
 pub type Digits = Int where 1 <= it <= 70
@@ -63,6 +68,16 @@ pub spec fn Plan.seed_at(self, curve: Int) -> Seed {
 
 pub spec fn Plan.is_one_curve(self, seed: Seed, bounds: Bounds) -> Bool {
   @first_seed == seed and @levels == [Level { bounds, curve_count: 1 }]
+}
+
+pub fn Plan.bounds_at(self, curve: Size) -> Bounds? {
+  var left = curve
+  for level in @levels {
+    if left < level.curve_count { return level.bounds }
+    left -= level.curve_count
+  }
+
+  none
 }
 
 // The bounds of a curve, or none if it's past the last level.

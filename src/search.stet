@@ -9,6 +9,7 @@ import ./attempts {
 }
 import ./curves { Seed }
 import ./divisors { divides, gcd, is_proper_divisor }
+import ./histories { History, Tried }
 import ./naturals { one }
 import ./plans { Level, Plan, bounds_of }
 
@@ -28,8 +29,17 @@ pub type Find {
   }
 
 pub type Event =
-  | trying(Nat, Level)  // These curves are about to be tried on this number.
-  | found(Find)
+  | trying(Nat, Level)                        // These curves are about to be tried on this number.
+  | failed(Nat, end: Size, ends_level: Bool)  // The curves before `end` have failed on it.
+  | found(Find, curve: Size)
+
+pub fn Event.add_to(self, edit history: History) {
+  match self {
+    :trying(_, _) => {}
+    :failed(n, end, _) => history.add(n, Tried { failed: end })
+    :found(find, curve) => history.add(find.number, Tried { failed: curve, factor: find.factor })
+  }
+}
 
 // Where a search of a number left off, so that its divisors can go on from there. The curves before
 // `curve` have failed, and those from there up to `screened` catch no prime outside of `suspects`.
@@ -111,11 +121,44 @@ spec fn may_pass_over(n: Nat, plan: Plan, curve: Int) -> Bool {
   may_fail(n, plan.seed_at(curve), bounds)
 }
 
-// Returns the first find from `start` on, along with its position.
-pub fn first_find(n: Nat, plan: Plan, start: Position, notify: fn(Event)) -> (Find, Position)? {
+// Returns the first find from `start` on, and spends no time on curves that failed in earlier runs.
+pub fn next_find<E>(
+  n: Nat,
+  plan: Plan,
+  start: Position,
+  notify: fn(Event) fails E,
+) -> (Find, Position)? {
   require n.is_odd()
   proved require start.suits(n, plan)
-  claim if result is some((find, position)) {
+
+  tried = plan.earlier.tried_on(n)
+  position = Position { ..start, curve: max(start.curve, tried.failed) }
+  if tried.factor is not none and find_again(n, plan, position.curve) is some(find) {
+    notify(:found(find, position.curve))
+    return (find, position)
+  }
+
+  first_find(n, plan, position, notify)
+}
+
+// A history comes from a file, which could say anything. So a find is never taken on trust.
+fn find_again(n: Nat, plan: Plan, curve: Size) -> Find? {
+  bounds = try plan.bounds_at(curve)
+  seed = plan.seed_of(curve)
+  (outcomes, _) = attempts.screen_and_try(n, [seed; batch_size], bounds)
+  find_from(outcomes[0], n, seed, bounds)
+}
+
+// Returns the first find from `start` on, along with its position.
+fn first_find<E>(
+  n: Nat,
+  plan: Plan,
+  start: Position,
+  notify: fn(Event) fails E,
+) -> (Find, Position)? {
+  require n.is_odd()
+  proved require start.suits(n, plan)
+  claim if succeeds and result is some((find, position)) {
     find.number == n
       and find.seed == plan.seed_of(position.curve)
       and position.curve >= start.curve
@@ -123,13 +166,13 @@ pub fn first_find(n: Nat, plan: Plan, start: Position, notify: fn(Event)) -> (Fi
   }
 
   // The find is a plain search's, and no curve before it would have split the number.
-  claim if batches_are_faithful() and result is some((find, position)) {
+  claim if succeeds and batches_are_faithful() and result is some((find, position)) {
     plain_split(n, plan, position.curve) == some(find.bounds)
       and every curve in start.curve..position.curve { plain_split(n, plan, curve) is none }
   }
 
   // It only gives up if none of the curves would.
-  claim if batches_are_faithful() and result is none {
+  claim if succeeds and batches_are_faithful() and result is none {
     every curve: Size {
       if curve >= start.curve { plain_split(n, plan, curve) is none }
     }
@@ -137,7 +180,8 @@ pub fn first_find(n: Nat, plan: Plan, start: Position, notify: fn(Event)) -> (Fi
 
   // Whatever a plain search would do, this never gives up on a curve without an excuse.
   claim every curve: Size {
-    is_passed_over = if result is some((_, position)) { curve < position.curve } else { true }
+    is_passed_over = succeeds
+      and if result is some((_, position)) { curve < position.curve } else { true }
     if batches_are_faithful() and curve >= start.curve and is_passed_over {
       may_pass_over(n, plan, curve)
     }
@@ -145,7 +189,8 @@ pub fn first_find(n: Nat, plan: Plan, start: Position, notify: fn(Event)) -> (Fi
 
   // A recorded seed and bounds give the same find again.
   claim every record: Find {
-    if batches_are_faithful()
+    if succeeds
+        and batches_are_faithful()
         and record.number == n
         and plan.is_one_curve(record.seed, record.bounds)
         and start.curve == 0 {
@@ -182,6 +227,7 @@ pub fn first_find(n: Nat, plan: Plan, start: Position, notify: fn(Event)) -> (Fi
     if next < start.screened and naturals.proved_gcd(n, start.suspects) == one {
       proof cleared_curves_fail(n, plan, start)
       next = start.screened
+      notify(:failed(copy n, next, next >= level_end))
     }
 
     while next < level_end {
@@ -197,12 +243,13 @@ pub fn first_find(n: Nat, plan: Plan, start: Position, notify: fn(Event)) -> (Fi
         }
 
         if find_from(outcome, n, plan.seed_of(next + at), level.bounds) is some(find) {
-          notify(:found(find))
+          notify(:found(find, next + at))
           return (find, Position { curve: next + at, screened: next + count, suspects })
         }
       }
 
       next += count
+      notify(:failed(copy n, next, next >= level_end))
     }
   }
 

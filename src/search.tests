@@ -45,7 +45,13 @@ test "the bounds rise as curves fail" {
 
   var events = List<Event>()
   expect first_find(n, plan, Position { curve: 13 }, event => events.push(event)) is none
-  expect events == [:trying(n, level(20, 300, 3)), :trying(n, level(30, 400, 9))]
+  expect events == [
+    :trying(n, level(20, 300, 3)),
+    :failed(n, 16, true),
+    :trying(n, level(30, 400, 9)),
+    :failed(n, 24, false),
+    :failed(n, 25, true),
+  ]
 }
 
 test "a curve past the end of the plan doesn't count, though it's in the last batch" {
@@ -86,6 +92,10 @@ test "skipping the curves that were screened doesn't change what a divisor gets"
   var skipping = List<Event>(), plain = List<Event>()
   _ = first_find(rest, plan, position, event => skipping.push(event))
   _ = first_find(rest, plan, Position { curve: position.curve }, event => plain.push(event))
+
+  // Their rounds end at different curves within a level.
+  skipping.retain(event => event is not :failed(_, _, false))
+  plain.retain(event => event is not :failed(_, _, false))
   expect skipping == plain
-  expect (plain.size == 1) == (rest.gcd(position.suspects) == one)
+  expect plain.all(event => event is not :found(_, _)) == (rest.gcd(position.suspects) == one)
 }

@@ -1,0 +1,19 @@
+// What a search has tried and found so far, on its number and on each part of it.
+import big { Nat }
+
+// A number's first `failed` curves didn't split it, counting those that failed on a number that it
+// came from. If there's a factor, the next curve found it.
+pub data Tried { failed: Size = 0, factor: Nat? = none }
+
+pub fn Tried.curve_count(self) -> Int {
+  if @factor is none { @failed } else { @failed + 1 }
+}
+
+pub data History { by_number: Map<Nat, Tried> = Map() }
+
+pub fn History.tried_on(self, n: Nat) -> Tried { @by_number.get(n) else Tried {} }
+
+// Adds what a run has learned about `n`, unless it's known already.
+pub fn History.add(edit self, n: Nat, tried: Tried) {
+  if tried.curve_count() > @tried_on(n).curve_count() { @by_number[n] = tried }
+}
