@@ -3,6 +3,8 @@ stet 55 sha384:26ddffcae810c9e652173bd82c143449b901fbec22662ef3d37be99e9c436ea6b
 // All that this program may access. If its code needs more, stet check says what to add.
 limits src/main.stet
   may run nothing
+  may edit $--work
+  only src/work_files may use files
 
   // Only the code that reduces a value may say how large it is.
   only src/residues, src/remainders may use src/operands.vouch_for

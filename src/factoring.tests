@@ -201,7 +201,7 @@ fn drawn_search(edit rng: random.Rng) -> (Nat, Plan) {
 fn run_with(edit history: History, n: Nat, plan: Plan) -> (List<search.Find>, List<Piece>) {
   var finds = List<search.Find>()
   found = factor(n, Plan { ..plan, earlier: history }, event => {
-    event.add_to(edit history)
+    _ = event.add_to(edit history)
     if event is :found(find, _) { finds.push(find) }
   })
 
@@ -223,7 +223,7 @@ test "a search that's stopped and taken up, at any efforts, ends as an unbroken 
     _ = factor(n, Plan { ..effort, batches_at_once: 1 + rng.below(3), earlier: history }, event => {
       if events_left == 0 { fail Stopped {} }
       events_left -= 1
-      event.add_to(edit history)
+      _ = event.add_to(edit history)
     }) catch Stopped(_) {
       continue
     }

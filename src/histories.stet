@@ -13,7 +13,9 @@ pub data History { by_number: Map<Nat, Tried> = Map() }
 
 pub fn History.tried_on(self, n: Nat) -> Tried { @by_number.get(n) else Tried {} }
 
-// Adds what a run has learned about `n`, unless it's known already.
-pub fn History.add(edit self, n: Nat, tried: Tried) {
-  if tried.curve_count() > @tried_on(n).curve_count() { @by_number[n] = tried }
+// Adds what a run has learned about `n`, or returns false if it's known already.
+pub fn History.add(edit self, n: Nat, tried: Tried) -> Bool {
+  is_new = tried.curve_count() > @tried_on(n).curve_count()
+  if is_new { @by_number[n] = tried }
+  is_new
 }

@@ -9,30 +9,28 @@ import ./curves { Seed, min_seed }
 import ./factoring
 import ./listings
 import ./naturals
-import ./plans { Digits, Level, Plan }
+import ./plans { Digits }
 import ./report
 import ./search { Event }
+import ./work_files { FileError, WorkFile }
+import ./works { CurveCount, Goal, Work }
 
 // Pulls prime factors out of a long integer with the elliptic curve method.
 data Options {
-  number: Text,         // a whole number from 2 up, in decimal
+  number: Text?,        // a whole number from 2 up, in decimal, unless --work has it
   digits: Digits?,      // raise the bounds until they suit factors of N digits, 25 by default
   seed: Seed?,          // the first curve's seed, which is random by default
   b1: Bound?,           // keep this bound for stage 1, instead of raising it
   b2: Bound?,           // the bound for stage 2, 100 times --b1 by default
   curves: CurveCount?,  // how many curves to try with --b1, one by default
+  work: cli.File?,      // keep the search in FILE, and go on with it if FILE exists
   quiet: Bool,          // don't report progress on standard error
 }
-  where b1 is none or digits is none, "--digits chooses the bounds, so it can't go with --b1",
-    b1 is not none or (b2 is none and curves is none), "--b2 and --curves need --b1",
-    (b1 else 1) <= (b2 else attempts.max_bound), "--b2 is below --b1"
-
-type CurveCount = Int where 1 <= it <= 1_000_000_000_000_000
 
 const default_digits = 25
 
 Options is cli.Cli {
-  number as "NUMBER", digits as "-d --digits", quiet as "-q --quiet"
+  number as "NUMBER", digits as "-d --digits", work as "--work FILE", quiet as "-q --quiet"
 }
 
 fn parse_number(digits: Str) -> Nat? {
@@ -47,26 +45,69 @@ fn parse_number(digits: Str) -> Nat? {
   if naturals.is_below(naturals.one, number) { number } else { none }
 }
 
-fn levels_from(options: Options) -> List<Level> {
-  b1 = options.b1 else return plans.levels_up_to(options.digits else default_digits)
-  bounds = if options.b2 is some(b2) { Bounds { b1, b2 } } else { plans.usual_bounds(b1) }
-  [Level { bounds, curve_count: options.curves else 1 }]
+fn wrong_use(message: LogLine) -> cli.Error { cli.invalid("ecfactor", message) }
+
+fn new_goal(options: Options) -> Goal {
+  b1 = options.b1 else {
+    if options.b2 is not none or options.curves is not none {
+      fail wrong_use("--b2 and --curves need --b1")
+    }
+
+    return :rising(options.digits else default_digits)
+  }
+
+  if options.digits is not none {
+    fail wrong_use("--digits chooses the bounds, so it can't go with --b1")
+  }
+
+  b2 = options.b2 else plans.usual_bounds(b1).b2
+  if b2 < b1 { fail wrong_use("--b2 is below --b1") }
+  :fixed(Bounds { b1, b2 }, options.curves else 1)
 }
 
-fn plan_from(options: Options) -> Plan {
+fn new_work(options: Options) -> Work {
   // A record's options ask for just its curve.
-  claim if options.seed is some(seed)
+  claim if succeeds
+      and options.seed is some(seed)
       and options.b1 is some(b1)
       and options.b2 is some(b2)
       and options.curves is none {
-    result.is_one_curve(seed, Bounds { b1, b2 })
+    every cores in 1..=256 { result.plan(cores).is_one_curve(seed, Bounds { b1, b2 }) }
   }
 
-  Plan {
-    levels: levels_from(options),
-    first_seed: options.seed else (min_seed + Random.below(1 << 32)),
-    batches_at_once: cores.count(),
+  digits = options.number else fail wrong_use("too few arguments for NUMBER: expected 1")
+  goal = new_goal(options)
+  number = parse_number(digits)
+    else fail wrong_use("NUMBER must be at least 2, and written in digits alone")
+  Work { number, first_seed: options.seed else (min_seed + Random.below(1 << 32)), goal }
+}
+
+// Returns the name of an option that doesn't go with a search that was kept.
+fn disagreement(options: Options, kept: Work) -> LogLine? {
+  if options.number is some(digits) and parse_number(digits) != kept.number { return "NUMBER" }
+  if options.seed is some(seed) and seed != kept.first_seed { return "--seed" }
+
+  bounds: Bounds? = if kept.goal is :fixed(fixed, _) { fixed } else { none }
+  if options.b1 is not none and options.b1 != bounds?.b1 { return "--b1" }
+  if options.b2 is not none and options.b2 != bounds?.b2 { return "--b2" }
+  if options.curves is not none and bounds is none { return "--curves" }
+  if options.digits is not none and bounds is not none { return "--digits" }
+  none
+}
+
+// Returns the search that's in the file, with any new effort, or else a new one.
+fn work_from(options: Options, path: Path) -> Work {
+  kept = work_files.load(path) else return new_work(options)
+  if disagreement(options, kept) is some(name) {
+    fail wrong_use("{name} disagrees with the search in {path.display()}")
   }
+
+  goal: Goal = match kept.goal {
+    :rising(digits) => :rising(options.digits else digits)
+    :fixed(bounds, count) => :fixed(bounds, options.curves else count)
+  }
+
+  Work { ..kept, goal }
 }
 
 // A find is written at once, so that it isn't lost if a long run is stopped.
@@ -85,22 +126,66 @@ fn show(event: Event, is_quiet: Bool) {
   }
 }
 
+// A find is saved first, so that one which has been seen is in the file. It's shown either way.
+fn keep_and_show(event: Event, edit file: WorkFile, is_quiet: Bool) {
+  file.keep(event) catch e {
+    show(event, is_quiet)
+    fail e
+  }
+
+  show(event, is_quiet)
+}
+
+fn finish<E>(work: Work, notify: fn(Event) fails E) {
+  found = factoring.factor(work.number, work.plan(cores.count()), notify)
+  Stdout.write(report.piece_lines(found))
+}
+
+fn run(options: Options) {
+  path =
+    options.work?.path() else return finish(new_work(options), event => show(event, options.quiet))
+
+  work = work_from(options, path)
+  var file = WorkFile.start(path, work)
+  finish(work, event => keep_and_show(event, edit file, options.quiet))
+}
+
+fn report_file_error(error: FileError) -> u8 {
+  match error {
+    :damaged(name) => io.report(2, "ecfactor: {name} isn't a work file, or has been damaged")
+    :unreadable(reason) => io.report(74, "ecfactor: can't read {reason}")
+    :unwritable(reason) => io.report(74, "ecfactor: can't write {reason}")
+  }
+}
+
+// The options go together and name no file, so nothing may stop the run.
+spec fn is_plain_run(options: Options) -> Bool {
+  options.work is none
+    and if options.b1 is some(b1) {
+      options.digits is none and b1 <= (options.b2 else b1)
+    } else {
+      options.b2 is none and options.curves is none
+    }
+}
+
 fn main() -> u8 {
   // The last thing that a run prints is a list of pieces that multiply back to the number on the
   // command line, and have labels that hold.
   claim after cli.read<Options>(_, _, _, _, _) returned options {
-    if parse_number(options.number) is not none {
+    if options.number is some(digits)
+        and (result == 0 or (is_plain_run(options) and parse_number(digits) is not none)) {
       last Stdout.write(text) returned _
-        and listings.is_listing_of(text, value_of_digits(options.number, 10))
+        and listings.is_listing_of(text, value_of_digits(digits, 10))
     }
   }
 
   options = cli.read<Options>("ecfactor") catch e { return cli.report(e) }
-  number = parse_number(options.number) else return cli.report(
-    cli.invalid("ecfactor", "NUMBER must be at least 2, and written in digits alone")
-  )
+  run(options) catch e {
+    return match e {
+      cli.Error(error) => cli.report(error)
+      FileError(error) => report_file_error(error)
+    }
+  }
 
-  found = factoring.factor(number, plan_from(options), event => show(event, options.quiet))
-  Stdout.write(report.piece_lines(found))
   0
 }

@@ -1,5 +1,5 @@
 // These tests run the real main on a simulated machine.
-import server/scenarios { CommandResult, run_command }
+import server/scenarios { CommandResult, main_host, read_file, run_command, write_file }
 import ./helpers
 
 fn with_tool(scene: fn()) { scenarios.run(main, autostart: false, scene) }
@@ -128,5 +128,118 @@ test "options that are out of range or don't go together are refused" with scena
   with_tool(() => {
     result = run_command("{options} 15")
     expect result.exit_code == 2 and result.stdout == "" and result.stderr.contains(message)
+  })
+}
+
+test "a search with fixed bounds goes on from its work file, at any effort" with scenarios {
+  c57 = "548843188221584806044811155228628618695491537712912677879"
+  after_four = """
+    proven prime     1 digit   2^2
+    proven prime     1 digit   3
+    composite       57 digits  {c57}
+
+    """
+  after_five = """
+    found 535006138814359 in stage 2
+      to repeat: ecfactor --seed 40 --b1 2000 --b2 200000 {c57}
+    proven prime     1 digit   2^2
+    proven prime     1 digit   3
+    proven prime    15 digits  535006138814359
+    composite       43 digits  1025863346984934510522394926568340807877281
+
+    """
+  start = "--seed 36 --b1 2000 6586118258659017672537733862743543424345898452554952134548"
+  with_tool(() => {
+    expect run_command("-q --work w --curves 4 {start}") == CommandResult { stdout: after_four }
+    expect run_command("-q --work w --curves 5") == CommandResult { stdout: after_five }
+    expect run_command("--work w {start}") == CommandResult { stdout: after_five }
+    expect run_command("--work w --curves 4 --b2 200000") == CommandResult { stdout: after_four }
+    expect run_command("--work w") == CommandResult { stdout: after_four }
+    expect run_command("--work w --curves 7") == CommandResult {
+      stdout: run_command("--curves 7 {start}").stdout,
+      stderr: "trying 2 curves on 43 digits, with B1 2000 and B2 200000\n",
+    }
+  })
+}
+
+test "a work file keeps a random seed, and is made even if no curve is needed" with scenarios {
+  n = each("360", "{helpers.mersenne(67)}")
+  with_tool(() => {
+    first = run_command("-q --work w {n}")
+    expect first.exit_code == 0 and run_command("--work w") == first
+  })
+}
+
+fn expect_refusal(options: Str) {
+  before = read_file("wanted.txt")
+  result = run_command("--work wanted.txt {options}")
+  expect result.exit_code == 2 and result.stdout == "" and result.stderr.contains("wanted.txt")
+  expect read_file("wanted.txt") == before
+}
+
+test "options that disagree with the work file are refused" with scenarios {
+  with_tool(() => {
+    (kind, others) = each(("", "--curves 2"), ("--b1 9", "-d 20"))
+    expect run_command("--work wanted.txt --seed 6 {kind} 15").exit_code == 0
+    for options in [
+      "21",
+      "1",
+      "--seed 7",
+      "--b1 200",
+      "--b2 20000",
+      "--b1 9 --b2 8",
+      "--b1 9 -d 20",
+      others,
+    ] {
+      expect_refusal(options)
+    }
+
+    expect run_command("--work wanted.txt --seed 6 {kind} 015").exit_code == 0
+  })
+}
+
+test "a file that isn't a whole work file is refused" with scenarios {
+  with_tool(() => {
+    _ = run_command("--work w --seed 6 15")
+    good = read_file("w") else panic("the run makes it")
+    write_file("wanted.txt", each("", "15\n", good.trim_end(), good.replace("seed 6", "seed 7")))
+    expect_refusal("")
+    expect_refusal("15")
+  })
+}
+
+test "a new search with wrong options makes no work file" with scenarios {
+  options = each("", "1", "--curves 2 15", "--b2 9 15", "--b1 9 -d 20 15", "--b1 9 --b2 8 15")
+  with_tool(() => {
+    result = run_command("--work w {options}")
+    expect result.exit_code == 2 and result.stdout == "" and read_file("w") is none
+  })
+}
+
+test "a work file that can't be read or written stops the run with 74" with scenarios {
+  with_tool(() => {
+    write_file("folder/file", "")
+    name = each("folder", "missing/w", "folder/file/w", "on_a_full_disk")
+    if name == "on_a_full_disk" {
+      main_host().edit_disk(disk => { disk.free_bytes = 0 })
+    }
+
+    result = run_command("--work {name} 15")
+    expect result.exit_code == 74 and result.stdout == "" and result.stderr.contains(name)
+  })
+}
+
+// There's room for the file that the run starts with, but not for the one with its find.
+test "a find is printed even if it can't be saved" with scenarios {
+  start = "-q --seed 15 --b1 200 {helpers.mersenne(67)}"
+  with_tool(() => {
+    unbroken = run_command(start)
+    main_host().edit_disk(disk => { disk.free_bytes = 120 })
+    result = run_command("--work w {start}")
+    expect result.exit_code == 74 and result.stderr.contains("can't write")
+    expect result.stdout.lines() == unbroken.stdout.lines()[..2]
+
+    main_host().edit_disk(disk => { disk.free_bytes = 1_000 })
+    expect run_command("-q --work w") == unbroken
   })
 }

@@ -33,9 +33,10 @@ pub type Event =
   | failed(Nat, end: Size, ends_level: Bool)  // The curves before `end` have failed on it.
   | found(Find, curve: Size)
 
-pub fn Event.add_to(self, edit history: History) {
+// Returns false if that adds nothing.
+pub fn Event.add_to(self, edit history: History) -> Bool {
   match self {
-    :trying(_, _) => {}
+    :trying(_, _) => false
     :failed(n, end, _) => history.add(n, Tried { failed: end })
     :found(find, curve) => history.add(find.number, Tried { failed: curve, factor: find.factor })
   }

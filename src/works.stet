@@ -71,7 +71,7 @@ pub fn decode(contents: [u8]) -> Work? {
   var history = History {}
   for words in lines[3..] {
     (n, tried) = try parse_tried(words)
-    history.add(n, tried)
+    _ = history.add(n, tried)
   }
 
   Work { number, first_seed: try Seed.of(try seed.to_int()), goal: try parse_goal(goal), history }

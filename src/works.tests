@@ -14,13 +14,13 @@ const sample = """
 
 test "a work file's text" {
   var work = Work { number: mersenne(67), first_seed: 6, goal: :rising(25) }
-  work.history.add(work.number, Tried { failed: 9, factor: nat(193_707_721) })
+  _ = work.history.add(work.number, Tried { failed: 9, factor: nat(193_707_721) })
   expect encode(work) == sample and decode(sample) == work
 }
 
 test "any work reads back" (first_seed: Seed, goal: Goal, parts: List<(Nat, CurveCount, Nat?)>) {
   var work = Work { number: mersenne(257), first_seed, goal }
-  for (n, failed, factor) in parts { work.history.add(n, Tried { failed, factor }) }
+  for (n, failed, factor) in parts { _ = work.history.add(n, Tried { failed, factor }) }
   expect decode(encode(work)) == work
 }
 
