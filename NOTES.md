@@ -42,3 +42,4 @@ None.
 - A work file keeps no labels, and its finds aren't taken on trust. Going on and `--status` both test
   each piece again, and run each find's curve again, which gets no progress line.
 - For `--status`, the curve that split a number counts as one that both of its parts have had.
+- `--status` writes a count in digits alone, as in `tried 1824 curves`. A progress line has commas.

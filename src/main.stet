@@ -24,6 +24,7 @@ data Options {
   b2: Bound?,           // the bound for stage 2, 100 times --b1 by default
   curves: CurveCount?,  // how many curves to try with --b1, one by default
   work: cli.File?,      // keep the search in FILE, and go on with it if FILE exists
+  status: Bool,         // show what the search in FILE has tried and found, and change nothing
   quiet: Bool,          // don't report progress on standard error
 }
 
@@ -141,7 +142,28 @@ fn finish<E>(work: Work, notify: fn(Event) fails E) {
   Stdout.write(report.piece_lines(found))
 }
 
+fn show_status(options: Options) {
+  path = options.work?.path() else fail wrong_use("--status needs --work")
+  has_others = options.number is not none
+    or options.seed is not none
+    or options.digits is not none
+    or options.b1 is not none
+    or options.b2 is not none
+    or options.curves is not none
+  if has_others {
+    fail wrong_use("--status of {path.display()} takes nothing else but -q")
+  }
+
+  work = work_files.load(path) else fail wrong_use("there's no work file {path.display()}")
+  plan = work.status_plan(cores.count())
+  found = factoring.factor(work.number, plan, event => show(event, options.quiet))
+  for level in work.levels_tried(found) { Stdout.write(report.tried_line(level)) }
+  Stdout.write(report.piece_lines(found))
+}
+
 fn run(options: Options) {
+  if options.status { return show_status(options) }
+
   path =
     options.work?.path() else return finish(new_work(options), event => show(event, options.quiet))
 
@@ -161,6 +183,7 @@ fn report_file_error(error: FileError) -> u8 {
 // The options go together and name no file, so nothing may stop the run.
 spec fn is_plain_run(options: Options) -> Bool {
   options.work is none
+    and not options.status
     and if options.b1 is some(b1) {
       options.digits is none and b1 <= (options.b2 else b1)
     } else {

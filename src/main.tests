@@ -1,6 +1,7 @@
 // These tests run the real main on a simulated machine.
 import server/scenarios { CommandResult, main_host, read_file, run_command, write_file }
 import ./helpers
+import ./histories { Tried }
 
 fn with_tool(scene: fn()) { scenarios.run(main, autostart: false, scene) }
 
@@ -124,6 +125,7 @@ test "options that are out of range or don't go together are refused" with scena
     ("--b2 9", "need --b1"),
     ("--curves 9", "need --b1"),
     ("--b1 9 --digits 20", "can't go with --b1"),
+    ("--status", "needs --work"),
   )
   with_tool(() => {
     result = run_command("{options} 15")
@@ -205,11 +207,13 @@ test "a file that isn't a whole work file is refused" with scenarios {
     write_file("wanted.txt", each("", "15\n", good.trim_end(), good.replace("seed 6", "seed 7")))
     expect_refusal("")
     expect_refusal("15")
+    expect_refusal("--status")
   })
 }
 
 test "a new search with wrong options makes no work file" with scenarios {
-  options = each("", "1", "--curves 2 15", "--b2 9 15", "--b1 9 -d 20 15", "--b1 9 --b2 8 15")
+  options =
+    each("", "--status", "1", "--curves 2 15", "--b2 9 15", "--b1 9 -d 20 15", "--b1 9 --b2 8 15")
   with_tool(() => {
     result = run_command("--work w {options}")
     expect result.exit_code == 2 and result.stdout == "" and read_file("w") is none
@@ -242,4 +246,56 @@ test "a find is printed even if it can't be saved" with scenarios {
     main_host().edit_disk(disk => { disk.free_bytes = 1_000 })
     expect run_command("-q --work w") == unbroken
   })
+}
+
+test "--status shows all the work so far, whatever the last effort was" with scenarios {
+  n = helpers.mersenne(67)
+  with_tool(() => {
+    unsplit = run_command("-q --work w --seed 14 --b1 200 {n}")
+    expect run_command("--work w --status")
+      == CommandResult { stdout: "tried 1 curve with B1 200 and B2 20000\n{unsplit.stdout}" }
+
+    split = run_command("-q --work w --curves 2")
+    expect split.stdout.starts_with("found ") and run_command("--work w --curves 1") == unsplit
+
+    before = read_file("w")
+    expect run_command("--work w --status -q") == split and read_file("w") == before
+  })
+}
+
+// The tenth curve would split the number.
+test "--status of a stopped run tries no new curve" with scenarios {
+  (failed, lines) = each(
+    (0, ""),
+    (9, "tried 9 curves with B1 200 and B2 20000\n"),
+    (32, "tried 32 curves with B1 200 and B2 20000\n"),
+    (33, "tried 32 curves with B1 200 and B2 20000\ntried 1 curve with B1 2000 and B2 200000\n"),
+  )
+  var work = Work { number: helpers.mersenne(67), first_seed: 6, goal: :rising(10) }
+  _ = work.history.add(work.number, Tried { failed })
+  with_tool(() => {
+    write_file("w", works.encode(work))
+    expect run_command("--work w --status")
+      == CommandResult { stdout: "{lines}composite       21 digits  {work.number}\n" }
+  })
+}
+
+test "--status takes no other option, even one that agrees" with scenarios {
+  (kind, option) = each(
+    ("", "15"),
+    ("", "--seed 6"),
+    ("", "-d 25"),
+    ("--b1 9", "--b1 9"),
+    ("--b1 9", "--b2 900"),
+    ("--b1 9", "--curves 1"),
+  )
+  with_tool(() => {
+    expect run_command("--work wanted.txt --seed 6 {kind} 15").exit_code == 0
+    expect_refusal("--status {option}")
+  })
+}
+
+test "a count of curves is written in digits alone" {
+  level = plans.Level { bounds: plans.usual_bounds(1_000_000), curve_count: 1_824 }
+  expect report.tried_line(level) == "tried 1824 curves with B1 1000000 and B2 100000000\n"
 }

@@ -13,10 +13,13 @@ pub data Plan {
   first_seed: Seed,
   batches_at_once: Size,
   earlier: History = History {},  // What earlier runs got from these same curves.
+  tries_new_curves: Bool = true,  // If not, it only makes the earlier finds again.
 } where batches_at_once > 0
 
+pub const max_digits = 70
+
 // The length of the largest factors to look for.
-pub type Digits = Int where 1 <= it <= 70
+pub type Digits = Int where 1 <= it <= max_digits
 
 // With B2 = 100 B1, it takes about this many curves on average to find a factor of this length.
 // These are the usual figures, with the counts rounded up to fill whole batches on four cores.
@@ -48,6 +51,20 @@ pub fn levels_up_to(digits: Digits) -> List<Level> {
   }
 
   levels
+}
+
+// Returns the levels that the first `count` curves are in, with just those curves.
+pub fn first_curves(levels: [Level], count: Int) -> List<Level> {
+  var first = List<Level>(), left = count
+  for level in levels {
+    if left == 0 { break }
+
+    curve_count = min(left, level.curve_count)
+    first.push(Level { ..level, curve_count })
+    left -= curve_count
+  }
+
+  first
 }
 
 // After the largest seed comes the smallest, so every curve has a seed that can be given again.

@@ -10,6 +10,11 @@ pub fn progress_line(n: Nat, level: Level) -> Text {
   "trying {count} on {n.decimal().size} digits, with B1 {level.bounds.b1} and B2 {level.bounds.b2}"
 }
 
+pub fn tried_line(level: Level) -> Text {
+  noun = if level.curve_count == 1 { "curve" } else { "curves" }
+  "tried {level.curve_count} {noun} with B1 {level.bounds.b1} and B2 {level.bounds.b2}\n"
+}
+
 // The seed and bounds are written as the command that finds the factor again.
 pub fn find_lines(find: Find) -> Text {
   claim listings.records(result, find)

@@ -139,7 +139,7 @@ pub fn next_find<E>(
     return (find, position)
   }
 
-  first_find(n, plan, position, notify)
+  if plan.tries_new_curves { first_find(n, plan, position, notify) } else { none }
 }
 
 // A history comes from a file, which could say anything. So a find is never taken on trust.

@@ -15,6 +15,7 @@ import ./attempts { Bound, Bounds }
 import ./curves { Seed }
 import ./histories { History, Tried }
 import ./naturals
+import ./pieces { Piece }
 import ./plans { Digits, Level, Plan }
 
 pub const max_curves = 1_000_000_000_000_000
@@ -36,6 +37,26 @@ fn Goal.levels(self) -> List<Level> {
 
 pub fn Work.plan(self, batches_at_once: Size) -> Plan {
   Plan { levels: @goal.levels(), first_seed: @first_seed, batches_at_once, earlier: @history }
+}
+
+// The levels of the highest effort, which take in every curve that any run has tried.
+fn Goal.all_levels(self) -> List<Level> {
+  match self {
+    :rising(_) => Goal.rising(plans.max_digits).levels()
+    :fixed(bounds, _) => Goal.fixed(bounds, max_curves).levels()
+  }
+}
+
+// Makes every find so far again, whatever the last effort was, and tries nothing else.
+pub fn Work.status_plan(self, batches_at_once: Size) -> Plan {
+  Plan { ..@plan(batches_at_once), levels: @goal.all_levels(), tries_new_curves: false }
+}
+
+// Returns the curves that every composite piece has had, or no levels if there's no such piece.
+pub fn Work.levels_tried(self, found: [Piece]) -> List<Level> {
+  composites = found.filter(piece => piece.label == :composite)
+  count = composites.map(piece => @history.curves_had_by(piece.base)).min() else return []
+  plans.first_curves(@goal.all_levels(), count)
 }
 
 pub const heading = "ecfactor work file 1\n"

@@ -62,3 +62,21 @@ test "a right checksum doesn't get a wrong line in" {
   expect decode(with_checksum(lines)) is not none
   expect decode(with_checksum(lines.replace(right, wrong))) is none
 }
+
+test "the curves that count are those that every composite piece has had" {
+  var work = Work { number: nat(2 * 15 * 77), first_seed: 6, goal: :rising(10) }
+  found = [
+    Piece { base: nat(2), exponent: 1, label: :proven },
+    Piece { base: nat(15), exponent: 1, label: :composite },
+    Piece { base: nat(77), exponent: 1, label: :composite },
+  ]
+
+  // 77 has only had the curves of the number that it came from.
+  _ = work.history.add(nat(15 * 77), Tried { failed: 40, factor: nat(15) })
+  _ = work.history.add(nat(15), Tried { failed: 70 })
+  expect work.levels_tried(found).map(level => level.curve_count) == [32, 9]
+
+  _ = work.history.add(nat(77), Tried { failed: 160 })
+  expect work.levels_tried(found).map(level => level.curve_count) == [32, 32, 6]
+  expect work.levels_tried(found[..1]) == []
+}
