@@ -1,4 +1,5 @@
 // These tests run the real main on a simulated machine.
+import tasks
 import server/scenarios { CommandResult, main_host, read_file, run_command, write_file }
 import ./helpers
 import ./histories { Tried }
@@ -298,4 +299,21 @@ test "--status takes no other option, even one that agrees" with scenarios {
 test "a count of curves is written in digits alone" {
   level = plans.Level { bounds: plans.usual_bounds(1_000_000), curve_count: 1_824 }
   expect report.tried_line(level) == "tried 1824 curves with B1 1000000 and B2 100000000\n"
+}
+
+test "no kill, power cut or failing disk spoils a work file, even with two runs on it"
+    with scenarios {
+  start = "-q --seed 14 --b1 200 --curves 2 {helpers.mersenne(67)}"
+  runs = each(1, 2)
+  with_tool(() => {
+    unbroken = run_command(start)
+    simulate(() => {
+      for result in tasks.map_index(runs, _ => run_command("--work w {start}")) {
+        expect result.exit_code != 2 and unbroken.stdout.starts_with(result.stdout)
+        if result.exit_code == 0 { expect result == unbroken }
+      }
+    })
+
+    expect run_command("--work w {start}") == unbroken
+  })
 }
