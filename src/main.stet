@@ -73,7 +73,12 @@ fn new_work(options: Options) -> Work {
       and options.b1 is some(b1)
       and options.b2 is some(b2)
       and options.curves is none {
-    every cores in 1..=256 { result.plan(cores).is_one_curve(seed, Bounds { b1, b2 }) }
+    every count in 1..=256 {
+      plan = result.plan(count)
+      plan.is_one_curve(seed, Bounds { b1, b2 })
+        and plan.tries_new_curves
+        and plan.earlier.by_number.is_empty()
+    }
   }
 
   digits = options.number else fail wrong_use("too few arguments for NUMBER: expected 1")
@@ -129,6 +134,10 @@ fn show(event: Event, is_quiet: Bool) {
 
 // A find is saved first, so that one which has been seen is in the file. It's shown either way.
 fn keep_and_show(event: Event, edit file: WorkFile, is_quiet: Bool) {
+  claim if event is :found(find, _) {
+    last Stdout.write(text) returned _ and listings.records(text, find)
+  }
+
   file.keep(event) catch e {
     show(event, is_quiet)
     fail e
@@ -140,6 +149,15 @@ fn keep_and_show(event: Event, edit file: WorkFile, is_quiet: Bool) {
 fn finish<E>(work: Work, notify: fn(Event) fails E) {
   found = factoring.factor(work.number, work.plan(cores.count()), notify)
   Stdout.write(report.piece_lines(found))
+}
+
+fn finish_and_keep(work: Work, path: Path, is_quiet: Bool) {
+  claim if succeeds {
+    last Stdout.write(text) returned _ and listings.is_listing_of(text, work.number.value())
+  }
+
+  var file = WorkFile.start(path, work)
+  finish(work, event => keep_and_show(event, edit file, is_quiet))
 }
 
 fn show_status(options: Options) {
@@ -162,14 +180,30 @@ fn show_status(options: Options) {
 }
 
 fn run(options: Options) {
+  // Whatever a work file holds, the pieces are those of its number.
+  claim after work_files.load(_) returned some(kept) {
+    if succeeds {
+      last Stdout.write(text) returned _ and listings.is_listing_of(text, kept.number.value())
+    }
+  }
+
+  // A file is only ever replaced whole, and never by a run that only looks or is refused.
+  claim never uses files except [files.read, io.save]
+  claim never uses files except [files.read, finish_and_keep]
+  claim before finish_and_keep(_, _, _) { not options.status and work_from returned _ }
+
+  // Without --work, no file is even read.
+  claim never uses files except [work_files.load, finish_and_keep]
+  claim if options.work is none {
+    work_files.load never called and finish_and_keep never called
+  }
+
   if options.status { return show_status(options) }
 
   path =
     options.work?.path() else return finish(new_work(options), event => show(event, options.quiet))
 
-  work = work_from(options, path)
-  var file = WorkFile.start(path, work)
-  finish(work, event => keep_and_show(event, edit file, options.quiet))
+  finish_and_keep(work_from(options, path), path, options.quiet)
 }
 
 fn report_file_error(error: FileError) -> u8 {
@@ -201,6 +235,8 @@ fn main() -> u8 {
         and listings.is_listing_of(text, value_of_digits(digits, 10))
     }
   }
+
+  claim never uses files except [run]
 
   options = cli.read<Options>("ecfactor") catch e { return cli.report(e) }
   run(options) catch e {

@@ -309,7 +309,9 @@ test "no kill, power cut or failing disk spoils a work file, even with two runs 
     unbroken = run_command(start)
     simulate(() => {
       for result in tasks.map_index(runs, _ => run_command("--work w {start}")) {
-        expect result.exit_code != 2 and unbroken.stdout.starts_with(result.stdout)
+        // 101 is for output that was lost, and 137 for a kill or a power cut.
+        expect result.exit_code is 0 | 74 | 101 | 137
+        expect unbroken.stdout.starts_with(result.stdout)
         if result.exit_code == 0 { expect result == unbroken }
       }
     })

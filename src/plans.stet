@@ -88,8 +88,12 @@ pub spec fn Plan.is_one_curve(self, seed: Seed, bounds: Bounds) -> Bool {
 }
 
 pub fn Plan.bounds_at(self, curve: Size) -> Bounds? {
+  claim result == bounds_of(@levels, curve)
+
   var left = curve
-  for level in @levels {
+  for done, level in @levels {
+    invariant bounds_of(@levels, curve) == bounds_of(@levels[done..], left)
+
     if left < level.curve_count { return level.bounds }
     left -= level.curve_count
   }

@@ -131,6 +131,25 @@ pub fn next_find<E>(
 ) -> (Find, Position)? {
   require n.is_odd()
   proved require start.suits(n, plan)
+  claim if succeeds and result is some((find, next)) { find.number == n and next.suits(n, plan) }
+
+  // If the curves that the history has as failed did fail, it only saves time. The find is still a
+  // plain search's, and no curve is passed over that had more to give.
+  spec is_given = batches_are_faithful()
+    and plan.tries_new_curves
+    and every curve in start.curve..plan.earlier.tried_on(n).failed { is_spent(n, plan, curve) }
+  claim if is_given and succeeds and result is some((find, next)) {
+    find.seed == plan.seed_of(next.curve)
+      and next.curve >= start.curve
+      and plain_split(n, plan, next.curve) == some(find.bounds)
+      and every curve in start.curve..next.curve { is_spent(n, plan, curve) }
+  }
+
+  claim if is_given and succeeds and result is none {
+    every curve: Size {
+      if curve >= start.curve { is_spent(n, plan, curve) }
+    }
+  }
 
   tried = plan.earlier.tried_on(n)
   position = Position { ..start, curve: max(start.curve, tried.failed) }
@@ -144,6 +163,9 @@ pub fn next_find<E>(
 
 // A history comes from a file, which could say anything. So a find is never taken on trust.
 fn find_again(n: Nat, plan: Plan, curve: Size) -> Find? {
+  claim if result is some(find) { find.number == n and find.seed == plan.seed_of(curve) }
+  claim if batches_are_faithful() { result?.bounds == plain_split(n, plan, curve) }
+
   bounds = try plan.bounds_at(curve)
   seed = plan.seed_of(curve)
   (outcomes, _) = attempts.screen_and_try(n, [seed; batch_size], bounds)
@@ -188,6 +210,13 @@ fn first_find<E>(
     }
   }
 
+  // What it reports as failed did fail, so a history that keeps that can be relied on.
+  claim before failed_event(number, end, _) {
+    if batches_are_faithful() {
+      number == n and every curve in start.curve..end { is_spent(n, plan, curve) }
+    }
+  }
+
   // A recorded seed and bounds give the same find again.
   claim every record: Find {
     if succeeds
@@ -228,7 +257,7 @@ fn first_find<E>(
     if next < start.screened and naturals.proved_gcd(n, start.suspects) == one {
       proof cleared_curves_fail(n, plan, start)
       next = start.screened
-      notify(:failed(copy n, next, next >= level_end))
+      notify(failed_event(n, next, level_end))
     }
 
     while next < level_end {
@@ -250,11 +279,15 @@ fn first_find<E>(
       }
 
       next += count
-      notify(:failed(copy n, next, next >= level_end))
+      notify(failed_event(n, next, level_end))
     }
   }
 
   none
+}
+
+fn failed_event(n: Nat, end: Size, level_end: Size) -> Event {
+  :failed(copy n, end, end >= level_end)
 }
 
 // Returns the outcomes of `count` curves in a row, in order, and a multiple of each prime that they
