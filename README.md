@@ -21,6 +21,8 @@ divides the input several times is written as `7^3`, and one that's `composite` 
 | `-d`, `--digits N` | Raises the bounds until they suit factors of N digits. The default is 25, and the most is 70 |
 | `--seed N` | The first curve's seed, which is Suyama's sigma. Later curves count up from it |
 | `--b1 N`, `--b2 N`, `--curves N` | Tries this many curves with fixed bounds. The defaults are B2 = 100 B1 and one curve |
+| `--work FILE` | Keeps the search in FILE, and goes on with it if FILE exists |
+| `--status` | With `--work`, shows what has been tried and found so far |
 | `-q`, `--quiet` | Doesn't report progress on standard error |
 
 | Label | What it means |
@@ -28,6 +30,44 @@ divides the input several times is written as `7^3`, and one that's `composite` 
 | proven prime | It's below 3.3 × 10^24 and passes the 13 strong tests that are known to decide there, or it has a Pocklington proof |
 | probably prime | It passes the Baillie-PSW test, and no proof was found |
 | composite | It failed a test that every prime passes |
+
+## Stopping a search, and going on later
+With `--work`, you can kill a run at any moment. It loses the curves under way, and about a second
+of earlier work at most. Here a search of 2^257 - 1 is stopped, looked at and taken up again.
+
+    $ tmp/ecfactor -q --seed 6 --work m257.work 231584178474632390847141970017375815706539969331281128078915168015826259279871
+    found 535006138814359 in stage 2
+      to repeat: ecfactor --seed 40 --b1 2000 --b2 200000 231584178474632390847141970017375815706539969331281128078915168015826259279871
+    ^C
+    $ tmp/ecfactor --work m257.work --status
+    found 535006138814359 in stage 2
+      to repeat: ecfactor --seed 40 --b1 2000 --b2 200000 231584178474632390847141970017375815706539969331281128078915168015826259279871
+    tried 32 curves with B1 200 and B2 20000
+    tried 32 curves with B1 2000 and B2 200000
+    tried 96 curves with B1 11000 and B2 1100000
+    proven prime    15 digits  535006138814359
+    composite       63 digits  432862656469423142931042426214547535783388063929571229938474969
+    $ tmp/ecfactor --work m257.work
+    found 535006138814359 in stage 2
+      to repeat: ecfactor --seed 40 --b1 2000 --b2 200000 231584178474632390847141970017375815706539969331281128078915168015826259279871
+    trying 320 curves on 63 digits, with B1 50000 and B2 5000000
+    found 1155685395246619182673033 in stage 2
+      to repeat: ecfactor --seed 317 --b1 50000 --b2 5000000 432862656469423142931042426214547535783388063929571229938474969
+    proven prime    15 digits  535006138814359
+    proven prime    25 digits  1155685395246619182673033
+    proven prime    39 digits  374550598501810936581776630096313181393
+
+- What you leave out comes from the file. A number, seed or bound that you give has to equal its own.
+- The effort is `--digits` for rising bounds, and `--curves` for fixed ones. It's a total, which you
+  may raise or lower. The output is that of one unbroken run with that effort, and the file forgets
+  no work.
+- `--status` shows every find so far, the curves that every composite piece has had, and the pieces.
+  It works while a run is going on, and takes no other option but `-q`.
+- Both going on and `--status` run each find's curve again, and test each piece again. So they take a
+  while after a find with high bounds, or on a very long number.
+- A file that's damaged, or that disagrees with the options, is refused with exit code 2. If it can't
+  be read or written, the run stops with 74.
+- Two runs at once on one file may repeat or lose each other's curves, but leave it usable.
 
 ## When a curve catches every prime
 A curve that catches every prime of a number at once hasn't split it, so it tries lower bounds. That
@@ -76,6 +116,10 @@ Proved:
     Baillie-PSW, and that every prime passes it, is only tested.
 - **A find** is a proper divisor of its number, and its record has its own seed, bounds and number.
   That every find gets printed is only tested.
+- **Whatever a work file holds,** all of the above is true of what's printed for its number, with or
+  without `--status`.
+- **Files.** A run without `--work` touches none. `--status` and a run that's refused write none. The
+  only way that one is written is the library's save, which replaces it whole.
 - **The search, given one thing that's only tested:** that in a screened batch each curve finds what
   it would by itself, and finds nothing in a divisor that has none of the batch's suspects.
   - A find is what its recorded seed and bounds give, and a search of its number with those options
@@ -85,6 +129,9 @@ Proved:
   - A curve that catches all of a number's primes splits it, unless some bounds up to its own catch
     them all, and either are 1 or lose them all when each is lowered by at most 1. That no piece is
     left which one of the run's curves could split is only tested.
+  - The curves that the search of a piece passes over and reports as failed did fail. If that's so of
+    those in a work file, going on from it gives the piece the same find as an unbroken search. That
+    the file holds what was reported, and that the whole output is then the same, is only tested.
 - **What screening looks for.** Its extra powers and its range cover every order that divides twice
   a number up to B2 plus the stride, and a sweep has enough giants for that range. That the stages
   catch no other orders is argued in src/screening.stet, and tested.
@@ -105,6 +152,11 @@ Checked at run time:
   values. Tests show that this can't fail at any length that's screened.
 
 Only tested:
+- That no kill, power cut, failing disk or second run spoils a work file, and that a run saves within
+  five seconds.
+- That a work file is refused if it's cut short, has a byte changed or disagrees with the options. Its
+  checksum is for accidents. A forged file can make a search skip curves, and `--status` count them.
+- That a run skips the curves that its file has as failed, and what `--status` counts.
 - That screening's curves and sweeps catch what it looks for. That's tried on each baby of each
   stride, each giant of two passes, every seed modulo three small primes, and thousands of the
   stages' catches at real bounds.
