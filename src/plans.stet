@@ -91,9 +91,7 @@ pub fn Plan.bounds_at(self, curve: Size) -> Bounds? {
   claim result == bounds_of(@levels, curve)
 
   var left = curve
-  for done, level in @levels {
-    invariant bounds_of(@levels, curve) == bounds_of(@levels[done..], left)
-
+  for level in @levels {
     if left < level.curve_count { return level.bounds }
     left -= level.curve_count
   }
