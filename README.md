@@ -116,8 +116,8 @@ Proved:
     Baillie-PSW, and that every prime passes it, is only tested.
 - **A find** is a proper divisor of its number, and its record has its own seed, bounds and number.
   That every find gets printed is only tested.
-- **Whatever a work file holds,** all of the above is true of what's printed for its number, with or
-  without `--status`.
+- **Whatever a work file holds,** those proofs cover what's printed for its number, with or without
+  `--status`.
 - **Files.** A run without `--work` touches none. `--status` and a run that's refused write none. The
   only way that one is written is the library's save, which replaces it whole.
 - **The search, given one thing that's only tested:** that in a screened batch each curve finds what
