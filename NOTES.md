@@ -1,7 +1,10 @@
 # Notes
 
 ## Open questions
-None.
+- Should a `to repeat` line have the form even when its curve split just a part of the number? Today
+  it has that part's digits, since the same curve may find another factor in the whole number, which
+  would break rule 3. So a number with a prime below 65,536 never gets its form printed. Its first
+  find could safely have the form, but that line would no longer name the number that was split.
 
 ## Rules that must always hold
 1. The pieces multiply back to my number.
@@ -20,12 +23,19 @@ None.
    the curves under way and five seconds of earlier work.
 10. Rules 1, 2, 3 and 7 hold whatever a work file holds.
 11. A run without `--work` touches no file. `--status` and a run that's refused change none.
+12. A form, such as `2^67-1`, gives the same factors, seeds, bounds and pieces as its value in digits.
+13. A run that's given NUMBER in plain digits prints no form, whatever its work file holds.
+14. A form that's too large is refused within a second, however large it is.
 
 ## Other rules
-- The number is at least 2, and is written in decimal digits alone. It can be as long as the system
-  lets an argument be, which on Linux is 131,071 digits. Past about 10,000 digits it may be slow.
+- A number in plain digits can be as long as the system lets an argument be, which on Linux is
+  131,071 digits. Past about 10,000 digits any number may be slow.
+- A form's limit is on its value, and not on its power, so `10^131071-1` is accepted.
 - The search stops after the curves for 25-digit factors, unless the user asks for another size.
-- A record names the number that was split, which may be a divisor of the input.
+- A record names the number that was split, which may be a divisor of the input. Only the whole
+  input is ever written as a form.
+- A work file keeps NUMBER as it was last typed, for `--status` and for a run that leaves it out. A
+  NUMBER agrees with the file if it has the same value, however it's written.
 - A run that finishes exits with 0, even if a piece is still composite. A wrong option or number
   exits with 2, and so does a work file that's damaged or disagrees with the options. One that can't
   be read or written stops the run with 74, after its finds and with no pieces.
