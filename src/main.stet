@@ -1,5 +1,4 @@
 // The command: reads the options, factors the number and prints the pieces.
-import big { Nat }
 import cli
 import cores
 import io
@@ -8,7 +7,7 @@ import ./attempts { Bound, Bounds }
 import ./curves { Seed, min_seed }
 import ./factoring
 import ./listings
-import ./naturals
+import ./numbers
 import ./plans { Digits }
 import ./report
 import ./search { Event }
@@ -17,7 +16,7 @@ import ./works { CurveCount, Goal, Work }
 
 // Pulls prime factors out of a long integer with the elliptic curve method.
 data Options {
-  number: Text?,        // a whole number from 2 up, in decimal, unless --work has it
+  number: Text?,        // from 2 up, in digits or as A^B, A^B+C or A^B-C, unless --work has it
   digits: Digits?,      // raise the bounds until they suit factors of N digits, 25 by default
   seed: Seed?,          // the first curve's seed, which is random by default
   b1: Bound?,           // keep this bound for stage 1, instead of raising it
@@ -34,19 +33,13 @@ Options is cli.Cli {
   number as "NUMBER", digits as "-d --digits", work as "--work FILE", quiet as "-q --quiet"
 }
 
-fn parse_number(digits: Str) -> Nat? {
-  claim if result is some(number) { listings.spells(digits, number.value()) }
-
-  // Any number from 2 up is accepted.
-  claim every n: Nat {
-    if n.value() >= 2 and listings.spells(digits, n.value()) { result is not none }
-  }
-
-  number = try Nat.parse_decimal(digits, system.no_limit)
-  if naturals.is_below(naturals.one, number) { number } else { none }
-}
-
 fn wrong_use(message: LogLine) -> cli.Error { cli.invalid("ecfactor", message) }
+
+fn wrong_number() -> cli.Error {
+  var message: LogLine = "NUMBER must be at least 2, in digits alone or as A^B, A^B+C or A^B-C, "
+  message.add("with A from 2, B from 1 and a value of at most {numbers.max_form_digits} digits")
+  wrong_use(message)
+}
 
 fn new_goal(options: Options) -> Goal {
   b1 = options.b1 else {
@@ -81,16 +74,15 @@ fn new_work(options: Options) -> Work {
     }
   }
 
-  digits = options.number else fail wrong_use("too few arguments for NUMBER: expected 1")
+  typed = options.number else fail wrong_use("too few arguments for NUMBER: expected 1")
   goal = new_goal(options)
-  number = parse_number(digits)
-    else fail wrong_use("NUMBER must be at least 2, and written in digits alone")
+  number = numbers.parse(typed) else fail wrong_number()
   Work { number, first_seed: options.seed else (min_seed + Random.below(1 << 32)), goal }
 }
 
 // Returns the name of an option that doesn't go with a search that was kept.
 fn disagreement(options: Options, kept: Work) -> LogLine? {
-  if options.number is some(digits) and parse_number(digits) != kept.number { return "NUMBER" }
+  if options.number is some(typed) and numbers.parse(typed) != kept.number { return "NUMBER" }
   if options.seed is some(seed) and seed != kept.first_seed { return "--seed" }
 
   bounds: Bounds? = if kept.goal is :fixed(fixed, _) { fixed } else { none }
@@ -230,7 +222,7 @@ fn main() -> u8 {
   // command line, and have labels that hold.
   claim after cli.read<Options>(_, _, _, _, _) returned options {
     if options.number is some(digits)
-        and (result == 0 or (is_plain_run(options) and parse_number(digits) is not none)) {
+        and (result == 0 or (is_plain_run(options) and numbers.parse(digits) is not none)) {
       last Stdout.write(text) returned _
         and listings.is_listing_of(text, value_of_digits(digits, 10))
     }

@@ -10,11 +10,11 @@
 // With fixed bounds, the fourth line is like `b1 2000 b2 200000 curves 4`.
 import big { Nat }
 import crc
-import system
 import ./attempts { Bound, Bounds }
 import ./curves { Seed }
 import ./histories { History, Tried }
 import ./naturals
+import ./numbers { parse_nat }
 import ./pieces { Piece }
 import ./plans { Digits, Level, Plan }
 
@@ -120,5 +120,3 @@ fn parse_tried(words: [Str]) -> (Nat, Tried)? {
 
   (try parse_nat(number), Tried { failed, factor })
 }
-
-fn parse_nat(digits: Str) -> Nat? { Nat.parse_decimal(digits, system.no_limit) }

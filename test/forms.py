@@ -1,0 +1,53 @@
+#!/usr/bin/env python3
+# Gives the built program, $PROGRAM, forms at the limit of their size, and far past it.
+import math
+import os
+import subprocess
+import sys
+import time
+
+sys.set_int_max_str_digits(0)
+DIGITS = 131_071  # This is also the length of the longest argument that Linux allows.
+LIMIT = 10**DIGITS
+
+
+def run(form):
+    return subprocess.run([os.environ["PROGRAM"], form], capture_output=True, text=True, timeout=100)
+
+
+def check_refusal(form):
+    start = time.monotonic()
+    result = run(form)
+    assert time.monotonic() - start < 1, form[:40]
+    assert (result.returncode, result.stdout) == (2, "") and "NUMBER" in result.stderr, form[:40]
+
+
+def test_just_too_large():
+    for base in 2, 3, 10, 2**64 - 1, 2**64, 10**65536:
+        exponent = math.ceil(DIGITS / math.log10(base))
+        assert base ** (exponent - 1) < LIMIT <= base**exponent
+        check_refusal(f"{base}^{exponent}")
+
+
+def test_far_too_large():
+    half = "9" * (DIGITS // 2)
+    check_refusal(f"{half}^{half}")
+    check_refusal("^2".rjust(DIGITS, "9"))
+    check_refusal("2^".ljust(DIGITS, "9"))
+    check_refusal("2^1000000000000")
+
+    # These have the longest powers that get worked out.
+    check_refusal("3^435409-".ljust(DIGITS, "9"))
+    check_refusal("3^435409+".ljust(DIGITS, "9"))
+
+
+def test_the_longest_are_accepted():
+    assert run("10^131070").stdout == (
+        "proven prime    1 digit   2^131070\nproven prime    1 digit   5^131070\n"
+    )
+    assert run(f"10^131061-{10**131061 - 7}").stdout == "proven prime    1 digit   7\n"
+
+
+test_just_too_large()
+test_far_too_large()
+test_the_longest_are_accepted()
