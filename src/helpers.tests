@@ -1,8 +1,11 @@
 import big { Nat }
 import random
 import ./naturals
+import ./numbers { Number }
 
 pub fn number(digits: Str) -> Nat { Nat.parse_decimal(digits) else panic("not a number") }
+
+pub fn input(typed: Str) -> Number { numbers.parse(typed) else panic("not a NUMBER") }
 
 // Returns 2 to the power `bits`, minus 1.
 pub fn mersenne(bits: Size) -> Nat {

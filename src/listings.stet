@@ -1,5 +1,6 @@
 // How a reader takes the finds and the list of pieces that are printed. It shares nothing with the
 // code that writes them, and none of it is built into the program.
+import ./numbers { Number }
 import ./pieces { Piece, are_pieces_of }
 import ./primality { Label }
 import ./search { Find }
@@ -47,9 +48,14 @@ pub spec fn spells(digits: [u8], n: Int) -> Bool {
 }
 
 // The text names the find's factor, and ends with the options and the number that repeat it.
-pub spec fn records(text: [u8], find: Find) -> Bool {
+pub spec fn records(text: [u8], find: Find, input: Number) -> Bool {
   seed = " --seed " + decimal(find.seed)
   bounds = " --b1 " + decimal(find.bounds.b1) + " --b2 " + decimal(find.bounds.b2)
   text.starts_with("found " + decimal(find.factor.value()) + " ")
-    and text.ends_with(" ecfactor" + seed + bounds + " " + decimal(find.number.value()) + "\n")
+    and text.ends_with(" ecfactor" + seed + bounds + " " + recorded_number(find, input) + "\n")
+}
+
+pub spec fn recorded_number(find: Find, input: Number) -> [u8] {
+  if input.form is some(form) and find.number == input.nat { return form.bytes }
+  decimal(find.number.value())
 }

@@ -7,7 +7,7 @@ import ./attempts { Bound, Bounds }
 import ./curves { Seed, min_seed }
 import ./factoring
 import ./listings
-import ./numbers
+import ./numbers { Number }
 import ./plans { Digits }
 import ./report
 import ./search { Event }
@@ -40,6 +40,8 @@ fn wrong_number() -> cli.Error {
   message.add("with A from 2, B from 1 and a value of at most {numbers.max_form_digits} digits")
   wrong_use(message)
 }
+
+fn read_number(typed: Str) -> Number { numbers.parse(typed) else fail wrong_number() }
 
 fn new_goal(options: Options) -> Goal {
   b1 = options.b1 else {
@@ -76,13 +78,16 @@ fn new_work(options: Options) -> Work {
 
   typed = options.number else fail wrong_use("too few arguments for NUMBER: expected 1")
   goal = new_goal(options)
-  number = numbers.parse(typed) else fail wrong_number()
+  number = read_number(typed)
   Work { number, first_seed: options.seed else (min_seed + Random.below(1 << 32)), goal }
 }
 
 // Returns the name of an option that doesn't go with a search that was kept.
 fn disagreement(options: Options, kept: Work) -> LogLine? {
-  if options.number is some(typed) and numbers.parse(typed) != kept.number { return "NUMBER" }
+  if options.number is some(typed) and numbers.parse(typed)?.nat != kept.number.nat {
+    return "NUMBER"
+  }
+
   if options.seed is some(seed) and seed != kept.first_seed { return "--seed" }
 
   bounds: Bounds? = if kept.goal is :fixed(fixed, _) { fixed } else { none }
@@ -93,7 +98,8 @@ fn disagreement(options: Options, kept: Work) -> LogLine? {
   none
 }
 
-// Returns the search that's in the file, with any new effort, or else a new one.
+// Returns the search that's in the file, with any new effort or way to write its number, or else
+// a new one.
 fn work_from(options: Options, path: Path) -> Work {
   kept = work_files.load(path) else return new_work(options)
   if disagreement(options, kept) is some(name) {
@@ -105,51 +111,52 @@ fn work_from(options: Options, path: Path) -> Work {
     :fixed(bounds, count) => :fixed(bounds, options.curves else count)
   }
 
-  Work { ..kept, goal }
+  typed = options.number else return Work { ..kept, goal }
+  Work { ..kept, goal, number: read_number(typed) }
 }
 
 // A find is written at once, so that it isn't lost if a long run is stopped.
-fn show(event: Event, is_quiet: Bool) {
+fn show(event: Event, input: Number, is_quiet: Bool) {
   claim if event is :found(find, _) {
-    last Stdout.write(text) returned _ and listings.records(text, find)
+    last Stdout.write(text) returned _ and listings.records(text, find, input)
   }
 
   match event {
     :trying(n, level) => if not is_quiet { io.print_error(report.progress_line(n, level)) }
     :failed(_, _, _) => {}
     :found(find, _) => {
-      Stdout.write(report.find_lines(find))
+      Stdout.write(report.find_lines(find, input))
       _ = Stdout.flush()  // The runtime reports lost output, and sets the exit code.
     }
   }
 }
 
 // A find is saved first, so that one which has been seen is in the file. It's shown either way.
-fn keep_and_show(event: Event, edit file: WorkFile, is_quiet: Bool) {
+fn keep_and_show(event: Event, input: Number, edit file: WorkFile, is_quiet: Bool) {
   claim if event is :found(find, _) {
-    last Stdout.write(text) returned _ and listings.records(text, find)
+    last Stdout.write(text) returned _ and listings.records(text, find, input)
   }
 
   file.keep(event) catch e {
-    show(event, is_quiet)
+    show(event, input, is_quiet)
     fail e
   }
 
-  show(event, is_quiet)
+  show(event, input, is_quiet)
 }
 
 fn finish<E>(work: Work, notify: fn(Event) fails E) {
-  found = factoring.factor(work.number, work.plan(cores.count()), notify)
+  found = factoring.factor(work.number.nat, work.plan(cores.count()), notify)
   Stdout.write(report.piece_lines(found))
 }
 
 fn finish_and_keep(work: Work, path: Path, is_quiet: Bool) {
   claim if succeeds {
-    last Stdout.write(text) returned _ and listings.is_listing_of(text, work.number.value())
+    last Stdout.write(text) returned _ and listings.is_listing_of(text, work.number.nat.value())
   }
 
   var file = WorkFile.start(path, work)
-  finish(work, event => keep_and_show(event, edit file, is_quiet))
+  finish(work, event => keep_and_show(event, work.number, edit file, is_quiet))
 }
 
 fn show_status(options: Options) {
@@ -166,7 +173,7 @@ fn show_status(options: Options) {
 
   work = work_files.load(path) else fail wrong_use("there's no work file {path.display()}")
   plan = work.status_plan(cores.count())
-  found = factoring.factor(work.number, plan, event => show(event, options.quiet))
+  found = factoring.factor(work.number.nat, plan, event => show(event, work.number, options.quiet))
   for level in work.levels_tried(found) { Stdout.write(report.tried_line(level)) }
   Stdout.write(report.piece_lines(found))
 }
@@ -175,7 +182,7 @@ fn run(options: Options) {
   // Whatever a work file holds, the pieces are those of its number.
   claim after work_files.load(_) returned some(kept) {
     if succeeds {
-      last Stdout.write(text) returned _ and listings.is_listing_of(text, kept.number.value())
+      last Stdout.write(text) returned _ and listings.is_listing_of(text, kept.number.nat.value())
     }
   }
 
@@ -192,8 +199,10 @@ fn run(options: Options) {
 
   if options.status { return show_status(options) }
 
-  path =
-    options.work?.path() else return finish(new_work(options), event => show(event, options.quiet))
+  path = options.work?.path() else {
+    work = new_work(options)
+    return finish(work, event => show(event, work.number, options.quiet))
+  }
 
   finish_and_keep(work_from(options, path), path, options.quiet)
 }

@@ -74,16 +74,60 @@ test "a find is printed with its seed and bounds, and progress goes to standard 
   })
 }
 
+fn expect_records_to_repeat(output: Str) {
+  lines = output.lines()
+  expect lines[0].starts_with("found ")
+  for at, line in lines {
+    arguments = line.strip_prefix("  to repeat: ecfactor ") else continue
+    expect run_command(arguments).stdout.starts_with("{lines[at - 1]}\n{line}\n")
+  }
+}
+
 test "each printed command finds its factor again" (seed: u32) with scenarios {
   n = "{naturals.nat(3 * 65_537 * 65_539).mul(naturals.nat(1_000_003 * 99_999_989))}"
   with_tool(() => {
-    output = run_command("-q --seed {Int(seed) + 6} {n}").stdout
-    lines = output.lines()
-    expect lines[0].starts_with("found ")
-    for at, line in lines {
-      arguments = line.strip_prefix("  to repeat: ecfactor ") else continue
-      expect run_command(arguments).stdout.starts_with("{lines[at - 1]}\n{line}\n")
-    }
+    expect_records_to_repeat(run_command("-q --seed {Int(seed) + 6} {n}").stdout)
+  })
+}
+
+test "a record has a form just as it was typed, and plain digits without their zeros"
+    with scenarios {
+  mersenne = """
+    found 193707721 in stage 2
+      to repeat: ecfactor --seed 15 --b1 200 --b2 20000 2^67-1
+    proven prime     9 digits  193707721
+    proven prime    12 digits  761838257287
+
+    """
+  fermat = """
+    found 1238926361552897 in stage 2
+      to repeat: ecfactor --seed 80 --b1 11000 --b2 1100000 016^064+01
+    proven prime    16 digits  1238926361552897
+    proven prime    62 digits  93461639715357977769163558199606896584051237541638188580280321
+
+    """
+  with_tool(() => {
+    expect run_command("-q --seed 6 2^67-1") == CommandResult { stdout: mersenne }
+    expect run_command("-q --seed 80 --b1 11000 --b2 1100000 016^064+01")
+      == CommandResult { stdout: fermat }
+    expect run_command("-q --seed 6 00147573952589676412927")
+      == CommandResult { stdout: mersenne.replace("2^67-1", "147573952589676412927") }
+  })
+}
+
+// The parts are left by a find, by trial division and by a root.
+test "a record of a part of a form has that part's digits" with scenarios {
+  (form, digits, record_count) = each(
+    ("2^71-1", "2361183241434822606847", 2),
+    ("2^79-1", "604462909807314587353087", 1),
+    ("147573952589676412927^2", "{helpers.mersenne(67).pow(2)}", 1),
+  )
+  with_tool(() => {
+    plain = run_command("--seed 6 {digits}")
+    result = run_command("--seed 6 {form}")
+    expect result == CommandResult { ..plain, stdout: plain.stdout.replace(digits, form) }
+    expect result.stdout.count("to repeat") == record_count
+    expect_records_to_repeat(result.stdout)
   })
 }
 
@@ -203,6 +247,18 @@ test "a work file keeps a random seed, and is made even if no curve is needed" w
   })
 }
 
+test "a work file agrees with any way to write its number, and keeps the last" with scenarios {
+  with_tool(() => {
+    for typed in ["2^67-1", "147573952589676412927", "02^067-01", "2^67-1"] {
+      unbroken = run_command("-q --seed 6 {typed}")
+      expect unbroken.stdout.contains(" {typed}\n")
+      expect run_command("-q --work w --seed 6 {typed}") == unbroken
+      expect run_command("--work w") == unbroken
+      expect run_command("--work w --status") == unbroken
+    }
+  })
+}
+
 fn expect_refusal(options: Str) {
   before = read_file("wanted.txt")
   result = run_command("--work wanted.txt {options}")
@@ -217,6 +273,8 @@ test "options that disagree with the work file are refused" with scenarios {
     for options in [
       "21",
       "1",
+      "2^4+1",
+      "2^4-1+0",
       "--seed 7",
       "--b1 200",
       "--b2 20000",
@@ -302,12 +360,13 @@ test "--status of a stopped run tries no new curve" with scenarios {
     (32, "tried 32 curves with B1 200 and B2 20000\n"),
     (33, "tried 32 curves with B1 200 and B2 20000\ntried 1 curve with B1 2000 and B2 200000\n"),
   )
-  var work = Work { number: helpers.mersenne(67), first_seed: 6, goal: :rising(10) }
-  _ = work.history.add(work.number, Tried { failed })
+  n = helpers.mersenne(67)
+  var work = Work { number: helpers.input("{n}"), first_seed: 6, goal: :rising(10) }
+  _ = work.history.add(n, Tried { failed })
   with_tool(() => {
     write_file("w", works.encode(work))
     expect run_command("--work w --status")
-      == CommandResult { stdout: "{lines}composite       21 digits  {work.number}\n" }
+      == CommandResult { stdout: "{lines}composite       21 digits  {n}\n" }
   })
 }
 

@@ -9,14 +9,21 @@ pub const max_form_digits = 131_071
 // The least value that's too large for a form.
 const form_limit: Nat = naturals.nat(10).pow(max_form_digits)
 
-pub fn parse(text: Str) -> Nat? {
+// `form` is just what was typed, unless that was plain digits.
+pub type Number { pub readonly nat: Nat, pub readonly form: Text? } where is_below(one, nat)
+
+pub fn Number.as_typed(self) -> Text { @form else @nat.decimal() }
+
+pub fn parse(text: Str) -> Number? {
   // Any number from 2 up is accepted in plain digits.
   claim every n: Nat {
     if n.value() >= 2 and listings.spells(text, n.value()) { result is not none }
   }
 
-  n = try (parse_nat(text) else parse_form(text))
-  if is_below(one, n) { n } else { none }
+  plain = parse_nat(text)
+  nat = plain else try parse_form(text)
+  if not is_below(one, nat) { return none }
+  Number { nat, form: if plain is none { text } else { none } }
 }
 
 pub fn parse_nat(text: Str) -> Nat? { Nat.parse_decimal(text, system.no_limit) }

@@ -1,6 +1,7 @@
 // Words the results.
 import big { Nat }
 import ./listings
+import ./numbers { Number }
 import ./pieces { Piece }
 import ./plans { Level }
 import ./search { Find }
@@ -16,11 +17,13 @@ pub fn tried_line(level: Level) -> Text {
 }
 
 // The seed and bounds are written as the command that finds the factor again.
-pub fn find_lines(find: Find) -> Text {
-  claim listings.records(result, find)
+pub fn find_lines(find: Find, input: Number) -> Text {
+  claim listings.records(result, find, input)
 
+  // A part of the input keeps its digits, since the curve may find another factor in the whole.
+  number = if find.number == input.nat { input.as_typed() } else { find.number.decimal() }
   curve = "--seed {find.seed} --b1 {find.bounds.b1} --b2 {find.bounds.b2}"
-  "found {find.factor} in stage {find.stage}\n  to repeat: ecfactor {curve} {find.number}\n"
+  "found {find.factor} in stage {find.stage}\n  to repeat: ecfactor {curve} {number}\n"
 }
 
 // Returns a line for each piece, with its label, the length of its base, and then the piece.

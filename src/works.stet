@@ -7,14 +7,15 @@
 //     failed 9 on 147573952589676412927 then found 193707721
 //     crc32 e8b14d04
 //
-// With fixed bounds, the fourth line is like `b1 2000 b2 200000 curves 4`.
+// If the number was last typed as a form, the second line is like `number 2^67-1`. With fixed
+// bounds, the fourth is like `b1 2000 b2 200000 curves 4`.
 import big { Nat }
 import crc
 import ./attempts { Bound, Bounds }
 import ./curves { Seed }
 import ./histories { History, Tried }
 import ./naturals
-import ./numbers { parse_nat }
+import ./numbers { Number, parse_nat }
 import ./pieces { Piece }
 import ./plans { Digits, Level, Plan }
 
@@ -25,8 +26,7 @@ pub type CurveCount = Int where 1 <= it <= max_curves
 // The kind of search, and its effort.
 pub type Goal = rising(Digits) | fixed(Bounds, CurveCount)
 
-pub data Work { number: Nat, first_seed: Seed, goal: Goal, history: History = History {} }
-  where naturals.is_below(naturals.one, number)
+pub data Work { number: Number, first_seed: Seed, goal: Goal, history: History = History {} }
 
 fn Goal.levels(self) -> List<Level> {
   match self {
@@ -62,7 +62,7 @@ pub fn Work.levels_tried(self, found: [Piece]) -> List<Level> {
 pub const heading = "ecfactor work file 1\n"
 
 pub fn encode(work: Work) -> Text {
-  var text = "{heading}number {work.number}\nseed {work.first_seed}\n"
+  var text = "{heading}number {work.number.as_typed()}\nseed {work.first_seed}\n"
   text.add(match work.goal {
     :rising(digits) => "digits {digits}\n"
     :fixed(bounds, count) => "b1 {bounds.b1} b2 {bounds.b2} curves {count}\n"
@@ -85,9 +85,8 @@ pub fn decode(contents: [u8]) -> Work? {
   if not contents.ends_with(checksum_line(body)) { return none }
 
   lines = (try (try body.strip_prefix(heading)).utf8()).lines().map(line => line.words().list())
-  [["number", digits], ["seed", seed], goal, ..] = lines else return none
-  number = try parse_nat(digits)
-  if not naturals.is_below(naturals.one, number) { return none }
+  [["number", typed], ["seed", seed], goal, ..] = lines else return none
+  number = try numbers.parse(typed)
 
   var history = History {}
   for words in lines[3..] {

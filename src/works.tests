@@ -1,4 +1,4 @@
-import ./helpers { mersenne }
+import ./helpers { input, mersenne }
 import ./naturals { nat }
 
 // Users keep files like this one, so it has to stay readable.
@@ -13,19 +13,19 @@ const sample = """
   """
 
 test "a work file's text" {
-  var work = Work { number: mersenne(67), first_seed: 6, goal: :rising(25) }
-  _ = work.history.add(work.number, Tried { failed: 9, factor: nat(193_707_721) })
+  var work = Work { number: input("{mersenne(67)}"), first_seed: 6, goal: :rising(25) }
+  _ = work.history.add(work.number.nat, Tried { failed: 9, factor: nat(193_707_721) })
   expect encode(work) == sample and decode(sample) == work
 }
 
 test "any work reads back" (first_seed: Seed, goal: Goal, parts: List<(Nat, CurveCount, Nat?)>) {
-  var work = Work { number: mersenne(257), first_seed, goal }
+  var work = Work { number: input(each("{mersenne(257)}", "02^257-1")), first_seed, goal }
   for (n, failed, factor) in parts { _ = work.history.add(n, Tried { failed, factor }) }
   expect decode(encode(work)) == work
 }
 
 test "a number of 6,000 digits reads back" {
-  work = Work { number: mersenne(19_937), first_seed: 6, goal: :rising(25) }
+  work = Work { number: input("{mersenne(19_937)}"), first_seed: 6, goal: :rising(25) }
   expect decode(encode(work)) == work
 }
 
@@ -48,6 +48,8 @@ test "a right checksum doesn't get a wrong line in" {
   lines = "number 15\nseed 6\nb1 5 b2 9 curves 3\nfailed 2 on 15 then found 3\n"
   (right, wrong) = each(
     ("number 15", "number 1"),
+    ("number 15", "number 2^4-15"),
+    ("number 15", "number 2^1000000000000"),
     ("number 15\n", ""),
     ("seed 6", "seed 5"),
     ("b1 5", "b1 0"),
@@ -64,7 +66,7 @@ test "a right checksum doesn't get a wrong line in" {
 }
 
 test "the curves that count are those that every composite piece has had" {
-  var work = Work { number: nat(2 * 15 * 77), first_seed: 6, goal: :rising(10) }
+  var work = Work { number: input("{2 * 15 * 77}"), first_seed: 6, goal: :rising(10) }
   found = [
     Piece { base: nat(2), exponent: 1, label: :proven },
     Piece { base: nat(15), exponent: 1, label: :composite },
