@@ -1,5 +1,5 @@
-// How a reader takes the finds and the list of pieces that are printed. It shares nothing with the
-// code that writes them, and none of it is built into the program.
+// How a reader takes a NUMBER, and the finds and the list of pieces that are printed. It shares
+// nothing with the code that reads or writes them, and none of it is built into the program.
 import ./numbers { Number }
 import ./pieces { Piece, are_pieces_of }
 import ./primality { Label }
@@ -47,6 +47,36 @@ pub spec fn spells(digits: [u8], n: Int) -> Bool {
     and value_of_digits(digits, 10) == n
 }
 
+// The value of a NUMBER, whatever its size, or none if it's neither plain digits nor a form.
+pub spec fn number_value(text: [u8]) -> Int? { digits_value(text) else form_value(text) }
+
+pub spec fn digits_value(text: [u8]) -> Int? {
+  n = value_of_digits(text, 10)
+  if spells(text, n) { n } else { none }
+}
+
+pub spec fn form_value(text: [u8]) -> Int? {
+  sum = text.parts('+')
+  if sum.size == 2 {
+    return (try power_value(sum[0])) + (try digits_value(sum[1]))
+  }
+
+  difference = text.parts('-')
+  if difference.size == 2 {
+    return (try power_value(difference[0])) - (try digits_value(difference[1]))
+  }
+
+  power_value(text)
+}
+
+pub spec fn power_value(text: [u8]) -> Int? {
+  words = text.parts('^')
+  if words.size != 2 { return none }
+
+  (base, exponent) = (try digits_value(words[0]), try digits_value(words[1]))
+  if base >= 2 and exponent >= 1 { base.power(exponent) } else { none }
+}
+
 // The text names the find's factor, and ends with the options and the number that repeat it.
 pub spec fn records(text: [u8], find: Find, input: Number) -> Bool {
   seed = " --seed " + decimal(find.seed)
@@ -56,6 +86,9 @@ pub spec fn records(text: [u8], find: Find, input: Number) -> Bool {
 }
 
 pub spec fn recorded_number(find: Find, input: Number) -> [u8] {
+  // However it's written, it's the number that was split.
+  claim number_value(result) == some(find.number.value())
+
   if input.form is some(form) and find.number == input.nat { return form.bytes }
   decimal(find.number.value())
 }

@@ -101,6 +101,10 @@ fn disagreement(options: Options, kept: Work) -> LogLine? {
 // Returns the search that's in the file, with any new effort or way to write its number, or else
 // a new one.
 fn work_from(options: Options, path: Path) -> Work {
+  claim if succeeds and options.number is some(typed) {
+    numbers.parse(typed) == some(result.number)
+  }
+
   kept = work_files.load(path) else return new_work(options)
   if disagreement(options, kept) is some(name) {
     fail wrong_use("{name} disagrees with the search in {path.display()}")
@@ -230,10 +234,11 @@ fn main() -> u8 {
   // The last thing that a run prints is a list of pieces that multiply back to the number on the
   // command line, and have labels that hold.
   claim after cli.read<Options>(_, _, _, _, _) returned options {
-    if options.number is some(digits)
-        and (result == 0 or (is_plain_run(options) and numbers.parse(digits) is not none)) {
+    if options.number is some(typed)
+        and (result == 0 or (is_plain_run(options) and numbers.parse(typed) is not none)) {
       last Stdout.write(text) returned _
-        and listings.is_listing_of(text, value_of_digits(digits, 10))
+        and listings.number_value(typed) is some(n)
+        and listings.is_listing_of(text, n)
     }
   }
 

@@ -29,6 +29,7 @@ test "there are no other forms" {
 }
 
 test "the limit is on a form's value, and not on its power" {
+  expect form_limit.decimal() == "1" + "0".repeat(131_071)
   expect value_of("10^131071-1")?.add(one) == form_limit
   expect value_of("2^435408") == one.shl(435_408)
   for text in ["10^131071", "10^131071-0", "10^131071+1", "2^435409-1"] {
