@@ -102,7 +102,6 @@ proof fn long_power_is_larger(base: Nat, exponent: Int, limit: Nat) {
   claim if is_long { base.value().power(exponent) > limit.value() }
 
   if is_long {
-    naturals.powers_agree(2, bits)
     naturals.powers_agree(2, limit.bit_length())
     power_grows_with_base(Int(2).power(bits), base.value(), exponent)
     power_of_power(2, bits, exponent)
