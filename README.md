@@ -7,14 +7,19 @@ division, it tries random curves in two stages, and raises their bounds as they 
 
 Here it is on 2^256 + 1. The seed is random unless you give one.
 
-    $ tmp/ecfactor -q --seed 6 115792089237316195423570985008687907853269984665640564039457584007913129639937
+    $ tmp/ecfactor -q --seed 6 2^256+1
     found 1238926361552897 in stage 2
-      to repeat: ecfactor --seed 80 --b1 11000 --b2 1100000 115792089237316195423570985008687907853269984665640564039457584007913129639937
+      to repeat: ecfactor --seed 80 --b1 11000 --b2 1100000 2^256+1
     proven prime    16 digits  1238926361552897
     proven prime    62 digits  93461639715357977769163558199606896584051237541638188580280321
 
 Each find is printed at once, with the command that finds it again. The pieces come last. One that
 divides the input several times is written as `7^3`, and one that's `composite` wasn't split.
+
+Give the number in digits, or in one of the forms `A^B`, `A^B+C` and `A^B-C`, with no spaces. A is at
+least 2, B is at least 1, and the value is at least 2 and has at most 131,071 digits. A `to repeat`
+line has your form just as you typed it. But if a curve split only a part of your number, such as
+what trial division left, its line has that part's digits.
 
 | Option | What it does |
 |-|-|
@@ -35,13 +40,13 @@ divides the input several times is written as `7^3`, and one that's `composite` 
 With `--work`, you can kill a run at any moment. It loses the curves under way, and about a second
 of earlier work at most. Here a search of 2^257 - 1 is stopped, looked at and taken up again.
 
-    $ tmp/ecfactor -q --seed 6 --work m257.work 231584178474632390847141970017375815706539969331281128078915168015826259279871
+    $ tmp/ecfactor -q --seed 6 --work m257.work 2^257-1
     found 535006138814359 in stage 2
-      to repeat: ecfactor --seed 40 --b1 2000 --b2 200000 231584178474632390847141970017375815706539969331281128078915168015826259279871
+      to repeat: ecfactor --seed 40 --b1 2000 --b2 200000 2^257-1
     ^C
     $ tmp/ecfactor --work m257.work --status
     found 535006138814359 in stage 2
-      to repeat: ecfactor --seed 40 --b1 2000 --b2 200000 231584178474632390847141970017375815706539969331281128078915168015826259279871
+      to repeat: ecfactor --seed 40 --b1 2000 --b2 200000 2^257-1
     tried 32 curves with B1 200 and B2 20000
     tried 32 curves with B1 2000 and B2 200000
     tried 96 curves with B1 11000 and B2 1100000
@@ -49,7 +54,7 @@ of earlier work at most. Here a search of 2^257 - 1 is stopped, looked at and ta
     composite       63 digits  432862656469423142931042426214547535783388063929571229938474969
     $ tmp/ecfactor --work m257.work
     found 535006138814359 in stage 2
-      to repeat: ecfactor --seed 40 --b1 2000 --b2 200000 231584178474632390847141970017375815706539969331281128078915168015826259279871
+      to repeat: ecfactor --seed 40 --b1 2000 --b2 200000 2^257-1
     trying 320 curves on 63 digits, with B1 50000 and B2 5000000
     found 1155685395246619182673033 in stage 2
       to repeat: ecfactor --seed 317 --b1 50000 --b2 5000000 432862656469423142931042426214547535783388063929571229938474969
@@ -58,6 +63,7 @@ of earlier work at most. Here a search of 2^257 - 1 is stopped, looked at and ta
     proven prime    39 digits  374550598501810936581776630096313181393
 
 - What you leave out comes from the file. A number, seed or bound that you give has to equal its own.
+  You may write the number in any way, and the file keeps the latest.
 - The effort is `--digits` for rising bounds, and `--curves` for fixed ones. It's a total, which you
   may raise or lower. The output is that of one unbroken run with that effort, and the file forgets
   no work.
@@ -103,9 +109,12 @@ take 8 minutes.
 The proofs are about runs that finish, and take the library's big integers as given.
 
 Proved:
-- **The product.** Any number from 2 up is accepted, and the last thing that a run prints is a list
-  whose pieces, read back from the text, multiply to that number. That holds whatever the curves
-  compute. The lengths and the order of the pieces are only tested.
+- **What's accepted:** any number from 2 up in digits, any form whose value is from 2 up and below
+  the limit, and nothing else. That the limit is 10^131071, and that a form past it is refused within
+  a second, is only tested.
+- **The product.** The last thing that a run prints is a list whose pieces, read back from the text,
+  multiply to the number, or to the form's value. That holds whatever the curves compute. The
+  lengths and the order of the pieces are only tested.
 - **A composite piece has no factor in common with another piece** in that list. That no prime is
   listed twice is only tested.
 - **The labels** in that list.
@@ -115,7 +124,8 @@ Proved:
   - A "composite" isn't prime, or else has failed that Lucas test. That it's the Lucas test of
     Baillie-PSW, and that every prime passes it, is only tested.
 - **A find** is a proper divisor of its number, and its record has its own seed, bounds and number.
-  That every find gets printed is only tested.
+  If the record has a form, the form's value is that number. That every find gets printed is only
+  tested.
 - **Whatever a work file holds,** those proofs cover what's printed for its number, with or without
   `--status`.
 - **Files.** A run without `--work` touches none. `--status` and a run that's refused write none. The
@@ -152,6 +162,7 @@ Checked at run time:
   values. Tests show that this can't fail at any length that's screened.
 
 Only tested:
+- That a form gives the same finds and pieces as its digits, and that a work file keeps it as typed.
 - That no kill, power cut, failing disk or second run spoils a work file, and that a run saves within
   five seconds.
 - That a work file is refused if it's cut short, has a byte changed or disagrees with the options. Its
