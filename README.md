@@ -109,9 +109,9 @@ take 8 minutes.
 The proofs are about runs that finish, and take the library's big integers as given.
 
 Proved:
-- **What's accepted:** any number from 2 up in digits, any form whose value is from 2 up and below
-  the limit, and nothing else. That the limit is 10^131071, and that a form past it is refused within
-  a second, is only tested.
+- **What's accepted:** any number from 2 up in digits, any form whose value is at least 2 and below
+  a limit, and nothing else. That this limit allows just 131,071 digits, and that a form past it is
+  refused within a second, is only tested.
 - **The product.** The last thing that a run prints is a list whose pieces, read back from the text,
   multiply to the number, or to the form's value. That holds whatever the curves compute. The
   lengths and the order of the pieces are only tested.
@@ -123,43 +123,46 @@ Proved:
   - A "probably prime" has passed the strong test to base 2 and this program's Lucas test.
   - A "composite" isn't prime, or else has failed that Lucas test. That it's the Lucas test of
     Baillie-PSW, and that every prime passes it, is only tested.
-- **A find** is a proper divisor of its number, and its record has its own seed, bounds and number.
-  If the record has a form, the form's value is that number. That every find gets printed is only
-  tested.
-- **Whatever a work file holds,** those proofs cover what's printed for its number, with or without
-  `--status`.
-- **Files.** A run without `--work` touches none. `--status` and a run that's refused write none. The
-  only way that one is written is the library's save, which replaces it whole.
-- **The search, given one thing that's only tested:** that in a screened batch each curve finds what
-  it would by itself, and finds nothing in a divisor that has none of the batch's suspects.
+- **A find** is a proper divisor of the number that was split. Its record, which is the `to repeat`
+  line, has its seed, its bounds and that number, in digits or as a form of the same value. That
+  every find gets printed is only tested.
+- **Whatever a work file holds,** the proofs above cover the finds and pieces that are printed, with
+  or without `--status`. If you leave the number out, they're about the number that's read from the
+  file. That it's the one that you saved is only tested.
+- **Files.** A run without `--work` touches none. `--status` and a run that's refused write none. A
+  work file is only ever replaced whole.
+- **The search of each piece,** provided that screening (see Speed) misses no prime and changes no
+  curve's result, which is only tested.
   - A find is what its recorded seed and bounds give, and a search of its number with those options
     returns it again. That the printed command gets as far as that search is only tested.
   - The search returns the first find that trying one curve at a time would, and only gives up if
-    there's none. So neither the number of cores nor skipping screened curves changes a find.
-  - A curve that catches all of a number's primes splits it, unless some bounds up to its own catch
-    them all, and either are 1 or lose them all when each is lowered by at most 1. That no piece is
-    left which one of the run's curves could split is only tested.
-  - The curves that the search of a piece passes over and reports as failed did fail. If that's so of
-    those in a work file, going on from it gives the piece the same find as an unbroken search. That
-    the file holds what was reported, and that the whole output is then the same, is only tested.
-- **What screening looks for.** Its extra powers and its range cover every order that divides twice
-  a number up to B2 plus the stride, and a sweep has enough giants for that range. That the stages
-  catch no other orders is argued in src/screening.stet, and tested.
-- **A product's columns stay within what a float holds exactly,** for limbs of 32 to 50 bits and any
-  operands that the types allow. That's proved of the same steps in whole numbers, since the prover
-  can't follow the floats. That the floats give the same limbs is only tested, and so is that the
-  modulus's own limbs are in range.
-- **The inner loops never allocate.** Those are the loops of both stages, and screening's, which
-  multiply the point, make the polynomials and evaluate them. Each batch allocates to set those up,
-  which for the last is once for every 60 points, and to take the common divisors.
+    there's none. So the number of cores doesn't change a piece's find.
+  - A curve that catches all of a number's primes splits it, with two exceptions. Either bounds of 1
+    still catch them all, or at some bounds up to its own, lowering each by at most 1 loses them all
+    at once.
+  - The curves that the search counts as failed did fail. If a work file's count is right too, going
+    on from it gives the piece the same find as an unbroken search.
+  - Joining those searches into a whole run is only tested: that no piece is left which one of the
+    run's curves could split, that the right counts are saved, and that a run which is taken up again
+    prints what an unbroken one would.
+- **Screening looks far enough.** It's set up to cover every order of a point that divides 2m, for
+  each m up to B2 plus one step of stage 2. That the stages catch no other orders is argued in
+  src/screening.stet, and only tested.
+- **A model of multiplication never outgrows what a float holds exactly.** The program keeps long
+  numbers in floats, in parts called limbs. The proof is of the same steps in whole numbers, for
+  limbs of 32 to 50 bits and any operands that the types allow. That the program's floats match the
+  model is only tested, and so is that the limbs of the number being factored are in range.
+- **The inner loops never allocate,** in either stage or in screening. Setting them up does, and so
+  does taking the common divisors afterward. One of screening's loops is set up again for every 60
+  points.
 
 Checked by the compiler:
 - Each operand's type says how large it may be, so a formula with one addition too many doesn't
   compile. That products, carries and reductions give no more than their types say is only tested.
 
 Checked at run time:
-- Before a sweep, that its conversions to and from remainders by small primes will be exact, for any
-  values. Tests show that this can't fail at any length that's screened.
+- Before a sweep, which is screening's own stage 2, that its conversions to and from remainders by
+  small primes will be exact. Tests show that this can't fail at any length that's screened.
 
 Only tested:
 - That a form gives the same finds and pieces as its digits, and that a work file keeps it as typed.
@@ -168,9 +171,8 @@ Only tested:
 - That a work file is refused if it's cut short, has a byte changed or disagrees with the options. Its
   checksum is for accidents. A forged file can make a search skip curves, and `--status` count them.
 - That a run skips the curves that its file has as failed, and what `--status` counts.
-- That screening's curves and sweeps catch what it looks for. That's tried on each baby of each
-  stride, each giant of two passes, every seed modulo three small primes, and thousands of the
-  stages' catches at real bounds.
+- That screening catches what it looks for. That's tried on each point of some sample sweeps, every
+  seed modulo three small primes, and thousands of the stages' catches at real bounds.
 - That a curve catches each prime that its bounds cover, against orders of points that are worked
   out separately.
 - That a prime which passes the tests gets a proof when enough of n - 1 is known, and in good time.
