@@ -2,8 +2,10 @@
 # Stops the built program, $PROGRAM, in the middle of real searches, and takes them up again.
 import math
 import os
+import pathlib
 import random
 import re
+import signal
 import subprocess
 import time
 
@@ -104,6 +106,43 @@ def test_two_runs_save_as_they_go():
     assert curves_tried("long") == total
 
 
+# While a run saves, it has hidden files beside its work file.
+def pause_between_saves(process, file):
+    while True:
+        process.send_signal(signal.SIGSTOP)
+        os.waitpid(process.pid, os.WUNTRACED)
+        if os.listdir(file.parent) == [file.name]:
+            return
+        process.send_signal(signal.SIGCONT)
+        time.sleep(0.01)
+
+
+def test_a_paused_run_leaves_alone_what_came_meanwhile():
+    def go_further(file):
+        assert run("--work", file, "-d", 25)[0].startswith("found ")
+
+    def put_notes(file):
+        file.rename(file.with_name("moved"))
+        file.write_text("my notes\n")
+
+    for change in go_further, put_notes:
+        file = pathlib.Path(change.__name__, "w")
+        file.parent.mkdir()
+        n = 1155685395246619182673033 * HARD
+        process = start("-q", "--seed", 6, "-d", 25, "--work", file, n, cores=1)
+        try:
+            pause_between_saves(process, file)
+            change(file)
+            left = file.read_bytes()
+        finally:
+            process.send_signal(signal.SIGCONT)
+        output, errors = process.communicate()
+        assert file.read_bytes() == left
+        assert process.returncode == 74 and " digits " not in output, output
+        assert str(file) in errors and "something else changed it" in errors, errors
+
+
 test_raising_and_lowering_the_effort()
 test_kills_on_any_number_of_cores()
 test_two_runs_save_as_they_go()
+test_a_paused_run_leaves_alone_what_came_meanwhile()
