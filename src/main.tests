@@ -1,6 +1,9 @@
 // These tests run the real main on a simulated machine.
+import sim
 import tasks
-import server/scenarios { CommandResult, main_host, read_file, run_command, write_file }
+import server/scenarios {
+  CommandResult, main_host, read_file, remove_file, run_command, write_file,
+}
 import ./helpers
 import ./histories { Tried }
 import ./naturals
@@ -406,5 +409,115 @@ test "no kill, power cut or failing disk spoils a work file, even with two runs 
     })
 
     expect run_command("--work w {start}") == unbroken
+  })
+}
+
+// Runs a command once for each of its file operations, and calls `meanwhile` just before that one.
+// Each run starts with `before` in wanted.txt.
+fn interrupt_everywhere(
+  command: Str,
+  before: Str?,
+  meanwhile: concurrent fn() -> CommandResult,
+  check: fn(CommandResult, CommandResult),
+) {
+  var operation = 1
+  loop {
+    if before is some(text) { write_file("wanted.txt", text) } else { remove_file("wanted.txt") }
+    (result, other) = sim.pause_at_file_operation(
+      operation,
+      1s,
+      () => run_command("--work wanted.txt {command}"),
+      _ => meanwhile(),
+    )
+
+    check(result, other else return)
+    operation += 1
+  }
+}
+
+fn expect_stop_for_change(result: CommandResult, unbroken: CommandResult) {
+  expect result.exit_code == 74
+  expect result.stderr.contains("wanted.txt") and result.stderr.contains("something else changed")
+  expect unbroken.stdout.starts_with(result.stdout) and not result.stdout.contains(" digit")
+}
+
+fn work_text(typed: Str) -> Text {
+  works.encode(Work { number: helpers.input(typed), first_seed: 14, goal: :rising(10) })
+}
+
+test "a change to the work file is only ever lost in the instant of a save" with scenarios {
+  (command, own) = ("-q --seed 14 -d 10 2^67-1", work_text("2^67-1"))
+  before: Str? = if each(true, false) { own[..] } else { none }
+  changed = each("", "my notes\n", own + "\n", own.trim_end(), work_text("2^71-1"))
+  with_tool(() => {
+    unbroken = run_command(command)
+    var lost_in_a_row = 0, stops = 0
+    interrupt_everywhere(
+      command,
+      before,
+      () => {
+        write_file("wanted.txt", changed)
+        CommandResult {}
+      },
+      (result, _) => {
+        // The library takes five operations from its last look at a file to replacing it.
+        lost_in_a_row = if read_file("wanted.txt") == changed { 0 } else { lost_in_a_row + 1 }
+        expect lost_in_a_row <= 5
+
+        // The change may also come before the file is read, or after the last save.
+        if result.exit_code != 2 and result != unbroken {
+          expect_stop_for_change(result, unbroken)
+          stops += 1
+        }
+      },
+    )
+
+    expect stops > 0
+  })
+}
+
+test "a second run's find stays kept, wherever the first was paused" with scenarios {
+  start = "-q --seed 14 --b1 200 2^67-1"
+  with_tool(() => {
+    (unsplit, split) = (run_command("--curves 1 {start}"), run_command("--curves 2 {start}"))
+    interrupt_everywhere(
+      "--curves 1 {start}",
+      none,
+      () => run_command("--work wanted.txt --curves 2 {start}"),
+      (first, second) => {
+        if first != unsplit { expect_stop_for_change(first, unsplit) }
+        if second == split {
+          expect run_command("--work wanted.txt --status") == split
+        } else {
+          expect_stop_for_change(second, split)
+          expect first == unsplit
+        }
+      },
+    )
+  })
+}
+
+test "a work file that goes missing is written again" with scenarios {
+  command = "-q --seed 14 -d 10 2^67-1"
+  with_tool(() => {
+    unbroken = run_command(command)
+    var times_written = 0
+    interrupt_everywhere(
+      command,
+      none,
+      () => {
+        remove_file("wanted.txt")
+        CommandResult {}
+      },
+      (result, _) => {
+        expect result == unbroken
+        if read_file("wanted.txt") is not none {
+          expect run_command("--work wanted.txt --status") == unbroken
+          times_written += 1
+        }
+      },
+    )
+
+    expect times_written > 0
   })
 }
