@@ -26,6 +26,8 @@
 12. A form, such as `2^67-1`, gives the same factors, seeds, bounds and pieces as its value in digits.
 13. A run that's given NUMBER in plain digits prints no form, whatever its work file holds.
 14. A form that's too large is refused within a second, however large it is.
+15. A find or a curve that a work file has kept stays kept. A run only saves over what it last read
+    or wrote there, or where there's no file.
 
 ## Other rules
 - A number in plain digits can be as long as the system lets an argument be, which on Linux is
@@ -38,7 +40,8 @@
   NUMBER agrees with the file if it has the same value, however it's written.
 - A run that finishes exits with 0, even if a piece is still composite. A wrong option or number
   exits with 2, and so does a work file that's damaged or disagrees with the options. One that can't
-  be read or written stops the run with 74, after its finds and with no pieces.
+  be read or written, or that something else has changed, stops the run with 74, after its finds and
+  with no pieces. A change is only noticed at a save, so a run with nothing left to save finishes.
 - Pieces are listed in rising order. A label and a length are about the base, and not its power.
 - Primes below 65,536, perfect powers and a factor that two pieces share are found without a curve,
   so they have no seed.

@@ -73,7 +73,11 @@ of earlier work at most. Here a search of 2^257 - 1 is stopped, looked at and ta
   while after a find with high bounds, or on a very long number.
 - A file that's damaged, or that disagrees with the options, is refused with exit code 2. If it can't
   be read or written, the run stops with 74.
-- Two runs at once on one file may repeat or lose each other's curves, but leave it usable.
+- If a run comes to save and the file isn't what it last read or wrote there, it leaves the file
+  alone and stops with 74, after its finds. A missing file is written again. Another program's change
+  in the very instant of a save, between that check and the replacing, can go unnoticed and be lost.
+- Two runs on one file take turns to save, so neither loses what the other has kept. The one that
+  finds the file changed stops. If you pause a run in the middle of a save, the other waits for it.
 
 ## When a curve catches every prime
 A curve that catches every prime of a number at once hasn't split it, so it tries lower bounds. That
@@ -130,7 +134,7 @@ Proved:
   or without `--status`. If you leave the number out, they're about the number that's read from the
   file. That it's the one that you saved is only tested.
 - **Files.** A run without `--work` touches none. `--status` and a run that's refused write none. A
-  work file is only ever replaced whole.
+  work file is only ever replaced whole, by the library's call that first checks what it holds.
 - **The search of each piece,** provided that screening (see Speed) misses no prime and changes no
   curve's result, which is only tested.
   - A find is what its recorded seed and bounds give, and a search of its number with those options
@@ -166,6 +170,7 @@ Checked at run time:
 
 Only tested:
 - That a form gives the same finds and pieces as its digits, and that a work file keeps it as typed.
+- That a run leaves alone a work file that something else has changed.
 - That no kill, power cut, failing disk or second run spoils a work file, and that a run saves within
   five seconds.
 - That a work file is refused if it's cut short, has a byte changed or disagrees with the options. Its

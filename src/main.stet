@@ -1,6 +1,7 @@
 // The command: reads the options, factors the number and prints the pieces.
 import cli
 import cores
+import file_changes
 import io
 import system
 import ./attempts { Bound, Bounds }
@@ -11,7 +12,7 @@ import ./numbers { Number }
 import ./plans { Digits }
 import ./report
 import ./search { Event }
-import ./work_files { FileError, WorkFile }
+import ./work_files { FileError, Kept, WorkFile }
 import ./works { CurveCount, Goal, Work }
 
 // Pulls prime factors out of a long integer with the elliptic curve method.
@@ -98,14 +99,14 @@ fn disagreement(options: Options, kept: Work) -> LogLine? {
   none
 }
 
-// Returns the search that's in the file, with any new effort or way to write its number, or else
-// a new one.
-fn work_from(options: Options, path: Path) -> Work {
+// Returns the search that was kept, with any new effort or way to write its number, or else a new
+// one.
+fn work_from(options: Options, path: Path, loaded: Kept?) -> Work {
   claim if succeeds and options.number is some(typed) {
     numbers.parse(typed) == some(result.number)
   }
 
-  kept = work_files.load(path) else return new_work(options)
+  kept = loaded?.work else return new_work(options)
   if disagreement(options, kept) is some(name) {
     fail wrong_use("{name} disagrees with the search in {path.display()}")
   }
@@ -154,12 +155,12 @@ fn finish<E>(work: Work, notify: fn(Event) fails E) {
   Stdout.write(report.piece_lines(found))
 }
 
-fn finish_and_keep(work: Work, path: Path, is_quiet: Bool) {
+fn finish_and_keep(work: Work, path: Path, loaded: Kept?, is_quiet: Bool) {
   claim if succeeds {
     last Stdout.write(text) returned _ and listings.is_listing_of(text, work.number.nat.value())
   }
 
-  var file = WorkFile.start(path, work)
+  var file = WorkFile.start(path, work, loaded?.contents)
   finish(work, event => keep_and_show(event, work.number, edit file, is_quiet))
 }
 
@@ -175,7 +176,7 @@ fn show_status(options: Options) {
     fail wrong_use("--status of {path.display()} takes nothing else but -q")
   }
 
-  work = work_files.load(path) else fail wrong_use("there's no work file {path.display()}")
+  work = work_files.load(path)?.work else fail wrong_use("there's no work file {path.display()}")
   plan = work.status_plan(cores.count())
   found = factoring.factor(work.number.nat, plan, event => show(event, work.number, options.quiet))
   for level in work.levels_tried(found) { Stdout.write(report.tried_line(level)) }
@@ -186,14 +187,16 @@ fn run(options: Options) {
   // Whatever a work file holds, the pieces are those of its number.
   claim after work_files.load(_) returned some(kept) {
     if succeeds {
-      last Stdout.write(text) returned _ and listings.is_listing_of(text, kept.number.nat.value())
+      last Stdout.write(text) returned _
+        and listings.is_listing_of(text, kept.work.number.nat.value())
     }
   }
 
-  // A file is only ever replaced whole, and never by a run that only looks or is refused.
-  claim never uses files except [files.read, io.save]
+  // A file is only ever replaced whole, after a check of what it holds, and never by a run that
+  // only looks or is refused.
+  claim never uses files except [files.read, file_changes.Snapshot.replace_if_unchanged]
   claim never uses files except [files.read, finish_and_keep]
-  claim before finish_and_keep(_, _, _) { not options.status and work_from returned _ }
+  claim before finish_and_keep(_, _, _, _) { not options.status and work_from returned _ }
 
   // Without --work, no file is even read.
   claim never uses files except [work_files.load, finish_and_keep]
@@ -208,7 +211,8 @@ fn run(options: Options) {
     return finish(work, event => show(event, work.number, options.quiet))
   }
 
-  finish_and_keep(work_from(options, path), path, options.quiet)
+  loaded = work_files.load(path)
+  finish_and_keep(work_from(options, path, loaded), path, loaded, options.quiet)
 }
 
 fn report_file_error(error: FileError) -> u8 {
@@ -216,6 +220,7 @@ fn report_file_error(error: FileError) -> u8 {
     :damaged(name) => io.report(2, "ecfactor: {name} isn't a work file, or has been damaged")
     :unreadable(reason) => io.report(74, "ecfactor: can't read {reason}")
     :unwritable(reason) => io.report(74, "ecfactor: can't write {reason}")
+    :changed(name) => io.report(74, "ecfactor: can't write {name}: something else changed it")
   }
 }
 

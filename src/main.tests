@@ -401,8 +401,8 @@ test "no kill, power cut or failing disk spoils a work file, even with two runs 
     unbroken = run_command(start)
     simulate(() => {
       for result in tasks.map_index(runs, _ => run_command("--work w {start}")) {
-        // 101 is for output that was lost, and 137 for a kill or a power cut.
-        expect result.exit_code is 0 | 74 | 101 | 137
+        // 101 is for output that was lost, 137 for a kill or a power cut, and 143 for SIGTERM.
+        expect result.exit_code is 0 | 74 | 101 | 137 | 143
         expect unbroken.stdout.starts_with(result.stdout)
         if result.exit_code == 0 { expect result == unbroken }
       }

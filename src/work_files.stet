@@ -1,4 +1,5 @@
 // Reads a work file, and keeps it up to date as a search goes on.
+import file_changes { Snapshot }
 import io
 import ./search { Event }
 import ./works { Work }
@@ -6,30 +7,44 @@ import ./works { Work }
 // A run that's killed may lose five seconds of work. This stays well within that.
 const save_interval = 1s
 
-pub type FileError = damaged(Text) | unreadable(io.Error) | unwritable(io.Error)
+// The umask is taken from this. Without it, a new file would be private.
+const new_file_mode = 0o666
+
+pub type FileError = damaged(Text) | unreadable(io.Error) | unwritable(io.Error) | changed(Text)
+
+// A search, and the bytes that it was read from.
+pub data Kept { work: Work, contents: List<u8> }
 
 // Returns none if there's no such file.
-pub fn load(path: Path) -> Work? {
-  work = read_work(path) catch e {
+pub fn load(path: Path) -> Kept? {
+  kept = read_work(path) catch e {
     if e.reason is :missing | :not_folder { return none }
     fail FileError.unreadable(e)
   }
 
-  if work is none { fail FileError.damaged(path.display()) }
-  work
+  if kept is none { fail FileError.damaged(path.display()) }
+  kept
 }
 
 // A file that was named by mistake may not fit in memory, so this looks at its start first.
-fn read_work(path: Path) -> Work? {
+fn read_work(path: Path) -> Kept? {
   start = try io.open(path).read_exact(0, works.heading.size)
-  if start.starts_with(works.heading) { works.decode(io.read(path)) } else { none }
+  if not start.starts_with(works.heading) { return none }
+
+  contents = io.read(path)
+  Kept { work: try works.decode(contents), contents }
 }
 
-pub type WorkFile { path: Path, work: Work, saved_at: MonotonicTime }
+pub type WorkFile {
+  path: Path,
+  work: Work,
+  contents: List<u8>?,  // What this run last read or wrote there.
+  saved_at: MonotonicTime,
+}
 
 // Saves at once, so a file that can't be written is noticed before any time goes on curves.
-pub fn WorkFile.start(path: Path, work: Work) -> WorkFile {
-  var file = WorkFile { path, work, saved_at: Clock.monotonic() }
+pub fn WorkFile.start(path: Path, work: Work, take contents: List<u8>?) -> WorkFile {
+  var file = WorkFile { path, work, contents, saved_at: Clock.monotonic() }
   file.save()
   file
 }
@@ -44,6 +59,20 @@ pub fn WorkFile.keep(edit self, event: Event) {
 
 // The file is replaced whole, so a kill, a reader or a second run never meets a part of one.
 fn WorkFile.save(edit self) {
-  io.save(@path, works.encode(@work)) catch e { fail FileError.unwritable(e) }
+  text = works.encode(@work)
+  is_saved = replace_if_holding(@path, @contents, text) or replace_if_holding(@path, none, text)
+  if not is_saved { fail FileError.changed(@path.display()) }
+
+  @contents = text.into_bytes()
   @saved_at = Clock.monotonic()
+}
+
+// Returns false, and leaves the file alone, unless it holds `expected`. A missing file holds none.
+fn replace_if_holding(path: Path, expected: List<u8>?, text: Str) -> Bool {
+  Snapshot { bytes: expected }.replace_if_unchanged(path, text, new_file_mode) catch e {
+    if e.reason is :changed | :is_folder | :not_file { return false }
+    fail FileError.unwritable(e)
+  }
+
+  true
 }

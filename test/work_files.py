@@ -12,6 +12,7 @@ import time
 PROGRAM = os.environ["PROGRAM"]
 HARD = (2**127 - 1) * (2**107 - 1)
 rng = random.Random(1)
+os.umask(0o022)
 
 
 def start(*arguments, cores=4):
@@ -61,6 +62,7 @@ def test_raising_and_lowering_the_effort():
     progress = "trying 320 curves on 63 digits, with B1 50000 and B2 5000000\n"
 
     assert run("-q", "--seed", 6, "-d", 20, "--work", "m257", n) == (first + pieces, "")
+    assert os.stat("m257").st_mode & 0o777 == 0o644
     assert run("--work", "m257", "--status") == (first + tried + pieces, "")
     assert run("--work", "m257", "-d", 25) == (finished, progress)
     assert run("--work", "m257", "-d", 10, n) == (f"composite       78 digits  {n}\n", "")
@@ -95,7 +97,12 @@ def test_two_runs_save_as_they_go():
         while not os.path.exists("long") or curves_tried("long") == 0:
             assert time.monotonic() < deadline
             time.sleep(0.01)
-        assert all(process.poll() is None for process in processes)
+
+        # The run that saved first goes on, and the other stops when it comes to save.
+        while all(process.poll() is None for process in processes):
+            assert time.monotonic() < deadline + 5
+            time.sleep(0.01)
+        assert {process.poll() for process in processes} == {None, 74}
     finally:
         for process in processes:
             kill(process)
