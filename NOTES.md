@@ -20,7 +20,8 @@
 8. A work file only saves time. However often a search is stopped and taken up, on any number of
    cores, it ends by printing what one unbroken run would.
 9. Killing a run at any moment, even while it writes, never spoils its work file. It loses at most
-   the curves under way and five seconds of earlier work.
+   the curves under way and five seconds of earlier work, on any part of the number, whether or not a
+   find came with them. A curve with another factor still to give is under way, as are those after it.
 10. Rules 1, 2, 3 and 7 hold whatever a work file holds.
 11. A run without `--work` touches no file. `--status` and a run that's refused change none.
 12. A form, such as `2^67-1`, gives the same factors, seeds, bounds and pieces as its value in digits.
@@ -54,5 +55,7 @@
   left to try. `--status` only needs to read it.
 - A work file keeps no labels, and its finds aren't taken on trust. Going on and `--status` both test
   each piece again, and run each find's curve again, which gets no progress line.
+- Eight curves run together, and get no stage 2 if stage 1 settles all of them. They're then still
+  under way for what their find leaves.
 - For `--status`, the curve that split a number counts as one that both of its parts have had.
 - `--status` writes a count in digits alone, as in `tried 1824 curves`. A progress line has commas.

@@ -38,7 +38,8 @@ what trial division left, its line has that part's digits.
 
 ## Stopping a search, and going on later
 With `--work`, you can kill a run at any moment. It loses the curves under way, and about a second
-of earlier work at most. Here a search of 2^257 - 1 is stopped, looked at and taken up again.
+of earlier work at most. After a find, a curve that has another factor still to give counts as under
+way, and so do those after it. Here a search of 2^257 - 1 is stopped, looked at and taken up again.
 
     $ tmp/ecfactor -q --seed 6 --work m257.work 2^257-1
     found 535006138814359 in stage 2
@@ -172,7 +173,7 @@ Only tested:
 - That a form gives the same finds and pieces as its digits, and that a work file keeps it as typed.
 - That a run leaves alone a work file that something else has changed.
 - That no kill, power cut, failing disk or second run spoils a work file, and that a run saves within
-  five seconds.
+  five seconds, also for the parts that a find leaves.
 - That a work file is refused if it's cut short, has a byte changed or disagrees with the options. Its
   checksum is for accidents. A forged file can make a search skip curves, and `--status` count them.
 - That a run skips the curves that its file has as failed, and what `--status` counts.

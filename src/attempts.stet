@@ -26,6 +26,15 @@ pub type Outcome =
   | everything  // The curve caught all of the number's primes at once, which doesn't split it.
   | factor(Nat, Stage)
 
+// What a curve found in a number, and a multiple of each prime that it might catch in a part of it.
+pub data Trial { outcome: Outcome, suspects: Nat }
+
+// What screening says of a batch.
+pub type Verdict =
+  | unscreened
+  | cleared        // No curve catches anything.
+  | suspects(Nat)  // This part of the number is made of the primes that any of them might catch.
+
 // A factor really does split the number.
 pub spec fn is_sound(outcome: Outcome, n: Nat) -> Bool {
   opaque
@@ -50,49 +59,70 @@ pub spec fn catches_only(suspects: Nat, n: Nat, seed: Seed, bounds: Bounds) -> B
   }
 }
 
-// This is all that the search's claims assume about curves, and it's only tested. In a screened
-// batch, each curve finds what it does by itself, and catches nothing but the batch's suspects.
+// This is all that the search's claims assume about curves, and it's only tested.
 pub spec fn batches_are_faithful() -> Bool {
   opaque
   every n: Nat {
     every seeds: [Seed; batch_size] {
       every bounds: Bounds {
-        if screen_and_try(n, seeds, bounds) returns batch {
-          every lane in 0..batch_size {
-            is_faithful(batch.0.get(lane), batch.1, n, seeds[lane], bounds)
-          }
-        }
+        if screen(n, seeds, bounds) returns verdict { is_reliable(verdict, n, seeds, bounds) }
       }
     }
   }
 }
 
-pub spec fn is_faithful(
-  outcome: Outcome?,
-  suspects: Nat,
+// In a screened batch, each curve finds what it does by itself, and catches only its suspects.
+pub spec fn is_reliable(
+  verdict: Verdict,
   n: Nat,
-  seed: Seed,
+  seeds: [Seed; batch_size],
   bounds: Bounds,
 ) -> Bool {
-  plain_outcome(n, seed, bounds) == outcome and catches_only(suspects, n, seed, bounds)
+  opaque
+  every lane in 0..batch_size {
+    (verdict != :cleared or plain_outcome(n, seeds[lane], bounds) == some(:nothing))
+      and if try_screened(verdict, n, seeds, bounds) returns trials {
+        trials.get(lane) is some(trial) and is_faithful(trial, n, seeds[lane], bounds)
+      }
+  }
 }
 
-// Returns what each seed's curve finds in an odd number, and the part of the number that's made of
-// the primes that any of them might catch.
-pub fn screen_and_try(n: Nat, seeds: [Seed; batch_size], bounds: Bounds) -> (List<Outcome>, Nat) {
-  claim result.0.size == batch_size
-  claim every outcome in result.0 { is_sound(outcome, n) }
+pub spec fn is_faithful(trial: Trial, n: Nat, seed: Seed, bounds: Bounds) -> Bool {
+  plain_outcome(n, seed, bounds) == some(trial.outcome)
+    and catches_only(trial.suspects, n, seed, bounds)
+}
 
+// Screens each seed's curve on an odd number, if that saves time.
+pub fn screen(n: Nat, seeds: [Seed; batch_size], bounds: Bounds) -> Verdict {
   Bounds { b1, b2 } = bounds
-  part = if screening.is_worthwhile(n, b1, b2) { screening.suspects(n, seeds, b1, b2) } else { n }
-  (try_curves_on(part, n, seeds, bounds), part)
+  if not screening.is_worthwhile(n, b1, b2) { return :unscreened }
+
+  part = screening.suspects(n, seeds, b1, b2)
+  if part == one { :cleared } else { :suspects(part) }
+}
+
+// Does what screening has left to do, and returns what each curve finds.
+pub fn try_screened(
+  verdict: Verdict,
+  n: Nat,
+  seeds: [Seed; batch_size],
+  bounds: Bounds,
+) -> List<Trial> {
+  claim result.size == batch_size
+  claim every trial in result { is_sound(trial.outcome, n) }
+
+  match verdict {
+    :unscreened => try_curves_on(n, n, seeds, bounds)
+    :cleared => try_curves_on(one, n, seeds, bounds)
+    :suspects(part) => try_curves_on(part, n, seeds, bounds)
+  }
 }
 
 // Returns the same outcomes from the stages alone.
 pub fn try_curves(n: Nat, seeds: [Seed; batch_size], bounds: Bounds) -> List<Outcome> {
   claim every outcome in result { is_sound(outcome, n) }
 
-  try_curves_on(n, n, seeds, bounds)
+  try_curves_on(n, n, seeds, bounds).map(trial => trial.outcome)
 }
 
 pub fn try_alone(n: Nat, seed: Seed, bounds: Bounds) -> Outcome {
@@ -102,27 +132,36 @@ pub fn try_alone(n: Nat, seed: Seed, bounds: Bounds) -> Outcome {
 }
 
 // Runs the stages modulo a divisor of `n`, which has to hold all of `n` that they would catch.
-pub fn try_curves_on(
-  part: Nat,
-  n: Nat,
-  seeds: [Seed; batch_size],
-  bounds: Bounds,
-) -> List<Outcome> {
+pub fn try_curves_on(part: Nat, n: Nat, seeds: [Seed; batch_size], bounds: Bounds) -> List<Trial> {
   claim result.size == batch_size
-  claim every outcome in result { is_sound(outcome, n) }
+  claim every trial in result { is_sound(trial.outcome, n) }
 
-  if part == one { return List<Outcome>.filled(batch_size, :nothing) }
+  if part == one {
+    return List.filled(batch_size, Trial { outcome: :nothing, suspects: one })
+  }
 
   var (batch, point) = curves.from_seeds(part, seeds)
   stage_one.run(edit batch, edit point, bounds.b1)
-  var outcomes = batch.ring.values(point, 1).map(z => outcome_of(n, part.gcd(z), 1))
-  if bounds.b1 == bounds.b2 or not outcomes.has(:nothing) { return outcomes }
+  var trials = batch.ring.values(point, 1).map(z => {
+    caught = part.gcd(z)
+    Trial { outcome: outcome_of(n, caught, 1), suspects: caught }
+  })
 
-  for lane, product in stage_two.run(edit batch, point, bounds.b1, bounds.b2) {
-    if outcomes[lane] == :nothing { outcomes[lane] = outcome_of(n, part.gcd(product), 2) }
+  if bounds.b1 == bounds.b2 { return trials }
+
+  // No curve needs stage 2 here, but it may catch something in what a find leaves.
+  if trials.all(trial => trial.outcome != :nothing) {
+    return trials.map(trial => Trial { ..trial, suspects: part })
   }
 
-  outcomes
+  for lane, product in stage_two.run(edit batch, point, bounds.b1, bounds.b2) {
+    caught = part.gcd(product)
+    edit trial = trials[lane]
+    if trial.outcome == :nothing { trial.outcome = outcome_of(n, caught, 2) }
+    trial.suspects = trial.suspects.mul(caught)
+  }
+
+  trials
 }
 
 // The value that a stage ends with is a multiple of each prime that it caught, and so is `caught`.

@@ -62,23 +62,19 @@ test "stage 2 doesn't find a prime that's far past B2" (seed: Seed, lane: u8) {
 }
 
 // This is what `batches_are_faithful` says of one batch, for each of these divisors of `n`.
-fn expect_faithful(
-  batch: (List<Outcome>, Nat),
-  n: Nat,
-  parts: [Nat],
-  seeds: [Seed; batch_size],
-  bounds: Bounds,
-) {
-  (outcomes, suspects) = batch
-  for lane, seed in seeds { expect outcomes[lane] == try_alone(n, seed, bounds) }
+fn expect_faithful(suspects: Nat, n: Nat, parts: [Nat], seeds: [Seed; batch_size], bounds: Bounds) {
+  trials = try_screened(:suspects(suspects), n, seeds, bounds)
+  for lane, seed in seeds { expect trials[lane].outcome == try_alone(n, seed, bounds) }
   for part in parts {
-    if part.gcd(suspects) == one {
-      expect try_curves(part, seeds, bounds).all(outcome => outcome == :nothing)
+    for lane, outcome in try_curves(part, seeds, bounds) {
+      if part.gcd(suspects) == one or part.gcd(trials[lane].suspects) == one {
+        expect outcome == :nothing
+      }
     }
   }
 }
 
-// These bounds are too low for `screen_and_try` to screen, so the test does that itself.
+// These bounds are too low for `screen` to screen, so the test does that itself.
 test "a screened curve finds what it does by itself, in any lane and beside any others" (
   draw: Int,
 ) {
@@ -94,7 +90,8 @@ test "a screened curve finds what it does by itself, in any lane and beside any 
   b1 = 1 + rng.below(20)
   bounds = Bounds { b1, b2: b1 + rng.below(300) }
   suspects = screening.suspects(n, seeds, bounds.b1, bounds.b2)
-  expect_faithful((try_curves_on(suspects, n, seeds, bounds), suspects), n, parts, seeds, bounds)
+  expect_faithful(suspects, n, parts, seeds, bounds)
+  expect_faithful(n, n, parts, seeds, bounds)
 }
 
 test "the same with bounds that are screened" {
@@ -102,9 +99,10 @@ test "the same with bounds that are screened" {
   n = parts[0].mul(parts[1]).mul(parts[2])
   seeds: [Seed; batch_size] = [6, 7, 8, 9, 10, 11, 12, 1 << 62]
   bounds = Bounds { b1: 2_000, b2: 2_400 }
-  batch = screen_and_try(n, seeds, bounds)
-  expect batch.0.any(outcome => outcome is :factor(_, _)) and parts[2].gcd(batch.1) == one
-  expect_faithful(batch, n, parts, seeds, bounds)
+  :suspects(suspects) = screen(n, seeds, bounds) else panic("the smallest prime is easy")
+  expect try_curves(n, seeds, bounds).any(outcome => outcome is :factor(_, _))
+  expect parts[2].gcd(suspects) == one
+  expect_faithful(suspects, n, parts, seeds, bounds)
 }
 
 // Trial division keeps these from the search, but `batches_are_faithful` is about every number.
@@ -114,5 +112,5 @@ test "the same with tiny primes" {
   seeds: [Seed; batch_size] = [6, 7, 8, 9, 10, 11, 12, 13]
   suspects = screening.suspects(n, seeds, 3, 20)
   bounds = Bounds { b1: 3, b2: 20 }
-  expect_faithful((try_curves_on(suspects, n, seeds, bounds), suspects), n, parts, seeds, bounds)
+  expect_faithful(suspects, n, parts, seeds, bounds)
 }

@@ -73,8 +73,11 @@ fn split<E>(
   label = strongest_label(n, plan.batches_at_once)
   if label == :composite and as_power(n) is some((root, degree)) {
     proof power_of_power(root.value(), degree, exponent)
-    proof start.suits_divisor(n, plan, root)
-    split(root, degree * exponent, plan, start, notify, edit found)
+
+    // The curves that ran with a find were saved for the power that it left, and not for its root.
+    next = start.past_earlier(n, plan)
+    proof next.suits_divisor(n, plan, root)
+    split(root, degree * exponent, plan, next, notify, edit found)
     return
   }
 
@@ -85,6 +88,9 @@ fn split<E>(
     // Both parts divide n, so what screening has ruled out for n is ruled out for them.
     proof next.suits_divisor(n, plan, find.factor)
     proof next.suits_divisor(n, plan, rest)
+
+    // This comes first, since testing a part, or searching the other, may take a long time.
+    search.report_ruled_out(rest, plan, next, notify)
 
     // The same curve gets another turn, since it may have caught more than one prime.
     split(find.factor, times * exponent, plan, next, notify, edit found)

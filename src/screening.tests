@@ -98,5 +98,6 @@ test "screening doesn't change a batch's outcomes" (seed: u32, power: u8) {
   seeds = seeds_from(Int(seed) + 6)
   bounds = Bounds { b1: 30, b2: 900 }
   expect attempts.try_curves_on(suspects(n, seeds, 30, 900), n, seeds, bounds)
+      .map(trial => trial.outcome)
     == attempts.try_curves(n, seeds, bounds)
 }

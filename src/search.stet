@@ -5,7 +5,8 @@
 import big { Nat }
 import parallel
 import ./attempts {
-  Bound, Bounds, Outcome, Stage, batch_size, batches_are_faithful, catches_only, plain_outcome,
+  Bound, Bounds, Outcome, Stage, Trial, Verdict, batch_size, batches_are_faithful, catches_only,
+  plain_outcome,
 }
 import ./curves { Seed }
 import ./divisors { divides, gcd, is_proper_divisor }
@@ -28,9 +29,10 @@ pub type Find {
     plain_outcome(@number, @seed, @bounds) == some(:factor(@factor, @stage))
   }
 
+// A failure is urgent unless all that comes next is another round like the last.
 pub type Event =
-  | trying(Nat, Level)                        // These curves are about to be tried on this number.
-  | failed(Nat, end: Size, ends_level: Bool)  // The curves before `end` have failed on it.
+  | trying(Nat, Level)                       // These curves are about to be tried on this number.
+  | failed(Nat, end: Size, is_urgent: Bool)  // The curves before `end` have failed on it.
   | found(Find, curve: Size)
 
 // Returns false if that adds nothing.
@@ -43,20 +45,65 @@ pub fn Event.add_to(self, edit history: History) -> Bool {
 }
 
 // Where a search of a number left off, so that its divisors can go on from there. The curves before
-// `curve` have failed, and those from there up to `screened` catch no prime outside of `suspects`.
-pub data Position { curve: Size = 0, screened: Size = 0, suspects: Nat = one }
+// `curve` have failed. `suspects` has those of each curve in the last round, from `round_start` on.
+pub data Position { curve: Size = 0, round_start: Size = 0, suspects: List<Nat> = [] }
 
-// The position holds for this number, so its screened curves can be skipped.
+// The position holds for this number, so a curve with no suspect in it can be skipped.
 pub spec fn Position.suits(self, n: Nat, plan: Plan) -> Bool {
   opaque
   if batches_are_faithful() {
-    every curve in @curve..@screened {
-      bounds_of(plan.levels, curve) is some(bounds)
-        and catches_only(@suspects, n, plan.seed_at(curve), bounds)
+    every at, suspects in @suspects {
+      bounds_of(plan.levels, @round_start + at) is some(bounds)
+        and catches_only(suspects, n, plan.seed_at(@round_start + at), bounds)
     }
   } else {
     true
   }
+}
+
+// Moves past the curves that failed on `n` in earlier runs.
+pub fn Position.past_earlier(self, n: Nat, plan: Plan) -> Position {
+  claim if @suits(n, plan) { result.suits(n, plan) }
+
+  Position { ..self, curve: max(@curve, plan.earlier.tried_on(n).failed) }
+}
+
+// Returns the first curve from here on that the last round hasn't ruled out for `n`.
+fn Position.first_open(self, n: Nat, plan: Plan) -> Size {
+  require n.is_odd()
+  proved require @suits(n, plan)
+  claim result >= @curve
+  claim if batches_are_faithful() {
+    every curve in @curve..result { is_spent(n, plan, curve) }
+  }
+
+  var next = @curve
+  while @suspects.get(next - @round_start) is some(suspects)
+      and naturals.proved_gcd(n, suspects) == one {
+    invariant next >= @curve
+    invariant if batches_are_faithful() {
+      every curve in @curve..next { is_spent(n, plan, curve) }
+    }
+
+    next += 1
+  }
+
+  next
+}
+
+// Reports the curves that ran with a find, and that have nothing to give in this part of its
+// number.
+pub fn report_ruled_out<E>(part: Nat, plan: Plan, start: Position, notify: fn(Event) fails E) {
+  require part.is_odd()
+  proved require start.suits(part, plan)
+  claim before failed_event(number, end, _) {
+    if batches_are_faithful() {
+      number == part and every curve in start.curve..end { is_spent(part, plan, curve) }
+    }
+  }
+
+  end = start.first_open(part, plan)
+  if end > start.curve { notify(failed_event(part, end, true)) }
 }
 
 // The bounds with which a curve splits `n` in a plain search, or none if it doesn't.
@@ -151,9 +198,9 @@ pub fn next_find<E>(
     }
   }
 
-  tried = plan.earlier.tried_on(n)
-  position = Position { ..start, curve: max(start.curve, tried.failed) }
-  if tried.factor is not none and find_again(n, plan, position.curve) is some(find) {
+  position = start.past_earlier(n, plan)
+  if plan.earlier.tried_on(n).factor is not none
+      and find_again(n, plan, position.curve) is some(find) {
     notify(:found(find, position.curve))
     return (find, position)
   }
@@ -168,8 +215,9 @@ fn find_again(n: Nat, plan: Plan, curve: Size) -> Find? {
 
   bounds = try plan.bounds_at(curve)
   seed = plan.seed_of(curve)
-  (outcomes, _) = attempts.screen_and_try(n, [seed; batch_size], bounds)
-  find_from(outcomes[0], n, seed, bounds)
+  seeds = [seed; batch_size]
+  trials = attempts.try_screened(attempts.screen(n, seeds, bounds), n, seeds, bounds)
+  find_from(trials[0].outcome, n, seed, bounds)
 }
 
 // Returns the first find from `start` on, along with its position.
@@ -236,6 +284,7 @@ fn first_find<E>(
     }
   }
 
+  first_open = start.first_open(n, plan)
   var next = start.curve, level_end: Size = 0
   for done, level in plan.levels {
     invariant next >= start.curve and next >= level_end
@@ -254,76 +303,103 @@ fn first_find<E>(
     if next >= level_end { continue }
 
     notify(:trying(copy n, Level { ..level, curve_count: level_end - next }))
-    if next < start.screened and naturals.proved_gcd(n, start.suspects) == one {
-      proof cleared_curves_fail(n, plan, start)
-      next = start.screened
-      notify(failed_event(n, next, level_end))
-    }
-
+    next = max(next, first_open)
     while next < level_end {
       invariant if batches_are_faithful() {
         every curve in start.curve..next { is_spent(n, plan, curve) }
       }
 
       count = min(level_end - next, plan.batches_at_once * batch_size)
-      (outcomes, suspects) = try_round(n, plan, next, count, level.bounds)
-      for at, outcome in outcomes {
+      verdicts = screen_round(n, plan, next, count, level.bounds)
+
+      // The stages may take many times as long as screening did.
+      if verdicts.find_where(verdict => verdict != :cleared) is some(batch)
+          and verdicts[batch] is :suspects(_) {
+        proof cleared_batches_fail(verdicts, batch, n, plan, next, level.bounds)
+        notify(failed_event(n, next + batch * batch_size, true))
+      }
+
+      trials = try_round(verdicts, n, plan, next, count, level.bounds)
+      for at, trial in trials {
         invariant if batches_are_faithful() {
           every curve in start.curve..next + at { is_spent(n, plan, curve) }
         }
 
-        if find_from(outcome, n, plan.seed_of(next + at), level.bounds) is some(find) {
+        // So may the tries with lower bounds.
+        if trial.outcome == :everything { notify(failed_event(n, next + at, true)) }
+        if find_from(trial.outcome, n, plan.seed_of(next + at), level.bounds) is some(find) {
           notify(:found(find, next + at))
-          return (find, Position { curve: next + at, screened: next + count, suspects })
+          suspects = trials.map(each_trial => each_trial.suspects)
+          return (find, Position { curve: next + at, round_start: next, suspects })
         }
       }
 
       next += count
-      notify(failed_event(n, next, level_end))
+      notify(failed_event(n, next, next >= level_end))
     }
   }
 
   none
 }
 
-fn failed_event(n: Nat, end: Size, level_end: Size) -> Event {
-  :failed(copy n, end, end >= level_end)
+fn failed_event(n: Nat, end: Size, is_urgent: Bool) -> Event { :failed(copy n, end, is_urgent) }
+
+// Returns a verdict for each batch of `count` curves in a row.
+fn screen_round(n: Nat, plan: Plan, first: Size, count: Size, bounds: Bounds) -> List<Verdict> {
+  claim result.size == count.ceil_div(batch_size) and are_reliable(result, n, plan, first, bounds)
+
+  parallel.filled_by(count.ceil_div(batch_size), batch => {
+    screen_batch(n, plan, first + batch * batch_size, bounds)
+  })
 }
 
-// Returns the outcomes of `count` curves in a row, in order, and a multiple of each prime that they
-// might catch.
-fn try_round(n: Nat, plan: Plan, first: Size, count: Size, bounds: Bounds) -> (List<Outcome>, Nat) {
-  require not n.is_zero()
-  claim result.0.size == count and are_right(result.0, result.1, n, plan, first, bounds)
+fn screen_batch(n: Nat, plan: Plan, first: Size, bounds: Bounds) -> Verdict {
+  claim is_about_batch(result, n, plan, first, bounds)
 
-  batches = parallel.filled_by(count.ceil_div(batch_size), batch => {
-    try_batch(n, plan, first + batch * batch_size, bounds)
+  attempts.screen(n, batch_seeds(plan, first), bounds)
+}
+
+// Returns the trials of a round that has been screened, in order.
+fn try_round(
+  verdicts: [Verdict],
+  n: Nat,
+  plan: Plan,
+  first: Size,
+  count: Size,
+  bounds: Bounds,
+) -> List<Trial> {
+  proved require verdicts.size == count.ceil_div(batch_size)
+  proved require are_reliable(verdicts, n, plan, first, bounds)
+  claim result.size == count and are_right(result, n, plan, first, bounds)
+
+  batches = parallel.filled_by(verdicts.size, batch => {
+    try_batch(verdicts[batch], n, plan, first + batch * batch_size, bounds)
   })
 
-  var outcomes = List<Outcome>(), suspects = copy one
-  for done, (batch_outcomes, part) in batches {
-    invariant outcomes.size == done * batch_size
+  var trials = List<Trial>()
+  for done, batch in batches {
+    invariant trials.size == done * batch_size and are_right(trials, n, plan, first, bounds)
 
-    spec (before, next) = (suspects, first + outcomes.size)
-    suspects = naturals.remainder(suspects.mul(part), n)
-    proof {
-      with_more_suspects(outcomes, before, part, suspects, n, plan, first, bounds)
-      with_more_suspects(batch_outcomes, part, before, suspects, n, plan, next, bounds)
-    }
-
-    outcomes.extend(batch_outcomes)
+    trials.extend(batch)
   }
 
-  outcomes.truncate(count)
-  (outcomes, suspects)
+  trials.truncate(count)
+  trials
 }
 
-fn try_batch(n: Nat, plan: Plan, first: Size, bounds: Bounds) -> (List<Outcome>, Nat) {
-  claim result.0.size == batch_size and are_right(result.0, result.1, n, plan, first, bounds)
+fn try_batch(verdict: Verdict, n: Nat, plan: Plan, first: Size, bounds: Bounds) -> List<Trial> {
+  proved require is_about_batch(verdict, n, plan, first, bounds)
+  claim result.size == batch_size and are_right(result, n, plan, first, bounds)
+
+  attempts.try_screened(verdict, n, batch_seeds(plan, first), bounds)
+}
+
+fn batch_seeds(plan: Plan, first: Size) -> [Seed; batch_size] {
+  claim are_seeds_from(result, plan, first)
 
   var seeds: [Seed; batch_size] = [plan.first_seed; batch_size]
   for lane in 0..batch_size { seeds[lane] = plan.seed_of(first + lane) }
-  attempts.screen_and_try(n, seeds, bounds)
+  seeds
 }
 
 // If a curve caught every prime at once, this looks for lower bounds that catch just some of them.

@@ -87,15 +87,38 @@ test "skipping the curves that were screened doesn't change what a divisor gets"
   plan = Plan { levels: [level(2_000, 2_000, 16)], first_seed: 6, batches_at_once: 1 }
   (find, position) =
     first_find(rest.mul(nat(1_000_003)), plan, Position {}, _ => {}) else panic("1,000,003 is easy")
-  expect find.factor == nat(1_000_003) and position.screened == 8
+  expect find.factor == nat(1_000_003) and position.suspects.size == 8
 
   var skipping = List<Event>(), plain = List<Event>()
   _ = first_find(rest, plan, position, event => skipping.push(event))
   _ = first_find(rest, plan, Position { curve: position.curve }, event => plain.push(event))
 
   // Their rounds end at different curves within a level.
-  skipping.retain(event => event is not :failed(_, _, false))
-  plain.retain(event => event is not :failed(_, _, false))
+  skipping.retain(event => event is not :failed(_, 0..16, _))
+  plain.retain(event => event is not :failed(_, 0..16, _))
   expect skipping == plain
-  expect plain.all(event => event is not :found(_, _)) == (rest.gcd(position.suspects) == one)
+  expect plain.all(event => event is not :found(_, _))
+    == position.suspects.all(suspects => rest.gcd(suspects) == one)
+}
+
+// Returns the counts of failed curves that can't wait to be saved, up to the first find.
+fn urgent_counts(n: Nat, plan: Plan) -> List<Size> {
+  var counts = List<Size>()
+  _ = first_find(n, plan, Position {}, event => if event is :failed(_, end, true) {
+    counts.push(end)
+  })
+
+  counts
+}
+
+// Seed 40 is the first to catch a prime, and it's in the second batch.
+test "the batches that screening cleared are saved before the stages are run on the next" {
+  plan = Plan { levels: [level(2_000, 200_000, 16)], first_seed: 30, batches_at_once: each(1, 2) }
+  expect urgent_counts(nat(535_006_138_814_359).mul(helpers.mersenne(89)), plan) == [8]
+}
+
+// Seed 35 catches neither prime, and seed 36 catches both.
+test "the curves that failed are saved before a later one tries lower bounds" {
+  plan = Plan { levels: [level(100, 1_000, 8)], first_seed: 35, batches_at_once: 1 }
+  expect urgent_counts(nat(1_000_003 * 1_000_033), plan) == [1]
 }

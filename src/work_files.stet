@@ -40,6 +40,7 @@ pub type WorkFile {
   work: Work,
   contents: List<u8>?,  // What this run last read or wrote there.
   saved_at: MonotonicTime,
+  has_unsaved_work: Bool = false,
 }
 
 // Saves at once, so a file that can't be written is noticed before any time goes on curves.
@@ -49,12 +50,12 @@ pub fn WorkFile.start(path: Path, work: Work, take contents: List<u8>?) -> WorkF
   file
 }
 
-// A find or the end of a level is saved at once, since what follows it may take much longer.
+// Whatever may be followed by a long wait is saved at once, along with any work that has waited.
 pub fn WorkFile.keep(edit self, event: Event) {
-  if not event.add_to(edit @work.history) { return }
+  if event.add_to(edit @work.history) { @has_unsaved_work = true }
 
   can_wait = event is :failed(_, _, false) and Clock.monotonic() - @saved_at < save_interval
-  if not can_wait { @save() }
+  if @has_unsaved_work and not can_wait { @save() }
 }
 
 // The file is replaced whole, so a kill, a reader or a second run never meets a part of one.
@@ -65,6 +66,7 @@ fn WorkFile.save(edit self) {
 
   @contents = text.into_bytes()
   @saved_at = Clock.monotonic()
+  @has_unsaved_work = false
 }
 
 // Returns false, and leaves the file alone, unless it holds `expected`. A missing file holds none.

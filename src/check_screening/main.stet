@@ -122,16 +122,15 @@ fn check_every_seed(bounds: Bounds) {
 fn check_faithful(edit rng: random.Rng, bounds: Bounds) {
   (primes, seeds) = (random_primes(edit rng, 4, 1 << 46), random_seeds(edit rng))
   n = product(primes + primes[..1])
-  (outcomes, suspects) = attempts.screen_and_try(n, seeds, bounds)
-  for lane, outcome in outcomes {
-    if outcome != attempts.try_alone(n, seeds[lane], bounds) {
+  for lane, trial in attempts.try_screened(attempts.screen(n, seeds, bounds), n, seeds, bounds) {
+    if trial.outcome != attempts.try_alone(n, seeds[lane], bounds) {
       fail error.other("seed {seeds[lane]} finds something else in {n} by itself")
     }
-  }
 
-  part = product(primes.filter(factor => small_remainder(suspects, factor) != 0))
-  if attempts.try_curves(part, seeds, bounds).any(outcome => outcome != :nothing) {
-    fail error.other("{part} was cleared, but has a find")
+    part = product(primes.filter(factor => small_remainder(trial.suspects, factor) != 0))
+    if attempts.try_alone(part, seeds[lane], bounds) != :nothing {
+      fail error.other("{part} was cleared, but has a find with seed {seeds[lane]}")
+    }
   }
 }
 

@@ -1,4 +1,4 @@
-// Why skipping curves, and merging the suspects of several batches, lose no find.
+// Why skipping curves loses no find.
 part of search
 
 pub proof fn Position.suits_divisor(self, n: Nat, plan: Plan, part: Nat) {
@@ -11,51 +11,52 @@ spec fn is_spent(n: Nat, plan: Plan, curve: Int) -> Bool {
   plain_split(n, plan, curve) is none and may_pass_over(n, plan, curve)
 }
 
-proof fn cleared_curves_fail(n: Nat, plan: Plan, start: Position) {
-  require n.is_odd(), start.suits(n, plan), gcd(n.value(), start.suspects.value()) == 1
-  claim if batches_are_faithful() {
-    every curve in start.curve..start.screened { is_spent(n, plan, curve) }
+spec fn are_seeds_from(seeds: [Seed; batch_size], plan: Plan, first: Int) -> Bool {
+  every lane in 0..batch_size { seeds[lane] == plan.seed_at(first + lane) }
+}
+
+// The verdict can be relied on for the batch of curves from `first` on.
+spec fn is_about_batch(verdict: Verdict, n: Nat, plan: Plan, first: Int, bounds: Bounds) -> Bool {
+  not batches_are_faithful() or any seeds: [Seed; batch_size] {
+    are_seeds_from(seeds, plan, first) and attempts.is_reliable(verdict, n, seeds, bounds)
   }
 }
 
-// These are the outcomes and the suspects of the curves from `first` on.
-spec fn are_right(
-  outcomes: [Outcome],
-  suspects: Nat,
-  n: Nat,
-  plan: Plan,
-  first: Int,
-  bounds: Bounds,
-) -> Bool {
-  every at, outcome in outcomes {
-    attempts.is_sound(outcome, n)
-      and if batches_are_faithful() {
-        attempts.is_faithful(outcome, suspects, n, plan.seed_at(first + at), bounds)
-      } else {
-        true
-      }
+spec fn are_reliable(verdicts: [Verdict], n: Nat, plan: Plan, first: Int, bounds: Bounds) -> Bool {
+  every batch, verdict in verdicts {
+    is_about_batch(verdict, n, plan, first + batch * batch_size, bounds)
   }
 }
 
-proof fn with_more_suspects(
-  outcomes: [Outcome],
-  some_suspects: Nat,
-  others: Nat,
-  all: Nat,
+proof fn cleared_batches_fail(
+  verdicts: [Verdict],
+  count: Int,
   n: Nat,
   plan: Plan,
   first: Int,
   bounds: Bounds,
 ) {
-  require n.value() > 0, all.value() == some_suspects.value() * others.value() % n.value()
-  require are_right(outcomes, some_suspects, n, plan, first, bounds)
-  claim are_right(outcomes, all, n, plan, first, bounds)
-
-  prove every part: Nat {
-    if divides(part.value(), n.value()) and gcd(part.value(), all.value()) == 1 {
-      gcd(part.value(), some_suspects.value()) == 1
+  require 0 <= count <= verdicts.size, are_reliable(verdicts, n, plan, first, bounds)
+  require every batch in 0..count { verdicts[batch] == :cleared }
+  claim if batches_are_faithful() {
+    every curve in first..first + count * batch_size {
+      plain_outcome(n, plan.seed_at(curve), bounds) == some(:nothing)
     }
-  } by {
-    divisors.coprime_to_factor(part.value(), n.value(), some_suspects.value(), others.value())
+  }
+
+  if count > 0 {
+    cleared_batches_fail(verdicts, count - 1, n, plan, first, bounds)
+  }
+}
+
+// These are the trials of the curves from `first` on.
+spec fn are_right(trials: [Trial], n: Nat, plan: Plan, first: Int, bounds: Bounds) -> Bool {
+  every at, trial in trials {
+    attempts.is_sound(trial.outcome, n)
+      and if batches_are_faithful() {
+        attempts.is_faithful(trial, n, plan.seed_at(first + at), bounds)
+      } else {
+        true
+      }
   }
 }
