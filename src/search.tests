@@ -1,5 +1,7 @@
+import random
 import ./helpers
 import ./naturals { nat }
+import ./sieve
 
 fn level(b1: Size, b2: Size, curve_count: Size) -> Level {
   Level { bounds: Bounds { b1, b2 }, curve_count }
@@ -121,4 +123,37 @@ test "the batches that screening cleared are saved before the stages are run on 
 test "the curves that failed are saved before a later one tries lower bounds" {
   plan = Plan { levels: [level(100, 1_000, 8)], first_seed: 35, batches_at_once: 1 }
   expect urgent_counts(nat(1_000_003 * 1_000_033), plan) == [1]
+}
+
+// A stage 2 with this bound would never end. With a B1 this low, many of the finds are lucky ones.
+test "one curve whose tries stage 1 settles gets the same find with the highest B2" (draw: Int) {
+  var rng = random.new(draw)
+  start = 65_537 + rng.below(100_000)
+  primes = sieve.primes_between(start, start + 300)
+  n = nat(primes[0]).mul(if rng.below(3) == 0 { nat(primes[1]) } else { helpers.mersenne(61) })
+  b1 = 10 + rng.below(300)
+  first_seed = 6 + rng.below(1 << 32)
+  for seed in first_seed..first_seed + 4 {
+    expected = find_with_no_stage_two(n, seed, b1) else continue
+    var plan = Plan {
+      levels: [level(b1, attempts.max_bound, 1)],
+      first_seed: seed,
+      batches_at_once: 4,
+    }
+
+    for _ in ["at first", "from a history"] {
+      (find, _) = next_find(n, plan, Position {}, _ => {}) else panic("stage 1 splits it")
+      expect (find.factor, find.bounds.b1, find.stage) == (expected.0, expected.1, 1)
+      _ = Event.found(find, 0).add_to(edit plan.earlier)
+    }
+  }
+}
+
+// Returns a factor and its B1, if stage 1 finds one before any halving of B1 has lost every prime.
+fn find_with_no_stage_two(n: Nat, seed: Seed, b1: Size) -> (Nat, Size)? {
+  match attempts.try_alone(n, seed, Bounds { b1, b2: b1 }) {
+    :nothing => none
+    :factor(factor, _) => (factor, b1)
+    :everything => if b1 > 1 { find_with_no_stage_two(n, seed, b1.ceil_div(2)) } else { none }
+  }
 }
