@@ -29,6 +29,7 @@
 14. A form that's too large is refused within a second, however large it is.
 15. A find or a curve that a work file has kept stays kept. A run only saves over what it last read
     or wrote there, or where there's no file.
+16. In a run of one curve, a try that stage 1 settles takes no longer for a higher B2.
 
 ## Other rules
 - A number in plain digits can be as long as the system lets an argument be, which on Linux is

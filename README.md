@@ -13,7 +13,7 @@ Here it is on 2^256 + 1. The seed is random unless you give one.
     proven prime    16 digits  1238926361552897
     proven prime    62 digits  93461639715357977769163558199606896584051237541638188580280321
 
-Each find is printed at once, with the command that finds it again. The pieces come last. One that
+Each find is printed as it's made, with the command that finds it again. The pieces come last. One that
 divides the input several times is written as `7^3`, and one that's `composite` wasn't split.
 
 Give the number in digits, or in one of the forms `A^B`, `A^B+C` and `A^B-C`, with no spaces. A is at
@@ -99,6 +99,10 @@ Each core runs eight curves at once in vector registers. A batch of curves is fi
 faster methods, for the primes that it might catch. There are nearly always none. If there are any,
 the two stages are run modulo just those primes, and they decide what's found.
 
+In a run of one curve, a try that stage 1 settles, by a find or by catching every prime, takes no
+longer for a higher B2. That includes tries with lowered bounds, and a find that's made again from a
+work file. A run of several curves may finish those under way, with their stage 2, before it prints.
+
 On four cores with AVX-512, a 20-digit factor of a 100-digit number took 0.15 s on average. Giving
 up on such a number took 1.2 s and 12 MB with the default effort, and 12 s with `--digits 30`. With
 AVX2 alone it's about four times slower. A curve's time grows with the square of the number's
@@ -177,6 +181,7 @@ Only tested:
 - That a work file is refused if it's cut short, has a byte changed or disagrees with the options. Its
   checksum is for accidents. A forged file can make a search skip curves, and `--status` count them.
 - That a run skips the curves that its file has as failed, and what `--status` counts.
+- That a curve by itself waits for no stage 2 once stage 1 has settled it.
 - That screening catches what it looks for. That's tried on each point of some sample sweeps, every
   seed modulo three small primes, and thousands of the stages' catches at real bounds.
 - That a curve catches each prime that its bounds cover, against orders of points that are worked

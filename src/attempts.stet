@@ -5,7 +5,7 @@ import ./curves { Seed }
 import ./divisors { divides, gcd, is_proper_divisor }
 import ./naturals { one }
 import ./rows
-import ./screening
+import ./screening { Screen }
 import ./stage_one
 import ./stage_two
 
@@ -34,6 +34,7 @@ pub type Verdict =
   | unscreened
   | cleared        // No curve catches anything.
   | suspects(Nat)  // This part of the number is made of the primes that any of them might catch.
+  | settled(Nat)   // The batch is all one curve, whose stage 1 caught this part of the number.
 
 // A factor really does split the number.
 pub spec fn is_sound(outcome: Outcome, n: Nat) -> Bool {
@@ -97,7 +98,14 @@ pub fn screen(n: Nat, seeds: [Seed; batch_size], bounds: Bounds) -> Verdict {
   Bounds { b1, b2 } = bounds
   if not screening.is_worthwhile(n, b1, b2) { return :unscreened }
 
-  part = screening.suspects(n, seeds, b1, b2)
+  // A curve by itself doesn't wait for a sweep up to B2 unless its stage 1 catches nothing.
+  started = Screen(n, seeds, b1, b2)
+  if b1 < b2 and seeds.all(seed => seed == seeds[0]) {
+    trial = try_curves_on(started.stage_one_suspects(), n, seeds, Bounds { b1, b2: b1 })[0]
+    if trial.outcome != :nothing { return :settled(trial.suspects) }
+  }
+
+  part = started.suspects()
   if part == one { :cleared } else { :suspects(part) }
 }
 
@@ -115,6 +123,8 @@ pub fn try_screened(
     :unscreened => try_curves_on(n, n, seeds, bounds)
     :cleared => try_curves_on(one, n, seeds, bounds)
     :suspects(part) => try_curves_on(part, n, seeds, bounds)
+    :settled(caught) =>
+      List.filled(batch_size, Trial { outcome: outcome_of(n, caught, 1), suspects: n })
   }
 }
 

@@ -89,7 +89,7 @@ test "a screened curve finds what it does by itself, in any lane and beside any 
   for part in parts { n = n.mul(part) }
   b1 = 1 + rng.below(20)
   bounds = Bounds { b1, b2: b1 + rng.below(300) }
-  suspects = screening.suspects(n, seeds, bounds.b1, bounds.b2)
+  suspects = screening.Screen(n, seeds, bounds.b1, bounds.b2).suspects()
   expect_faithful(suspects, n, parts, seeds, bounds)
   expect_faithful(n, n, parts, seeds, bounds)
 }
@@ -110,7 +110,7 @@ test "the same with tiny primes" {
   parts = [nat(each(1, 3, 25, 7 * 11)), nat(each(1, 2_147_483_647))]
   n = parts[0].mul(parts[1])
   seeds: [Seed; batch_size] = [6, 7, 8, 9, 10, 11, 12, 13]
-  suspects = screening.suspects(n, seeds, 3, 20)
+  suspects = screening.Screen(n, seeds, 3, 20).suspects()
   bounds = Bounds { b1: 3, b2: 20 }
   expect_faithful(suspects, n, parts, seeds, bounds)
 }

@@ -11,7 +11,7 @@
 // that it looks for every such order.
 import big { Nat }
 import ./coverage { Coverage, highest_power }
-import ./curves { Seed }
+import ./curves { Curves, Point, Seed }
 import ./edwards { Walker }
 import ./naturals { one }
 import ./rows { lanes }
@@ -30,31 +30,47 @@ pub fn is_worthwhile(n: Nat, b1: Size, b2: Size) -> Bool {
   (b1 >= min_b1 or b2 >= min_b2) and n.bit_length() <= max_bits
 }
 
-// Returns the part of an odd number that's made of the primes that any of these curves might catch.
-pub fn suspects(n: Nat, seeds: [Seed; lanes], b1: Size, b2: Size) -> Nat {
-  var product = copy one
-  for multiple in suspects_by_lane(n, seeds, b1, b2) {
-    product = naturals.remainder(product.mul(multiple), n)
+// A batch of curves on an odd number, after screening's own stage 1.
+pub type Screen { n: Nat, seeds: [Seed; lanes], b1: Size, b2: Size, batch: Curves, point: Point }
+
+pub fn Screen.new(n: Nat, seeds: [Seed; lanes], b1: Size, b2: Size) -> Screen {
+  (batch, _) = curves.from_seeds(n, seeds)
+  point = multiplied_start(Walker(batch.ring, seeds), b1, Coverage(b2).powers)
+  Screen { n, seeds, b1, b2, batch, point }
+}
+
+// Returns the part of the number that's made of the primes that any of the curves might catch.
+pub fn Screen.suspects(self) -> Nat { part_in_any(@n, @suspects_by_lane()) }
+
+// The same for stage 1 alone, in a time that doesn't depend on B2. Its lucky finds take a sweep up
+// to B1. The extra powers for that divide those for B2, which the point has had.
+pub fn Screen.stage_one_suspects(self) -> Nat { part_in_any(@n, @sweep(@b1)) }
+
+// Returns a multiple of each prime that each curve might catch.
+pub fn Screen.suspects_by_lane(self) -> List<Nat> {
+  // If stage 1 has something for every curve, stage 2 won't be run, however high its bound is.
+  if @batch.ring.values(@point, 1).all(z => @n.gcd(z) != one) {
+    return List.filled(lanes, Nat.zero())
   }
 
+  @sweep(@b2)
+}
+
+fn Screen.sweep(self, bound: Size) -> List<Nat> {
+  var batch = copy @batch
+  coverage = Coverage(bound)
+  gaps = sweeps.run(edit batch, @point, coverage.stride, coverage.low, coverage.high)
+  List.filled_by(lanes, lane => gaps[lane].mul(edwards.bad_primes(@seeds[lane])))
+}
+
+fn part_in_any(n: Nat, multiples: [Nat]) -> Nat {
+  var product = copy one
+  for multiple in multiples { product = naturals.remainder(product.mul(multiple), n) }
   naturals.part_made_of(n, product)
 }
 
-// Returns a multiple of each prime that each curve might catch.
-pub fn suspects_by_lane(n: Nat, seeds: [Seed; lanes], b1: Size, b2: Size) -> List<Nat> {
-  var (batch, _) = curves.from_seeds(n, seeds)
-  coverage = Coverage(b2)
-  point = multiplied_start(Walker(batch.ring, seeds), b1, coverage.powers)
-
-  // If stage 1 has something for every curve, stage 2 won't be run, however high its bound is.
-  if batch.ring.values(point, 1).all(z => n.gcd(z) != one) { return List.filled(lanes, Nat.zero()) }
-
-  gaps = sweeps.run(edit batch, point, coverage.stride, coverage.low, coverage.high)
-  List.filled_by(lanes, lane => gaps[lane].mul(edwards.bad_primes(seeds[lane])))
-}
-
 // Returns Q times the extra powers.
-fn multiplied_start(take walker: Walker, b1: Size, powers: [Int]) -> curves.Point {
+fn multiplied_start(take walker: Walker, b1: Size, powers: [Int]) -> Point {
   // The prime powers up to B1 multiply to about e^B1.
   bits = 3 * b1 / 2 + powers.sum(power => power.bit_width())
   var multiplier = Multiplier(walker, bits), primes = Sieve(b1)

@@ -309,17 +309,17 @@ fn first_find<E>(
         every curve in start.curve..next { is_spent(n, plan, curve) }
       }
 
-      count = min(level_end - next, plan.batches_at_once * batch_size)
-      verdicts = screen_round(n, plan, next, count, level.bounds)
+      end = min(level_end, next + plan.batches_at_once * batch_size)
+      verdicts = screen_round(n, plan, next, end, level.bounds)
 
       // The stages may take many times as long as screening did.
       if verdicts.find_where(verdict => verdict != :cleared) is some(batch)
           and verdicts[batch] is :suspects(_) {
-        proof cleared_batches_fail(verdicts, batch, n, plan, next, level.bounds)
+        proof cleared_batches_fail(verdicts, batch, n, plan, next, end, level.bounds)
         notify(failed_event(n, next + batch * batch_size, true))
       }
 
-      trials = try_round(verdicts, n, plan, next, count, level.bounds)
+      trials = try_round(verdicts, n, plan, next, end, level.bounds)
       for at, trial in trials {
         invariant if batches_are_faithful() {
           every curve in start.curve..next + at { is_spent(n, plan, curve) }
@@ -334,7 +334,7 @@ fn first_find<E>(
         }
       }
 
-      next += count
+      next = end
       notify(failed_event(n, next, next >= level_end))
     }
   }
@@ -344,19 +344,21 @@ fn first_find<E>(
 
 fn failed_event(n: Nat, end: Size, is_urgent: Bool) -> Event { :failed(copy n, end, is_urgent) }
 
-// Returns a verdict for each batch of `count` curves in a row.
-fn screen_round(n: Nat, plan: Plan, first: Size, count: Size, bounds: Bounds) -> List<Verdict> {
-  claim result.size == count.ceil_div(batch_size) and are_reliable(result, n, plan, first, bounds)
+// Returns a verdict for each batch of the curves from `first` up to `end`.
+fn screen_round(n: Nat, plan: Plan, first: Size, end: Size, bounds: Bounds) -> List<Verdict> {
+  require first < end
+  claim are_reliable(result, n, plan, first, end, bounds)
 
-  parallel.filled_by(count.ceil_div(batch_size), batch => {
-    screen_batch(n, plan, first + batch * batch_size, bounds)
+  parallel.filled_by((end - first).ceil_div(batch_size), batch => {
+    screen_batch(n, plan, first + batch * batch_size, end, bounds)
   })
 }
 
-fn screen_batch(n: Nat, plan: Plan, first: Size, bounds: Bounds) -> Verdict {
-  claim is_about_batch(result, n, plan, first, bounds)
+fn screen_batch(n: Nat, plan: Plan, first: Size, end: Size, bounds: Bounds) -> Verdict {
+  require first < end
+  claim is_about_batch(result, n, plan, first, end, bounds)
 
-  attempts.screen(n, batch_seeds(plan, first), bounds)
+  attempts.screen(n, batch_seeds(plan, first, end), bounds)
 }
 
 // Returns the trials of a round that has been screened, in order.
@@ -365,40 +367,52 @@ fn try_round(
   n: Nat,
   plan: Plan,
   first: Size,
-  count: Size,
+  end: Size,
   bounds: Bounds,
 ) -> List<Trial> {
-  proved require verdicts.size == count.ceil_div(batch_size)
-  proved require are_reliable(verdicts, n, plan, first, bounds)
-  claim result.size == count and are_right(result, n, plan, first, bounds)
+  require first < end
+  proved require are_reliable(verdicts, n, plan, first, end, bounds)
+  claim result.size == end - first and are_right(result, n, plan, first, bounds)
 
   batches = parallel.filled_by(verdicts.size, batch => {
-    try_batch(verdicts[batch], n, plan, first + batch * batch_size, bounds)
+    try_batch(verdicts[batch], n, plan, first + batch * batch_size, end, bounds)
   })
 
   var trials = List<Trial>()
   for done, batch in batches {
-    invariant trials.size == done * batch_size and are_right(trials, n, plan, first, bounds)
+    invariant trials.size == min(done * batch_size, end - first)
+    invariant are_right(trials, n, plan, first, bounds)
 
     trials.extend(batch)
   }
 
-  trials.truncate(count)
   trials
 }
 
-fn try_batch(verdict: Verdict, n: Nat, plan: Plan, first: Size, bounds: Bounds) -> List<Trial> {
-  proved require is_about_batch(verdict, n, plan, first, bounds)
-  claim result.size == batch_size and are_right(result, n, plan, first, bounds)
+fn try_batch(
+  verdict: Verdict,
+  n: Nat,
+  plan: Plan,
+  first: Size,
+  end: Size,
+  bounds: Bounds,
+) -> List<Trial> {
+  require first < end
+  proved require is_about_batch(verdict, n, plan, first, end, bounds)
+  claim result.size == min(batch_size, end - first) and are_right(result, n, plan, first, bounds)
 
-  attempts.try_screened(verdict, n, batch_seeds(plan, first), bounds)
+  var trials = attempts.try_screened(verdict, n, batch_seeds(plan, first, end), bounds)
+  trials.truncate(end - first)
+  trials
 }
 
-fn batch_seeds(plan: Plan, first: Size) -> [Seed; batch_size] {
-  claim are_seeds_from(result, plan, first)
+// Spare lanes repeat the last curve, so that nothing waits for a curve that wasn't asked for.
+fn batch_seeds(plan: Plan, first: Size, end: Size) -> [Seed; batch_size] {
+  require first < end
+  claim are_seeds_from(result, plan, first, end)
 
   var seeds: [Seed; batch_size] = [plan.first_seed; batch_size]
-  for lane in 0..batch_size { seeds[lane] = plan.seed_of(first + lane) }
+  for lane in 0..batch_size { seeds[lane] = plan.seed_of(min(first + lane, end - 1)) }
   seeds
 }
 

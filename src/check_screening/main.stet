@@ -77,11 +77,15 @@ fn Tally.check_batch(edit self, primes: [Int], seeds: [Seed; lanes]) {
   stage_one.run(edit batch, edit point, b1)
   zs = batch.ring.values(point, 1)
   gaps = stage_two.run(edit batch, point, b1, b2)
-  for lane, multiple in screening.suspects_by_lane(n, seeds, b1, b2) {
+  screen = screening.Screen(n, seeds, b1, b2)
+  early = screen.stage_one_suspects()
+  for lane, multiple in screen.suspects_by_lane() {
     for factor in primes {
       is_caught = small_remainder(zs[lane].mul(gaps[lane]), factor) == 0
       is_cleared = small_remainder(multiple, factor) != 0
-      if is_caught and is_cleared {
+      is_missed_early =
+        small_remainder(zs[lane], factor) == 0 and small_remainder(early, factor) != 0
+      if (is_caught and is_cleared) or is_missed_early {
         fail error.other("seed {seeds[lane]} loses {factor} with {@bounds}")
       }
 
@@ -119,8 +123,7 @@ fn check_every_seed(bounds: Bounds) {
 }
 
 // This is what `batches_are_faithful` says of a batch. One of the primes is squared.
-fn check_faithful(edit rng: random.Rng, bounds: Bounds) {
-  (primes, seeds) = (random_primes(edit rng, 4, 1 << 46), random_seeds(edit rng))
+fn check_faithful(primes: [Int], seeds: [Seed; lanes], bounds: Bounds) {
   n = product(primes + primes[..1])
   for lane, trial in attempts.try_screened(attempts.screen(n, seeds, bounds), n, seeds, bounds) {
     if trial.outcome != attempts.try_alone(n, seeds[lane], bounds) {
@@ -149,5 +152,14 @@ fn main() {
   check_catches(edit rng, Bounds { b1: 11_000, b2: 1_100_000 }, 1 << 44, 30)
   check_catches(edit rng, Bounds { b1: 100, b2: 5_000_000 }, 1 << 34, 20)
   check_catches(edit rng, Bounds { b1: 200_000, b2: 15_000_000 }, 1 << 48, 4)
-  for _ in 0..30 { check_faithful(edit rng, Bounds { b1: 2_000, b2: 200_000 }) }
+  for _ in 0..30 {
+    primes = random_primes(edit rng, 4, 1 << 46)
+    check_faithful(primes, random_seeds(edit rng), Bounds { b1: 2_000, b2: 200_000 })
+  }
+
+  // A curve by itself has its stage 1 screened first. With these primes, that often settles it.
+  for _ in 0..60 {
+    primes = random_primes(edit rng, 3, 1 << 30)
+    check_faithful(primes, [random_seeds(edit rng)[0]; lanes], Bounds { b1: 2_000, b2: 200_000 })
+  }
 }

@@ -11,20 +11,34 @@ spec fn is_spent(n: Nat, plan: Plan, curve: Int) -> Bool {
   plain_split(n, plan, curve) is none and may_pass_over(n, plan, curve)
 }
 
-spec fn are_seeds_from(seeds: [Seed; batch_size], plan: Plan, first: Int) -> Bool {
-  every lane in 0..batch_size { seeds[lane] == plan.seed_at(first + lane) }
+spec fn are_seeds_from(seeds: [Seed; batch_size], plan: Plan, first: Int, end: Int) -> Bool {
+  every lane in 0..batch_size { seeds[lane] == plan.seed_at(min(first + lane, end - 1)) }
 }
 
-// The verdict can be relied on for the batch of curves from `first` on.
-spec fn is_about_batch(verdict: Verdict, n: Nat, plan: Plan, first: Int, bounds: Bounds) -> Bool {
+// The verdict can be relied on for the batch that starts at `first`, in a round that ends at `end`.
+spec fn is_about_batch(
+  verdict: Verdict,
+  n: Nat,
+  plan: Plan,
+  first: Int,
+  end: Int,
+  bounds: Bounds,
+) -> Bool {
   not batches_are_faithful() or any seeds: [Seed; batch_size] {
-    are_seeds_from(seeds, plan, first) and attempts.is_reliable(verdict, n, seeds, bounds)
+    are_seeds_from(seeds, plan, first, end) and attempts.is_reliable(verdict, n, seeds, bounds)
   }
 }
 
-spec fn are_reliable(verdicts: [Verdict], n: Nat, plan: Plan, first: Int, bounds: Bounds) -> Bool {
-  every batch, verdict in verdicts {
-    is_about_batch(verdict, n, plan, first + batch * batch_size, bounds)
+spec fn are_reliable(
+  verdicts: [Verdict],
+  n: Nat,
+  plan: Plan,
+  first: Int,
+  end: Int,
+  bounds: Bounds,
+) -> Bool {
+  verdicts.size == (end - first).ceil_div(batch_size) and every batch, verdict in verdicts {
+    is_about_batch(verdict, n, plan, first + batch * batch_size, end, bounds)
   }
 }
 
@@ -34,9 +48,10 @@ proof fn cleared_batches_fail(
   n: Nat,
   plan: Plan,
   first: Int,
+  end: Int,
   bounds: Bounds,
 ) {
-  require 0 <= count <= verdicts.size, are_reliable(verdicts, n, plan, first, bounds)
+  require 0 <= count < verdicts.size, are_reliable(verdicts, n, plan, first, end, bounds)
   require every batch in 0..count { verdicts[batch] == :cleared }
   claim if batches_are_faithful() {
     every curve in first..first + count * batch_size {
@@ -45,7 +60,7 @@ proof fn cleared_batches_fail(
   }
 
   if count > 0 {
-    cleared_batches_fail(verdicts, count - 1, n, plan, first, bounds)
+    cleared_batches_fail(verdicts, count - 1, n, plan, first, end, bounds)
   }
 }
 
