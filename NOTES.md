@@ -30,10 +30,12 @@
 15. A find or a curve that a work file has kept stays kept. A run only saves over what it last read
     or wrote there, or where there's no file.
 16. In a run of one curve, a try that stage 1 settles takes no longer for a higher B2.
+17. If trial division leaves a perfect power, the run takes at most five seconds more than it would
+    on the root, at any length.
 
 ## Other rules
 - A number in plain digits can be as long as the system lets an argument be, which on Linux is
-  131,071 digits. Past about 10,000 digits any number may be slow.
+  131,071 digits. Past about 10,000 digits a number may be slow, but for rule 17.
 - A form's limit is on its value, and not on its power, so `10^131071-1` is accepted.
 - The search stops after the curves for 25-digit factors, unless the user asks for another size.
 - A record names the number that was split, which may be a divisor of the input. Only the whole

@@ -111,8 +111,9 @@ a prime of 5,000 digits takes a few seconds to test, and two or three times that
 proved. `slow/load.py` times an evening's mix of numbers.
 
 Numbers past about 10,000 digits are accepted, and may be slow, since each part is tested for
-primality before it gets a curve. 1000003^3001 takes 45 s, and the 42,000 digits of C(140000, 70000)
-take 8 minutes.
+primality before it gets a curve. The 42,000 digits of C(140000, 70000) take 8 minutes. But if trial
+division leaves a perfect power, of any length, the run takes at most five seconds more than it would
+on the root. `65537^27211`, which has 131,062 digits, takes under a second.
 
 ## What's proved and what's tested
 The proofs are about runs that finish, and take the library's big integers as given.
@@ -186,6 +187,7 @@ Only tested:
   seed modulo three small primes, and thousands of the stages' catches at real bounds.
 - That a curve catches each prime that its bounds cover, against orders of points that are worked
   out separately.
+- That a perfect power's root is always found, and in good time.
 - That a prime which passes the tests gets a proof when enough of n - 1 is known, and in good time.
 - That the program finds just what its first version did, lucky finds included, in runs where no
   halving loses every prime. In the others, that the first version's records are still good.

@@ -70,8 +70,8 @@ fn split<E>(
   proof naturals.power_of_one(exponent)
   if n == one { return }
 
-  label = strongest_label(n, plan.batches_at_once)
-  if label == :composite and as_power(n) is some((root, degree)) {
+  // This comes first, since testing a long power for primality could take days.
+  if as_power(n) is some((root, degree)) {
     proof power_of_power(root.value(), degree, exponent)
 
     // The curves that ran with a find were saved for the power that it left, and not for its root.
@@ -81,6 +81,7 @@ fn split<E>(
     return
   }
 
+  label = strongest_label(n, plan.batches_at_once)
   if label == :composite and search.next_find(n, plan, start, notify) is some((find, next)) {
     (times, rest) = naturals.divide_out(n, find.factor)
     proof power_of_product(find.factor.value().power(times), rest.value(), exponent)

@@ -4,6 +4,9 @@ import ./divisors
 
 pub const one: Nat = Nat.from_u64(1)
 
+// A number that passes these and isn't a power only costs the time that its root takes.
+const power_test_count = 4
+
 pub fn nat(n: Int) -> Nat {
   require n >= 0
   claim result.value() == n
@@ -90,12 +93,31 @@ pub fn divide_out(n: Nat, divisor: Nat) -> (Size, Nat) {
   claim result.1.value() % divisor.value() != 0
   claim divisors.divides(result.1.value(), n.value())
 
-  var times: Size = 0, rest = copy n
-  loop {
-    division = divide(rest, divisor)
-    if not division.remainder.is_zero() { return (times, rest) }
-    (times, rest) = (times + 1, division.quotient)
+  first = divide(n, divisor)
+  if not first.remainder.is_zero() { return (0, copy n) }
+
+  // Dividing by the square halves the count of divisions, which could be 400,000.
+  (pairs, rest) = divide_out(first.quotient, divisor.mul(divisor))
+  last = divide(rest, divisor)
+  proof {
+    power_of_product(divisor.value(), divisor.value(), pairs)
+    power_of_sum(divisor.value(), pairs, pairs)
+    prove divisor.value().power(2 * pairs + 1) * rest.value() == n.value()
+    if last.remainder.is_zero() {
+      prove rest.value() == divisor.value() * last.quotient.value()
+      prove divisor.value().power(2 * pairs + 2) * last.quotient.value() == n.value()
+      square_divides(divisor.value(), last.quotient.value())
+    }
   }
+
+  if last.remainder.is_zero() { (2 * pairs + 2, last.quotient) } else { (2 * pairs + 1, rest) }
+}
+
+proof fn square_divides(divisor: Int, n: Int) {
+  require divisor > 0, n >= 0
+  claim if n % divisor == 0 { divisor * n % (divisor * divisor) == 0 }
+
+  divisors.divides_multiple(divisor * divisor, n / divisor)
 }
 
 // The library's gcd is several times as fast, but isn't proved.
@@ -126,14 +148,53 @@ pub fn exact_root(n: Nat, degree: Size) -> Nat? {
   require degree > 0
   claim if result is some(root) { root.value().power(degree) == n.value() }
 
-  var root = Nat.zero()
-  for bit in reverse 0..n.bit_length().ceil_div(degree) {
-    larger = root.add(one.shl(bit))
-    if not is_below(n, larger.pow(degree)) { root = larger }
-  }
+  if not may_be_power(n, degree) { return none }
 
+  root = floor_root(n, degree)
   proof powers_agree(root.value(), degree)
   if root.pow(degree) == n { root } else { none }
+}
+
+// A long number has thousands of degrees to try, and this rules out nearly all of them cheaply.
+// Modulo a prime k degree + 1, a power is 0 or has a kth power of 1, like one number in `degree`.
+fn may_be_power(n: Nat, degree: Size) -> Bool {
+  var k = 0
+  for _ in 0..power_test_count {
+    k += 2
+    while not is_odd_prime(k * degree + 1) { k += 2 }
+
+    prime = k * degree + 1
+    left = small_remainder(n, prime)
+    if left != 0 and power_mod(nat(left), nat(k), nat(prime)) != one { return false }
+  }
+
+  true
+}
+
+fn is_odd_prime(odd: Int) -> Bool {
+  for divisor in 3..=odd.isqrt() by 2 {
+    if odd % divisor == 0 { return false }
+  }
+
+  true
+}
+
+// Newton's method, from above. It starts from the root of the top of `n`, which is near enough that
+// it takes only a few steps.
+fn floor_root(n: Nat, degree: Size) -> Nat {
+  require degree > 0
+
+  bits = n.bit_length().ceil_div(degree)
+  if bits <= 1 { return nat(bits) }
+
+  low_bits = max((bits - degree.bit_width()) / 2, 1)
+  var root = floor_root(n.shr(low_bits * degree), degree).add(one).shl(low_bits)
+  loop {
+    total = root.mul(nat(degree - 1)).add(divide(n, root.pow(degree - 1)).quotient)
+    next = divide(total, nat(degree)).quotient
+    if not is_below(next, root) { return root }
+    root = next
+  }
 }
 
 // The library's claims use a definition of powers of their own.

@@ -23,3 +23,21 @@ test "the two gcds agree" (common: List<u64>, left: List<u64>, right: List<u64>)
   b = Nat.from_limbs(right).mul(Nat.from_limbs(common.first_items(3)))
   expect proved_gcd(a, b) == a.gcd(b)
 }
+
+test "a root of any degree is exact, and is rounded down just below a power" (
+  limbs: List<u64>,
+  low: u8,
+  below_degree: u8,
+) {
+  root = Nat.from_limbs(limbs.first_items(3)).add(nat(Int(low) + 1))
+  degree = Int(below_degree) + 1
+  n = root.pow(degree)
+  expect exact_root(n, degree) == root
+  expect floor_root(difference(n, one), degree) == difference(root, one)
+}
+
+test "every copy of a divisor is taken out" (limbs: [u64; 2], other: u64, times: u8) {
+  divisor = Nat.from_limbs(limbs).add(nat(2))
+  rest = Nat.from_u64(other).mul(divisor).add(one)
+  expect divide_out(rest.mul(divisor.pow(times)), divisor) == (Int(times), rest)
+}
