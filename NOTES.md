@@ -1,16 +1,14 @@
 # Notes
 
 ## Open questions
-- Should a `to repeat` line have the form even when its curve split just a part of the number? Today
-  it has that part's digits, since the same curve may find another factor in the whole number, which
-  would break rule 3. So a number with a prime below 65,536 never gets its form printed. Its first
-  find could safely have the form, but that line would no longer name the number that was split.
+None.
 
 ## Rules that must always hold
 1. The pieces multiply back to my number.
 2. No piece is labeled more strongly than the tests support. "Proven prime" has a proof, "probably
    prime" has failed no test, and "composite" has failed one.
 3. A recorded seed and bounds find the same factor again, on any machine and any number of cores.
+   It's the first find of the `to repeat` command.
 4. A curve catches every prime that its bounds cover: every prime power up to B1, and one further
    prime from there up to B2. A curve that catches all of a number's primes splits it, unless
    lowering each bound by at most 1 has lost them all at once, or bounds of 1 still catch them all.
@@ -38,8 +36,8 @@
   131,071 digits. Past about 10,000 digits a number may be slow, but for rule 17.
 - A form's limit is on its value, and not on its power, so `10^131071-1` is accepted.
 - The search stops after the curves for 25-digit factors, unless the user asks for another size.
-- A record names the number that was split, which may be a divisor of the input. Only the whole
-  input is ever written as a form.
+- If NUMBER is a form, the search's first find has that form in its record, even if trial division or
+  a root came first. Any other record has the digits of the number that was split.
 - A work file keeps NUMBER as it was last typed, for `--status` and for a run that leaves it out. A
   NUMBER agrees with the file if it has the same value, however it's written.
 - A run that finishes exits with 0, even if a piece is still composite. A wrong option or number

@@ -118,19 +118,61 @@ test "a record has a form just as it was typed, and plain digits without their z
   })
 }
 
-// The parts are left by a find, by trial division and by a root.
-test "a record of a part of a form has that part's digits" with scenarios {
-  (form, digits, record_count) = each(
-    ("2^71-1", "2361183241434822606847", 2),
-    ("2^79-1", "604462909807314587353087", 1),
-    ("147573952589676412927^2", "{helpers.mersenne(67).pow(2)}", 1),
+test "the first record has the form, whatever trial division or a root has left" with scenarios {
+  (form, expected) = each(
+    (
+      "2^79-1",
+      """
+        found 1113491139767 in stage 2
+          to repeat: ecfactor --seed 7 --b1 200 --b2 20000 2^79-1
+        proven prime     4 digits  2687
+        proven prime     9 digits  202029703
+        proven prime    13 digits  1113491139767
+
+        """,
+    ),
+    (
+      "147573952589676412927^1000",
+      """
+        found 193707721 in stage 2
+          to repeat: ecfactor --seed 15 --b1 200 --b2 20000 147573952589676412927^1000
+        proven prime     9 digits  193707721^1000
+        proven prime    12 digits  761838257287^1000
+
+        """,
+    ),
   )
   with_tool(() => {
-    plain = run_command("--seed 6 {digits}")
-    result = run_command("--seed 6 {form}")
-    expect result == CommandResult { ..plain, stdout: plain.stdout.replace(digits, form) }
-    expect result.stdout.count("to repeat") == record_count
-    expect_records_to_repeat(result.stdout)
+    expect run_command("-q --seed 6 {form}") == CommandResult { stdout: expected }
+  })
+}
+
+test "a run in plain digits records the part that was split" with scenarios {
+  with_tool(() => {
+    expect run_command("-q --seed 6 604462909807314587353087").stdout
+      == run_command("-q --seed 6 2^79-1").stdout.replace("2^79-1", "224958284260258499201")
+  })
+}
+
+test "later records have their part's digits, also in going on and in --status" with scenarios {
+  expected = CommandResult {
+    stdout: """
+      found 65993 in stage 2
+        to repeat: ecfactor --seed 6 --b1 200 --b2 20000 2^113-1
+      found 1868569 in stage 2
+        to repeat: ecfactor --seed 7 --b1 200 --b2 20000 1993423291715412685783
+      proven prime     4 digits  3391
+      proven prime     5 digits  23279
+      proven prime     5 digits  65993
+      proven prime     7 digits  1868569
+      proven prime    16 digits  1066818132868207
+
+      """,
+  }
+
+  with_tool(() => {
+    expect run_command("-q --seed 6 --work w 2^113-1") == expected
+    expect run_command("--work w") == expected and run_command("--work w --status") == expected
   })
 }
 
