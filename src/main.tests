@@ -176,6 +176,40 @@ test "later records have their part's digits, also in going on and in --status" 
   })
 }
 
+// Returns how many records a form gets. They differ from its digits' only in the first one's
+// number.
+fn check_records_of(form: Str, seed: Int) -> Size {
+  plain = run_command("--seed {seed} {helpers.input(form).nat}")
+  var lines = plain.stdout.lines().map(line => "{line}\n")
+  lines[1] = "{lines[1].cut_last(' ').0} {form}\n"
+
+  result = run_command("--seed {seed} {form}")
+  expect result == CommandResult { ..plain, stdout: lines.join("") }
+  expect_records_to_repeat(result.stdout)
+  result.stdout.count("to repeat")
+}
+
+// The parts are left by a find, by trial division and by a root.
+test "a form is in its first record alone" with scenarios {
+  (form, record_count) = each(("2^71-1", 2), ("2^79-1", 1), ("147573952589676412927^2", 1))
+  with_tool(() => { expect check_records_of(form, 6) == record_count })
+}
+
+test "the same for any small factor, repeated primes and power" (
+  seed: u32,
+  small: u8,
+  choices: [u8; 3],
+) with scenarios {
+  var root = naturals.nat((Int(small) + 1) * 99_999_989)
+  for choice in choices[1..] {
+    root = root.mul(naturals.nat([65_537, 65_539, 1_000_003][choice % 3]))
+  }
+
+  with_tool(() => {
+    _ = check_records_of("0{root}^{1 + choices[0] % 4}", Int(seed) + 6)
+  })
+}
+
 test "--b1 tries one curve, or as many as --curves says" with scenarios {
   n = helpers.mersenne(67)
   with_tool(() => {
