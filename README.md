@@ -17,9 +17,9 @@ Each find is printed as it's made, with the command that finds it again. The pie
 divides the input several times is written as `7^3`, and one that's `composite` wasn't split.
 
 Give the number in digits, or in one of the forms `A^B`, `A^B+C` and `A^B-C`, with no spaces. A is at
-least 2, B is at least 1, and the value is at least 2 and has at most 131,071 digits. A `to repeat`
-line has your form just as you typed it. But if a curve split only a part of your number, such as
-what trial division left, its line has that part's digits.
+least 2, B is at least 1, and the value is at least 2 and has at most 131,071 digits. The first
+find's `to repeat` line has your form just as you typed it, even if trial division or a root came
+first. Any other line has the digits of the part that its curve split.
 
 | Option | What it does |
 |-|-|
@@ -134,8 +134,9 @@ Proved:
   - A "composite" isn't prime, or else has failed that Lucas test. That it's the Lucas test of
     Baillie-PSW, and that every prime passes it, is only tested.
 - **A find** is a proper divisor of the number that was split. Its record, which is the `to repeat`
-  line, has its seed, its bounds and that number, in digits or as a form of the same value. That
-  every find gets printed is only tested.
+  line, has its seed, its bounds and that number's digits, except that a run's first record has
+  NUMBER's form if there is one. That every find gets printed, and that the form leads to the same
+  number again, is only tested.
 - **Whatever a work file holds,** the proofs above cover the finds and pieces that are printed, with
   or without `--status`. If you leave the number out, they're about the number that's read from the
   file. That it's the one that you saved is only tested.

@@ -78,17 +78,19 @@ pub spec fn power_value(text: [u8]) -> Int? {
 }
 
 // The text names the find's factor, and ends with the options and the number that repeat it.
-pub spec fn records(text: [u8], find: Find, input: Number) -> Bool {
+pub spec fn records(text: [u8], find: Find, input: Number, is_first: Bool) -> Bool {
   seed = " --seed " + decimal(find.seed)
   bounds = " --b1 " + decimal(find.bounds.b1) + " --b2 " + decimal(find.bounds.b2)
+  number = recorded_number(find, input, is_first)
   text.starts_with("found " + decimal(find.factor.value()) + " ")
-    and text.ends_with(" ecfactor" + seed + bounds + " " + recorded_number(find, input) + "\n")
+    and text.ends_with(" ecfactor" + seed + bounds + " " + number + "\n")
 }
 
-pub spec fn recorded_number(find: Find, input: Number) -> [u8] {
-  // However it's written, it's the number that was split.
+pub spec fn recorded_number(find: Find, input: Number, is_first: Bool) -> [u8] {
+  // It's the number that was split, unless it's the whole input of a search's first find.
   claim number_value(result) == some(find.number.value())
+    or (is_first and number_value(result) == some(input.nat.value()))
 
-  if input.form is some(form) and find.number == input.nat { return form.bytes }
+  if input.form is some(form) and is_first { return form.bytes }
   decimal(find.number.value())
 }

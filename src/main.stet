@@ -120,34 +120,39 @@ fn work_from(options: Options, path: Path, loaded: Kept?) -> Work {
   Work { ..kept, goal, number: read_number(typed) }
 }
 
+// Shows one search's events.
+type Display { input: Number, is_quiet: Bool, has_found: Bool = false }
+
 // A find is written at once, so that it isn't lost if a long run is stopped.
-fn show(event: Event, input: Number, is_quiet: Bool) {
+fn Display.show(edit self, event: Event) {
+  claim @has_found == (old @has_found or event is :found(_, _))
   claim if event is :found(find, _) {
-    last Stdout.write(text) returned _ and listings.records(text, find, input)
+    last Stdout.write(text) returned _ and listings.records(text, find, @input, not old @has_found)
   }
 
   match event {
-    :trying(n, level) => if not is_quiet { io.print_error(report.progress_line(n, level)) }
+    :trying(n, level) => if not @is_quiet { io.print_error(report.progress_line(n, level)) }
     :failed(_, _, _) => {}
     :found(find, _) => {
-      Stdout.write(report.find_lines(find, input))
+      Stdout.write(report.find_lines(find, @input, not @has_found))
       _ = Stdout.flush()  // The runtime reports lost output, and sets the exit code.
+      @has_found = true
     }
   }
 }
 
 // A find is saved first, so that one which has been seen is in the file. It's shown either way.
-fn keep_and_show(event: Event, input: Number, edit file: WorkFile, is_quiet: Bool) {
+fn Display.keep_and_show(edit self, event: Event, edit file: WorkFile) {
   claim if event is :found(find, _) {
-    last Stdout.write(text) returned _ and listings.records(text, find, input)
+    last Stdout.write(text) returned _ and listings.records(text, find, @input, not old @has_found)
   }
 
   file.keep(event) catch e {
-    show(event, input, is_quiet)
+    @show(event)
     fail e
   }
 
-  show(event, input, is_quiet)
+  @show(event)
 }
 
 fn finish<E>(work: Work, notify: fn(Event) fails E) {
@@ -161,7 +166,8 @@ fn finish_and_keep(work: Work, path: Path, loaded: Kept?, is_quiet: Bool) {
   }
 
   var file = WorkFile.start(path, work, loaded?.contents)
-  finish(work, event => keep_and_show(event, work.number, edit file, is_quiet))
+  var display = Display { input: work.number, is_quiet }
+  finish(work, event => display.keep_and_show(event, edit file))
 }
 
 fn show_status(options: Options) {
@@ -178,7 +184,8 @@ fn show_status(options: Options) {
 
   work = work_files.load(path)?.work else fail wrong_use("there's no work file {path.display()}")
   plan = work.status_plan(cores.count())
-  found = factoring.factor(work.number.nat, plan, event => show(event, work.number, options.quiet))
+  var display = Display { input: work.number, is_quiet: options.quiet }
+  found = factoring.factor(work.number.nat, plan, event => display.show(event))
   for level in work.levels_tried(found) { Stdout.write(report.tried_line(level)) }
   Stdout.write(report.piece_lines(found))
 }
@@ -208,7 +215,8 @@ fn run(options: Options) {
 
   path = options.work?.path() else {
     work = new_work(options)
-    return finish(work, event => show(event, work.number, options.quiet))
+    var display = Display { input: work.number, is_quiet: options.quiet }
+    return finish(work, event => display.show(event))
   }
 
   loaded = work_files.load(path)

@@ -17,11 +17,13 @@ pub fn tried_line(level: Level) -> Text {
 }
 
 // The seed and bounds are written as the command that finds the factor again.
-pub fn find_lines(find: Find, input: Number) -> Text {
-  claim listings.records(result, find, input)
+pub fn find_lines(find: Find, input: Number, is_first: Bool) -> Text {
+  claim listings.records(result, find, input, is_first)
 
-  // A part of the input keeps its digits, since the curve may find another factor in the whole.
-  number = if find.number == input.nat { input.as_typed() } else { find.number.decimal() }
+  // Trial division and roots leave the same number in every run, so the form leads to the first
+  // find again. A later find keeps its digits, since its curve may find another factor in the
+  // whole.
+  number = if is_first and input.form is some(form) { form } else { find.number.decimal() }
   curve = "--seed {find.seed} --b1 {find.bounds.b1} --b2 {find.bounds.b2}"
   "found {find.factor} in stage {find.stage}\n  to repeat: ecfactor {curve} {number}\n"
 }
