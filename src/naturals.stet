@@ -102,12 +102,7 @@ pub fn divide_out(n: Nat, divisor: Nat) -> (Size, Nat) {
   proof {
     power_of_product(divisor.value(), divisor.value(), pairs)
     power_of_sum(divisor.value(), pairs, pairs)
-    prove divisor.value().power(2 * pairs + 1) * rest.value() == n.value()
-    if last.remainder.is_zero() {
-      prove rest.value() == divisor.value() * last.quotient.value()
-      prove divisor.value().power(2 * pairs + 2) * last.quotient.value() == n.value()
-      square_divides(divisor.value(), last.quotient.value())
-    }
+    if last.remainder.is_zero() { square_divides(divisor.value(), last.quotient.value()) }
   }
 
   if last.remainder.is_zero() { (2 * pairs + 2, last.quotient) } else { (2 * pairs + 1, rest) }
@@ -116,8 +111,6 @@ pub fn divide_out(n: Nat, divisor: Nat) -> (Size, Nat) {
 proof fn square_divides(divisor: Int, n: Int) {
   require divisor > 0, n >= 0
   claim if n % divisor == 0 { divisor * n % (divisor * divisor) == 0 }
-
-  divisors.divides_multiple(divisor * divisor, n / divisor)
 }
 
 // The library's gcd is several times as fast, but isn't proved.

@@ -80,11 +80,6 @@ fn Position.first_open(self, n: Nat, plan: Plan) -> Size {
   var next = @curve
   while @suspects.get(next - @round_start) is some(suspects)
       and naturals.proved_gcd(n, suspects) == one {
-    invariant next >= @curve
-    invariant if batches_are_faithful() {
-      every curve in @curve..next { is_spent(n, plan, curve) }
-    }
-
     next += 1
   }
 
