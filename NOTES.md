@@ -33,7 +33,7 @@ None.
 
 ## Other rules
 - A number in plain digits can be as long as the system lets an argument be, which on Linux is
-  131,071 digits. Past about 10,000 digits a number may be slow, but for rule 17.
+  131,071 digits. Past about 10,000 digits a number may be slow, unless rule 17 covers it.
 - A form's limit is on its value, and not on its power, so `10^131071-1` is accepted.
 - The search stops after the curves for 25-digit factors, unless the user asks for another size.
 - If NUMBER is a form, the search's first find has that form in its record, even if trial division or

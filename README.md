@@ -13,8 +13,8 @@ Here it is on 2^256 + 1. The seed is random unless you give one.
     proven prime    16 digits  1238926361552897
     proven prime    62 digits  93461639715357977769163558199606896584051237541638188580280321
 
-Each find is printed as it's made, with the command that finds it again. The pieces come last. One that
-divides the input several times is written as `7^3`, and one that's `composite` wasn't split.
+Each find is printed as it's made, with the command that finds it again. The pieces come last. One
+that divides the input several times is written as `7^3`, and one that's `composite` wasn't split.
 
 Give the number in digits, or in one of the forms `A^B`, `A^B+C` and `A^B-C`, with no spaces. A is at
 least 2, B is at least 1, and the value is at least 2 and has at most 131,071 digits. The first
@@ -135,8 +135,8 @@ Proved:
     Baillie-PSW, and that every prime passes it, is only tested.
 - **A find** is a proper divisor of the number that was split. Its record, which is the `to repeat`
   line, has its seed, its bounds and that number's digits, except that a run's first record has
-  NUMBER's form if there is one. That every find gets printed, and that the form leads to the same
-  number again, is only tested.
+  NUMBER's form if there is one. That every find gets printed, that just one counts as the first, and
+  that the form leads to the same number again, is only tested.
 - **Whatever a work file holds,** the proofs above cover the finds and pieces that are printed, with
   or without `--status`. If you leave the number out, they're about the number that's read from the
   file. That it's the one that you saved is only tested.
