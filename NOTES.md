@@ -1,61 +1,47 @@
 # Notes
 
-## Open questions
-None.
-
 ## Rules that must always hold
-1. The pieces multiply back to my number.
+1. The pieces multiply back to my number. No two have a factor in common, so a prime's exponent
+   counts all of its copies.
 2. No piece is labeled more strongly than the tests support. "Proven prime" has a proof, "probably
    prime" has failed no test, and "composite" has failed one.
-3. A recorded seed and bounds find the same factor again, on any machine and any number of cores.
-   It's the first find of the `to repeat` command.
+3. A recorded seed and bounds find the same factor again, as the first find of the `to repeat`
+   command. Neither the machine, the number of cores nor screening changes what a curve finds.
 4. A curve catches every prime that its bounds cover: every prime power up to B1, and one further
    prime from there up to B2. A curve that catches all of a number's primes splits it, unless
    lowering each bound by at most 1 has lost them all at once, or bounds of 1 still catch them all.
 5. The inner loop doesn't allocate.
-6. Screening only saves time. It never changes what a curve finds.
-7. No two pieces have a factor in common, so a prime's exponent counts all of its copies.
-8. A work file only saves time. However often a search is stopped and taken up, on any number of
-   cores, it ends by printing what one unbroken run would.
-9. Killing a run at any moment, even while it writes, never spoils its work file. It loses at most
-   the curves under way and five seconds of earlier work, on any part of the number, whether or not a
-   find came with them. A curve with another factor still to give is under way, as are those after it.
-10. Rules 1, 2, 3 and 7 hold whatever a work file holds.
-11. A run without `--work` touches no file. `--status` and a run that's refused change none.
-12. A form, such as `2^67-1`, gives the same factors, seeds, bounds and pieces as its value in digits.
-13. A run that's given NUMBER in plain digits prints no form, whatever its work file holds.
-14. A form that's too large is refused within a second, however large it is.
-15. A find or a curve that a work file has kept stays kept. A run only saves over what it last read
-    or wrote there, or where there's no file.
-16. In a run of one curve, a try that stage 1 settles takes no longer for a higher B2.
-17. If trial division leaves a perfect power, the run takes at most five seconds more than it would
+6. A work file only saves time. However often a search is stopped and taken up, on any number of
+   cores, it ends by printing what one unbroken run would. Rules 1 to 3 hold whatever the file holds.
+7. Kept work stays kept. A run only saves over what it last read or wrote, or where there's no file.
+   A kill at any moment never spoils the file, and loses at most the curves under way and five
+   seconds of earlier work, on any part of the number, whether or not a find came with them. A curve
+   with another factor still to give is under way, as are those after it.
+8. A run without `--work` touches no file. `--status` and a run that's refused change none.
+9. A form, such as `2^67-1`, gives the same factors, seeds, bounds and pieces as its value in digits.
+   A run that's given digits prints no form, whatever its work file holds.
+10. A form that's too large is refused within a second, however large it is.
+11. In a run of one curve, a try that stage 1 settles takes no longer for a higher B2.
+12. If trial division leaves a perfect power, the run takes at most five seconds more than it would
     on the root, at any length.
 
 ## Other rules
-- A number in plain digits can be as long as the system lets an argument be, which on Linux is
-  131,071 digits. Past about 10,000 digits a number may be slow, unless rule 17 covers it.
-- A form's limit is on its value, and not on its power, so `10^131071-1` is accepted.
-- The search stops after the curves for 25-digit factors, unless the user asks for another size.
-- If NUMBER is a form, the search's first find has that form in its record, even if trial division or
-  a root came first. Any other record has the digits of the number that was split.
-- A work file keeps NUMBER as it was last typed, for `--status` and for a run that leaves it out. A
-  NUMBER agrees with the file if it has the same value, however it's written.
-- A run that finishes exits with 0, even if a piece is still composite. A wrong option or number
-  exits with 2, and so does a work file that's damaged or disagrees with the options. One that can't
-  be read or written, or that something else has changed, stops the run with 74, after its finds and
-  with no pieces. A change is only noticed at a save, so a run with nothing left to save finishes.
 - Pieces are listed in rising order. A label and a length are about the base, and not its power.
+- A given piece gets the same label in every run, whatever the options.
 - Primes below 65,536, perfect powers and a factor that two pieces share are found without a curve,
   so they have no seed.
 - After a find, both parts go on from the same curve and bounds. The effort doesn't start again.
 - `--digits` is rounded up to a multiple of 5, from 10. It buys about as many curves as such a factor
   takes on average, so a factor of just that length is missed about a third of the time.
 - A seed is from 6 to 2^63 - 1, and 6 follows the largest. Bounds and `--curves` are at most 10^15.
-- A given piece gets the same label in every run, whatever the options.
+- A number in digits can be as long as the system lets an argument be, which on Linux is 131,071
+  digits.
+- A run that finishes exits with 0, even if a piece is still composite. A wrong option or number
+  exits with 2. A run that stops with 74 prints its finds, and no pieces.
 - A run with `--work` writes the file as it starts, so a read-only file gives 74 even if no curve is
   left to try. `--status` only needs to read it.
-- A work file keeps no labels, and its finds aren't taken on trust. Going on and `--status` both test
-  each piece again, and run each find's curve again, which gets no progress line.
+- A change to a work file is only noticed at a save, so a run with nothing left to save finishes.
+- A find that's made again from a work file gets no progress line.
 - Eight curves run together, and get no stage 2 if stage 1 settles all of them. They're then still
   under way for what their find leaves.
 - For `--status`, the curve that split a number counts as one that both of its parts have had.
