@@ -10,6 +10,15 @@ import ./naturals
 
 fn with_tool(scene: fn()) { scenarios.run(main, autostart: false, scene) }
 
+// What a search of 2^67-1 prints, if it gets to seed 15 with the first level's bounds.
+const m67_output = """
+  found 193707721 in stage 2
+    to repeat: ecfactor --seed 15 --b1 200 --b2 20000 2^67-1
+  proven prime     9 digits  193707721
+  proven prime    12 digits  761838257287
+
+  """
+
 test "the pieces are listed with their labels and lengths" with scenarios {
   expected = """
     proven prime      1 digit   2^3
@@ -95,13 +104,6 @@ test "each printed command finds its factor again" (seed: u32) with scenarios {
 
 test "a record has a form just as it was typed, and plain digits without their zeros"
     with scenarios {
-  mersenne = """
-    found 193707721 in stage 2
-      to repeat: ecfactor --seed 15 --b1 200 --b2 20000 2^67-1
-    proven prime     9 digits  193707721
-    proven prime    12 digits  761838257287
-
-    """
   fermat = """
     found 1238926361552897 in stage 2
       to repeat: ecfactor --seed 80 --b1 11000 --b2 1100000 016^064+01
@@ -110,11 +112,11 @@ test "a record has a form just as it was typed, and plain digits without their z
 
     """
   with_tool(() => {
-    expect run_command("-q --seed 6 2^67-1") == CommandResult { stdout: mersenne }
+    expect run_command("-q --seed 6 2^67-1") == CommandResult { stdout: m67_output }
     expect run_command("-q --seed 80 --b1 11000 --b2 1100000 016^064+01")
       == CommandResult { stdout: fermat }
     expect run_command("-q --seed 6 00147573952589676412927")
-      == CommandResult { stdout: mersenne.replace("2^67-1", "147573952589676412927") }
+      == CommandResult { stdout: m67_output.replace("2^67-1", "147573952589676412927") }
   })
 }
 
@@ -223,6 +225,34 @@ test "--b1 tries one curve, or as many as --curves says" with scenarios {
   })
 }
 
+// The first curve has the largest seed, the second has 6, and the eleventh has 15.
+test "the seeds of a run's curves go on from the largest to the smallest" with scenarios {
+  with_tool(() => {
+    expect run_command("-q --seed 9223372036854775807 --b1 200 --curves 11 2^67-1")
+      == CommandResult { stdout: m67_output }
+  })
+}
+
+test "--digits is rounded up to the next level" with scenarios {
+  expected = """
+    found 535006138814359 in stage 2
+      to repeat: ecfactor --seed 40 --b1 2000 --b2 200000 2^257-1
+    proven prime    15 digits  535006138814359
+    composite       63 digits  432862656469423142931042426214547535783388063929571229938474969
+
+    """
+  with_tool(() => {
+    expect run_command("-q --seed 6 -d 11 2^257-1") == CommandResult { stdout: expected }
+  })
+}
+
+test "the least composite that passes all 13 strong tests is labeled composite" with scenarios {
+  with_tool(() => {
+    expect run_command("-q --seed 6 --b1 1 --b2 1 3317044064679887385961981")
+      == CommandResult { stdout: "composite       25 digits  3317044064679887385961981\n" }
+  })
+}
+
 // The curve takes out just one copy of each prime, and no lower bounds that it tries part them.
 test "a prime that's listed isn't also left inside a composite" with scenarios {
   expected = """
@@ -276,6 +306,7 @@ test "options that are out of range or don't go together are refused" with scena
     ("--b1 0", "--b1"),
     ("--b1 9 --curves 0", "--curves"),
     ("--b1 9 --b2 8", "--b2 is below --b1"),
+    ("--b1 2000 --b2 1999", "--b2 is below --b1"),
     ("--b2 9", "need --b1"),
     ("--curves 9", "need --b1"),
     ("--b1 9 --digits 20", "can't go with --b1"),
@@ -376,6 +407,23 @@ test "a file that isn't a whole work file is refused" with scenarios {
     expect_refusal("")
     expect_refusal("15")
     expect_refusal("--status")
+  })
+}
+
+test "a factor that was edited into a work file gives way to what its curves find" with scenarios {
+  edited = """
+    ecfactor work file 1
+    number 2^67-1
+    seed 6
+    digits 10
+    failed 3 on 147573952589676412927 then found 7
+    crc32 7907de5c
+
+    """
+  with_tool(() => {
+    write_file("wanted.txt", edited)
+    expect run_command("-q --work wanted.txt") == CommandResult { stdout: m67_output }
+    expect_refusal("-q --seed 7")
   })
 }
 
