@@ -1,7 +1,7 @@
 // Tries a batch of curves on a number. What a curve finds depends on the number, its seed and the
 // bounds, and on nothing else, which is why a recorded seed and bounds find the same factor again.
 import big { Nat }
-import ./curves { Seed }
+import ./curves { Curves, Point, Seed }
 import ./divisors { divides, gcd, is_proper_divisor }
 import ./naturals { one }
 import ./rows
@@ -26,15 +26,17 @@ pub type Outcome =
   | everything  // The curve caught all of the number's primes at once, which doesn't split it.
   | factor(Nat, Stage)
 
-// What a curve found in a number, and a multiple of each prime that it might catch in a part of it.
-pub data Trial { outcome: Outcome, suspects: Nat }
+pub data Trial {
+  outcome: Outcome,
+  catchable: Nat,  // A multiple of each prime that the curve might catch in a part of the number.
+}
 
 // What screening says of a batch.
 pub type Verdict =
   | unscreened
-  | cleared        // No curve catches anything.
-  | suspects(Nat)  // This part of the number is made of the primes that any of them might catch.
-  | settled(Nat)   // The batch is all one curve, whose stage 1 caught this part of the number.
+  | cleared               // No curve catches anything.
+  | suspected(part: Nat)  // This divisor is made of the primes that any of the curves might catch.
+  | settled(caught: Nat)  // The batch is one curve, whose stage 1 caught this divisor.
 
 // A factor really does split the number.
 pub spec fn is_sound(outcome: Outcome, n: Nat) -> Bool {
@@ -50,11 +52,11 @@ pub spec fn plain_outcome(n: Nat, seed: Seed, bounds: Bounds) -> Outcome? {
 
 fn outcome_if_any(n: Nat, seed: Seed, bounds: Bounds) -> Outcome? { try_alone(n, seed, bounds) }
 
-// A curve finds nothing in any divisor of `n` that's coprime to `suspects`.
-pub spec fn catches_only(suspects: Nat, n: Nat, seed: Seed, bounds: Bounds) -> Bool {
+// A curve finds nothing in any divisor of `n` that's coprime to `catchable`.
+pub spec fn catches_only(catchable: Nat, n: Nat, seed: Seed, bounds: Bounds) -> Bool {
   opaque
   every part: Nat {
-    if divides(part.value(), n.value()) and gcd(part.value(), suspects.value()) == 1 {
+    if divides(part.value(), n.value()) and gcd(part.value(), catchable.value()) == 1 {
       plain_outcome(part, seed, bounds) == some(:nothing)
     }
   }
@@ -72,7 +74,8 @@ pub spec fn batches_are_faithful() -> Bool {
   }
 }
 
-// In a screened batch, each curve finds what it does by itself, and catches only its suspects.
+// In a screened batch, each curve finds what it does by itself, and catches only what its trial
+// says.
 pub spec fn is_reliable(
   verdict: Verdict,
   n: Nat,
@@ -90,7 +93,7 @@ pub spec fn is_reliable(
 
 pub spec fn is_faithful(trial: Trial, n: Nat, seed: Seed, bounds: Bounds) -> Bool {
   plain_outcome(n, seed, bounds) == some(trial.outcome)
-    and catches_only(trial.suspects, n, seed, bounds)
+    and catches_only(trial.catchable, n, seed, bounds)
 }
 
 // Screens each seed's curve on an odd number, if that saves time.
@@ -101,12 +104,12 @@ pub fn screen(n: Nat, seeds: [Seed; batch_size], bounds: Bounds) -> Verdict {
   // A curve by itself doesn't wait for a sweep up to B2 unless its stage 1 catches nothing.
   started = Screen(n, seeds, b1, b2)
   if b1 < b2 and seeds.all(seed => seed == seeds[0]) {
-    trial = try_curves_on(started.stage_one_suspects(), n, seeds, Bounds { b1, b2: b1 })[0]
-    if trial.outcome != :nothing { return :settled(trial.suspects) }
+    caught = caught_in_stage_one(started.stage_one_suspect_part(), seeds, b1)
+    if caught != one { return :settled(caught) }
   }
 
-  part = started.suspects()
-  if part == one { :cleared } else { :suspects(part) }
+  part = started.suspect_part()
+  if part == one { :cleared } else { :suspected(part) }
 }
 
 // Does what screening has left to do, and returns what each curve finds.
@@ -122,9 +125,9 @@ pub fn try_screened(
   match verdict {
     :unscreened => try_curves_on(n, n, seeds, bounds)
     :cleared => try_curves_on(one, n, seeds, bounds)
-    :suspects(part) => try_curves_on(part, n, seeds, bounds)
+    :suspected(part) => try_curves_on(part, n, seeds, bounds)
     :settled(caught) =>
-      List.filled(batch_size, Trial { outcome: outcome_of(n, caught, 1), suspects: n })
+      List.filled(batch_size, Trial { outcome: outcome_of(n, caught, 1), catchable: n })
   }
 }
 
@@ -147,31 +150,44 @@ pub fn try_curves_on(part: Nat, n: Nat, seeds: [Seed; batch_size], bounds: Bound
   claim every trial in result { is_sound(trial.outcome, n) }
 
   if part == one {
-    return List.filled(batch_size, Trial { outcome: :nothing, suspects: one })
+    return List.filled(batch_size, Trial { outcome: :nothing, catchable: one })
   }
 
-  var (batch, point) = curves.from_seeds(part, seeds)
-  stage_one.run(edit batch, edit point, bounds.b1)
+  var (batch, point) = after_stage_one(part, seeds, bounds.b1)
   var trials = batch.ring.values(point, 1).map(z => {
     caught = part.gcd(z)
-    Trial { outcome: outcome_of(n, caught, 1), suspects: caught }
+    Trial { outcome: outcome_of(n, caught, 1), catchable: caught }
   })
 
   if bounds.b1 == bounds.b2 { return trials }
 
   // No curve needs stage 2 here, but it may catch something in what a find leaves.
   if trials.all(trial => trial.outcome != :nothing) {
-    return trials.map(trial => Trial { ..trial, suspects: part })
+    return trials.map(trial => Trial { ..trial, catchable: part })
   }
 
   for lane, product in stage_two.run(edit batch, point, bounds.b1, bounds.b2) {
     caught = part.gcd(product)
     edit trial = trials[lane]
     if trial.outcome == :nothing { trial.outcome = outcome_of(n, caught, 2) }
-    trial.suspects = trial.suspects.mul(caught)
+    trial.catchable = trial.catchable.mul(caught)
   }
 
   trials
+}
+
+// Returns the divisor of `part` that the first curve's stage 1 catches.
+fn caught_in_stage_one(part: Nat, seeds: [Seed; batch_size], b1: Bound) -> Nat {
+  if part == one { return one }
+
+  (batch, point) = after_stage_one(part, seeds, b1)
+  part.gcd(batch.ring.values(point, 1)[0])
+}
+
+fn after_stage_one(modulus: Nat, seeds: [Seed; batch_size], b1: Bound) -> (Curves, Point) {
+  var (batch, point) = curves.from_seeds(modulus, seeds)
+  stage_one.run(edit batch, edit point, b1)
+  (batch, point)
 }
 
 // The value that a stage ends with is a multiple of each prime that it caught, and so is `caught`.

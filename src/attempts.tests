@@ -62,12 +62,18 @@ test "stage 2 doesn't find a prime that's far past B2" (seed: Seed, lane: u8) {
 }
 
 // This is what `batches_are_faithful` says of one batch, for each of these divisors of `n`.
-fn expect_faithful(suspects: Nat, n: Nat, parts: [Nat], seeds: [Seed; batch_size], bounds: Bounds) {
-  trials = try_screened(:suspects(suspects), n, seeds, bounds)
+fn expect_faithful(
+  suspect_part: Nat,
+  n: Nat,
+  parts: [Nat],
+  seeds: [Seed; batch_size],
+  bounds: Bounds,
+) {
+  trials = try_screened(:suspected(suspect_part), n, seeds, bounds)
   for lane, seed in seeds { expect trials[lane].outcome == try_alone(n, seed, bounds) }
   for part in parts {
     for lane, outcome in try_curves(part, seeds, bounds) {
-      if part.gcd(suspects) == one or part.gcd(trials[lane].suspects) == one {
+      if part.gcd(suspect_part) == one or part.gcd(trials[lane].catchable) == one {
         expect outcome == :nothing
       }
     }
@@ -89,8 +95,8 @@ test "a screened curve finds what it does by itself, in any lane and beside any 
   for part in parts { n = n.mul(part) }
   b1 = 1 + rng.below(20)
   bounds = Bounds { b1, b2: b1 + rng.below(300) }
-  suspects = screening.Screen(n, seeds, bounds.b1, bounds.b2).suspects()
-  expect_faithful(suspects, n, parts, seeds, bounds)
+  suspect_part = screening.Screen(n, seeds, bounds.b1, bounds.b2).suspect_part()
+  expect_faithful(suspect_part, n, parts, seeds, bounds)
   expect_faithful(n, n, parts, seeds, bounds)
 }
 
@@ -99,10 +105,10 @@ test "the same with bounds that are screened" {
   n = parts[0].mul(parts[1]).mul(parts[2])
   seeds: [Seed; batch_size] = [6, 7, 8, 9, 10, 11, 12, 1 << 62]
   bounds = Bounds { b1: 2_000, b2: 2_400 }
-  :suspects(suspects) = screen(n, seeds, bounds) else panic("the smallest prime is easy")
+  :suspected(suspect_part) = screen(n, seeds, bounds) else panic("the smallest prime is easy")
   expect try_curves(n, seeds, bounds).any(outcome => outcome is :factor(_, _))
-  expect parts[2].gcd(suspects) == one
-  expect_faithful(suspects, n, parts, seeds, bounds)
+  expect parts[2].gcd(suspect_part) == one
+  expect_faithful(suspect_part, n, parts, seeds, bounds)
 }
 
 // Trial division keeps these from the search, but `batches_are_faithful` is about every number.
@@ -110,7 +116,7 @@ test "the same with tiny primes" {
   parts = [nat(each(1, 3, 25, 7 * 11)), nat(each(1, 2_147_483_647))]
   n = parts[0].mul(parts[1])
   seeds: [Seed; batch_size] = [6, 7, 8, 9, 10, 11, 12, 13]
-  suspects = screening.Screen(n, seeds, 3, 20).suspects()
+  suspect_part = screening.Screen(n, seeds, 3, 20).suspect_part()
   bounds = Bounds { b1: 3, b2: 20 }
-  expect_faithful(suspects, n, parts, seeds, bounds)
+  expect_faithful(suspect_part, n, parts, seeds, bounds)
 }

@@ -39,24 +39,22 @@ pub fn Screen.new(n: Nat, seeds: [Seed; lanes], b1: Size, b2: Size) -> Screen {
   Screen { n, seeds, b1, b2, batch, point }
 }
 
-// Returns the part of the number that's made of the primes that any of the curves might catch.
-pub fn Screen.suspects(self) -> Nat { part_in_any(@n, @suspects_by_lane()) }
+// Returns the part of the number that's made of the suspects, which are the primes that any of the
+// curves might catch.
+pub fn Screen.suspect_part(self) -> Nat {
+  // If stage 1 has something for every curve, stage 2 won't be run, however high its bound is. So
+  // this doesn't wait for a sweep, and suspects every prime.
+  if @batch.ring.values(@point, 1).all(z => @n.gcd(z) != one) { return @n }
+
+  part_in_any(@n, @catchable_by_lane(@b2))
+}
 
 // The same for stage 1 alone, in a time that doesn't depend on B2. Its lucky finds take a sweep up
 // to B1. The extra powers for that divide those for B2, which the point has had.
-pub fn Screen.stage_one_suspects(self) -> Nat { part_in_any(@n, @sweep(@b1)) }
+pub fn Screen.stage_one_suspect_part(self) -> Nat { part_in_any(@n, @catchable_by_lane(@b1)) }
 
-// Returns a multiple of each prime that each curve might catch.
-pub fn Screen.suspects_by_lane(self) -> List<Nat> {
-  // If stage 1 has something for every curve, stage 2 won't be run, however high its bound is.
-  if @batch.ring.values(@point, 1).all(z => @n.gcd(z) != one) {
-    return List.filled(lanes, Nat.zero())
-  }
-
-  @sweep(@b2)
-}
-
-fn Screen.sweep(self, bound: Size) -> List<Nat> {
+// Sweeps up to `bound`, and returns a multiple of each prime that each curve might catch by then.
+pub fn Screen.catchable_by_lane(self, bound: Size) -> List<Nat> {
   var batch = copy @batch
   coverage = Coverage(bound)
   gaps = sweeps.run(edit batch, @point, coverage.stride, coverage.low, coverage.high)

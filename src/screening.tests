@@ -18,7 +18,7 @@ fn check_covered(primes: [Int], seeds: [Seed; lanes], b1: Size, b2: Size) -> Siz
   gaps = stage_two.run(edit batch, point, b1, b2)
 
   var cleared: Size = 0
-  for lane, multiple in Screen(n, seeds, b1, b2).suspects_by_lane() {
+  for lane, multiple in Screen(n, seeds, b1, b2).catchable_by_lane(b2) {
     for prime in primes {
       if small_remainder(multiple, prime) == 0 { continue }
 
@@ -56,7 +56,7 @@ test "each order that divides twice a number up to B2 + D is a suspect" {
   n = nat(prime).mul(mersenne(61))
   var covered = 0
   for first in 6..70 by lanes {
-    for lane, multiple in Screen(n, seeds_from(first), 1, b2).suspects_by_lane() {
+    for lane, multiple in Screen(n, seeds_from(first), 1, b2).catchable_by_lane(b2) {
       model = textbook.curve(first + lane, prime) else continue
       var order = 1
       for factor in model.order_primes() { order *= factor }
@@ -89,15 +89,21 @@ test "a prime where the curve is degenerate is a suspect" {
 
 test "a suspect comes with all of its powers, and other primes are cleared" {
   small = nat(10_007).pow(3)
-  expect Screen(small.mul(mersenne(89)), seeds_from(6), 20, 400).suspects() == small
-  expect Screen(mersenne(89), seeds_from(6), 20, 400).suspects() == one
+  expect Screen(small.mul(mersenne(89)), seeds_from(6), 20, 400).suspect_part() == small
+  expect Screen(mersenne(89), seeds_from(6), 20, 400).suspect_part() == one
+}
+
+// A sweep up to this bound would never end.
+test "every prime is a suspect if stage 1 has something for each curve" {
+  n = nat(1_009).mul(mersenne(89))
+  expect Screen(n, seeds_from(6), 200, attempts.max_bound).suspect_part() == n
 }
 
 test "screening doesn't change a batch's outcomes" (seed: u32, power: u8) {
   n = nat(1_000_003).pow(1 + power % 3).mul(nat(99_999_989)).mul(mersenne(61))
   seeds = seeds_from(Int(seed) + 6)
   bounds = Bounds { b1: 30, b2: 900 }
-  expect attempts.try_curves_on(Screen(n, seeds, 30, 900).suspects(), n, seeds, bounds)
+  expect attempts.try_curves_on(Screen(n, seeds, 30, 900).suspect_part(), n, seeds, bounds)
       .map(trial => trial.outcome)
     == attempts.try_curves(n, seeds, bounds)
 }
@@ -117,6 +123,6 @@ test "each prime that stage 1 catches is one of its suspects, whatever B2 is" (
   var (batch, point) = curves.from_seeds(n, seeds)
   stage_one.run(edit batch, edit point, bound)
   caught = n.gcd(batch.ring.values(point, 1)[0])
-  early = Screen(n, seeds, bound, each(bound + 1, attempts.max_bound)).stage_one_suspects()
+  early = Screen(n, seeds, bound, each(bound + 1, attempts.max_bound)).stage_one_suspect_part()
   expect caught.gcd(early) == caught
 }

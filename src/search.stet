@@ -45,16 +45,16 @@ pub fn Event.add_to(self, edit history: History) -> Bool {
 }
 
 // Where a search of a number left off, so that its divisors can go on from there. The curves before
-// `curve` have failed. `suspects` has those of each curve in the last round, from `round_start` on.
-pub data Position { curve: Size = 0, round_start: Size = 0, suspects: List<Nat> = [] }
+// `curve` have failed. `catchable` is from each trial in the last round, from `round_start` on.
+pub data Position { curve: Size = 0, round_start: Size = 0, catchable: List<Nat> = [] }
 
-// The position holds for this number, so a curve with no suspect in it can be skipped.
+// The position holds for this number, so a curve that can catch none of its primes can be skipped.
 pub spec fn Position.suits(self, n: Nat, plan: Plan) -> Bool {
   opaque
   if batches_are_faithful() {
-    every at, suspects in @suspects {
+    every at, multiple in @catchable {
       bounds_of(plan.levels, @round_start + at) is some(bounds)
-        and catches_only(suspects, n, plan.seed_at(@round_start + at), bounds)
+        and catches_only(multiple, n, plan.seed_at(@round_start + at), bounds)
     }
   } else {
     true
@@ -78,8 +78,8 @@ fn Position.first_open(self, n: Nat, plan: Plan) -> Size {
   }
 
   var next = @curve
-  while @suspects.get(next - @round_start) is some(suspects)
-      and naturals.proved_gcd(n, suspects) == one {
+  while @catchable.get(next - @round_start) is some(multiple)
+      and naturals.proved_gcd(n, multiple) == one {
     next += 1
   }
 
@@ -309,7 +309,7 @@ fn first_find<E>(
 
       // The stages may take many times as long as screening did.
       if verdicts.find_where(verdict => verdict != :cleared) is some(batch)
-          and verdicts[batch] is :suspects(_) {
+          and verdicts[batch] is :suspected(_) {
         proof cleared_batches_fail(verdicts, batch, n, plan, next, end, level.bounds)
         notify(failed_event(n, next + batch * batch_size, true))
       }
@@ -324,8 +324,8 @@ fn first_find<E>(
         if trial.outcome == :everything { notify(failed_event(n, next + at, true)) }
         if find_from(trial.outcome, n, plan.seed_of(next + at), level.bounds) is some(find) {
           notify(:found(find, next + at))
-          suspects = trials.map(each_trial => each_trial.suspects)
-          return (find, Position { curve: next + at, round_start: next, suspects })
+          catchable = trials.map(each_trial => each_trial.catchable)
+          return (find, Position { curve: next + at, round_start: next, catchable })
         }
       }
 

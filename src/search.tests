@@ -89,7 +89,7 @@ test "skipping the curves that were screened doesn't change what a divisor gets"
   plan = Plan { levels: [level(2_000, 2_000, 16)], first_seed: 6, batches_at_once: 1 }
   (find, position) =
     first_find(rest.mul(nat(1_000_003)), plan, Position {}, _ => {}) else panic("1,000,003 is easy")
-  expect find.factor == nat(1_000_003) and position.suspects.size == 8
+  expect find.factor == nat(1_000_003) and position.catchable.size == 8
 
   var skipping = List<Event>(), plain = List<Event>()
   _ = first_find(rest, plan, position, event => skipping.push(event))
@@ -100,7 +100,7 @@ test "skipping the curves that were screened doesn't change what a divisor gets"
   plain.retain(event => event is not :failed(_, 0..16, _))
   expect skipping == plain
   expect plain.all(event => event is not :found(_, _))
-    == position.suspects.all(suspects => rest.gcd(suspects) == one)
+    == position.catchable.all(multiple => rest.gcd(multiple) == one)
 }
 
 // Returns the counts of failed curves that can't wait to be saved, up to the first find.

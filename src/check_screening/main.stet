@@ -78,8 +78,8 @@ fn Tally.check_batch(edit self, primes: [Int], seeds: [Seed; lanes]) {
   zs = batch.ring.values(point, 1)
   gaps = stage_two.run(edit batch, point, b1, b2)
   screen = screening.Screen(n, seeds, b1, b2)
-  early = screen.stage_one_suspects()
-  for lane, multiple in screen.suspects_by_lane() {
+  early = screen.stage_one_suspect_part()
+  for lane, multiple in screen.catchable_by_lane(b2) {
     for factor in primes {
       is_caught = small_remainder(zs[lane].mul(gaps[lane]), factor) == 0
       is_cleared = small_remainder(multiple, factor) != 0
@@ -130,7 +130,7 @@ fn check_faithful(primes: [Int], seeds: [Seed; lanes], bounds: Bounds) {
       fail error.other("seed {seeds[lane]} finds something else in {n} by itself")
     }
 
-    part = product(primes.filter(factor => small_remainder(trial.suspects, factor) != 0))
+    part = product(primes.filter(factor => small_remainder(trial.catchable, factor) != 0))
     if attempts.try_alone(part, seeds[lane], bounds) != :nothing {
       fail error.other("{part} was cleared, but has a find with seed {seeds[lane]}")
     }
