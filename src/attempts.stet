@@ -19,6 +19,9 @@ pub type Bound = Int where 1 <= it <= max_bound
 // There's no stage 2 if the two are equal.
 pub data Bounds { b1: Bound, b2: Bound } where b1 <= b2
 
+// Curves that are tried on an odd number side by side, one in each lane.
+pub data Batch { n: Nat, seeds: List<Seed>, bounds: Bounds } where 1 <= seeds.size <= batch_size
+
 pub type Stage = Int where 1 <= it <= 2
 
 pub type Outcome =
@@ -50,7 +53,9 @@ pub spec fn plain_outcome(n: Nat, seed: Seed, bounds: Bounds) -> Outcome? {
   outcome_if_any(n, seed, bounds)
 }
 
-fn outcome_if_any(n: Nat, seed: Seed, bounds: Bounds) -> Outcome? { try_alone(n, seed, bounds) }
+fn outcome_if_any(n: Nat, seed: Seed, bounds: Bounds) -> Outcome? {
+  try_unscreened(n, seed, bounds)
+}
 
 // A curve finds nothing in any divisor of `n` that's coprime to `catchable`.
 pub spec fn catches_only(catchable: Nat, n: Nat, seed: Seed, bounds: Bounds) -> Bool {
@@ -65,28 +70,19 @@ pub spec fn catches_only(catchable: Nat, n: Nat, seed: Seed, bounds: Bounds) -> 
 // This is all that the search's claims assume about curves, and it's only tested.
 pub spec fn batches_are_faithful() -> Bool {
   opaque
-  every n: Nat {
-    every seeds: [Seed; batch_size] {
-      every bounds: Bounds {
-        if screen(n, seeds, bounds) returns verdict { is_reliable(verdict, n, seeds, bounds) }
-      }
-    }
+  every batch: Batch {
+    if batch.screen() returns verdict { is_reliable(verdict, batch) }
   }
 }
 
 // In a screened batch, each curve finds what it does by itself, and catches only what its trial
 // says.
-pub spec fn is_reliable(
-  verdict: Verdict,
-  n: Nat,
-  seeds: [Seed; batch_size],
-  bounds: Bounds,
-) -> Bool {
+pub spec fn is_reliable(verdict: Verdict, batch: Batch) -> Bool {
   opaque
-  every lane in 0..batch_size {
-    (verdict != :cleared or plain_outcome(n, seeds[lane], bounds) == some(:nothing))
-      and if try_screened(verdict, n, seeds, bounds) returns trials {
-        trials.get(lane) is some(trial) and is_faithful(trial, n, seeds[lane], bounds)
+  every lane, seed in batch.seeds {
+    (verdict != :cleared or plain_outcome(batch.n, seed, batch.bounds) == some(:nothing))
+      and if batch.finish(verdict) returns trials {
+        trials.get(lane) is some(trial) and is_faithful(trial, batch.n, seed, batch.bounds)
       }
   }
 }
@@ -96,80 +92,70 @@ pub spec fn is_faithful(trial: Trial, n: Nat, seed: Seed, bounds: Bounds) -> Boo
     and catches_only(trial.catchable, n, seed, bounds)
 }
 
-// Screens each seed's curve on an odd number, if that saves time.
-pub fn screen(n: Nat, seeds: [Seed; batch_size], bounds: Bounds) -> Verdict {
-  Bounds { b1, b2 } = bounds
-  if not screening.is_worthwhile(n, b1, b2) { return :unscreened }
+// Screens the curves, if that saves time.
+pub fn Batch.screen(self) -> Verdict {
+  Bounds { b1, b2 } = @bounds
+  if not screening.is_worthwhile(@n, b1, b2) { return :unscreened }
 
   // A curve by itself doesn't wait for a sweep up to B2 unless its stage 1 catches nothing.
-  started = Screen(n, seeds, b1, b2)
-  if b1 < b2 and seeds.all(seed => seed == seeds[0]) {
-    caught = caught_in_stage_one(started.stage_one_suspect_part(), seeds, b1)
+  screen = Screen(@n, @seeds_by_lane(), b1, b2)
+  if @seeds.size == 1 and b1 < b2 {
+    caught = @caught_in_stage_one(screen.stage_one_suspect_part())
     if caught != one { return :settled(caught) }
   }
 
-  part = started.suspect_part()
+  part = screen.suspect_part()
   if part == one { :cleared } else { :suspected(part) }
 }
 
 // Does what screening has left to do, and returns what each curve finds.
-pub fn try_screened(
-  verdict: Verdict,
-  n: Nat,
-  seeds: [Seed; batch_size],
-  bounds: Bounds,
-) -> List<Trial> {
-  claim result.size == batch_size
-  claim every trial in result { is_sound(trial.outcome, n) }
+pub fn Batch.finish(self, verdict: Verdict) -> List<Trial> {
+  claim result.size == @seeds.size
+  claim every trial in result { is_sound(trial.outcome, @n) }
 
   match verdict {
-    :unscreened => try_curves_on(n, n, seeds, bounds)
-    :cleared => try_curves_on(one, n, seeds, bounds)
-    :suspected(part) => try_curves_on(part, n, seeds, bounds)
+    :unscreened => @run_stages(@n)
+    :cleared => @run_stages(one)
+    :suspected(part) => @run_stages(part)
     :settled(caught) =>
-      List.filled(batch_size, Trial { outcome: outcome_of(n, caught, 1), catchable: n })
+      List.filled(@seeds.size, Trial { outcome: outcome_of(@n, caught, 1), catchable: @n })
   }
 }
 
-// Returns the same outcomes from the stages alone.
-pub fn try_curves(n: Nat, seeds: [Seed; batch_size], bounds: Bounds) -> List<Outcome> {
-  claim every outcome in result { is_sound(outcome, n) }
-
-  try_curves_on(n, n, seeds, bounds).map(trial => trial.outcome)
-}
-
-pub fn try_alone(n: Nat, seed: Seed, bounds: Bounds) -> Outcome {
+// Tries one curve with the stages alone.
+pub fn try_unscreened(n: Nat, seed: Seed, bounds: Bounds) -> Outcome {
   claim is_sound(result, n)
 
-  try_curves(n, [seed; batch_size], bounds)[0]
+  Batch { n, seeds: [seed], bounds }.run_stages(n)[0].outcome
 }
 
-// Runs the stages modulo a divisor of `n`, which has to hold all of `n` that they would catch.
-pub fn try_curves_on(part: Nat, n: Nat, seeds: [Seed; batch_size], bounds: Bounds) -> List<Trial> {
-  claim result.size == batch_size
-  claim every trial in result { is_sound(trial.outcome, n) }
+// Runs the stages modulo a divisor of the number, which has to hold all that they would catch.
+fn Batch.run_stages(self, part: Nat) -> List<Trial> {
+  claim result.size == @seeds.size
+  claim every trial in result { is_sound(trial.outcome, @n) }
 
   if part == one {
-    return List.filled(batch_size, Trial { outcome: :nothing, catchable: one })
+    return List.filled(@seeds.size, Trial { outcome: :nothing, catchable: one })
   }
 
-  var (batch, point) = after_stage_one(part, seeds, bounds.b1)
-  var trials = batch.ring.values(point, 1).map(z => {
+  Bounds { b1, b2 } = @bounds
+  var (all_lanes, point) = @after_stage_one(part)
+  var trials = all_lanes.ring.values(point, 1)[..@seeds.size].map(z => {
     caught = part.gcd(z)
-    Trial { outcome: outcome_of(n, caught, 1), catchable: caught }
+    Trial { outcome: outcome_of(@n, caught, 1), catchable: caught }
   })
 
-  if bounds.b1 == bounds.b2 { return trials }
+  if b1 == b2 { return trials }
 
   // No curve needs stage 2 here, but it may catch something in what a find leaves.
   if trials.all(trial => trial.outcome != :nothing) {
     return trials.map(trial => Trial { ..trial, catchable: part })
   }
 
-  for lane, product in stage_two.run(edit batch, point, bounds.b1, bounds.b2) {
+  for lane, product in stage_two.run(edit all_lanes, point, b1, b2)[..@seeds.size] {
     caught = part.gcd(product)
     edit trial = trials[lane]
-    if trial.outcome == :nothing { trial.outcome = outcome_of(n, caught, 2) }
+    if trial.outcome == :nothing { trial.outcome = outcome_of(@n, caught, 2) }
     trial.catchable = trial.catchable.mul(caught)
   }
 
@@ -177,17 +163,24 @@ pub fn try_curves_on(part: Nat, n: Nat, seeds: [Seed; batch_size], bounds: Bound
 }
 
 // Returns the divisor of `part` that the first curve's stage 1 catches.
-fn caught_in_stage_one(part: Nat, seeds: [Seed; batch_size], b1: Bound) -> Nat {
+fn Batch.caught_in_stage_one(self, part: Nat) -> Nat {
   if part == one { return one }
 
-  (batch, point) = after_stage_one(part, seeds, b1)
-  part.gcd(batch.ring.values(point, 1)[0])
+  (all_lanes, point) = @after_stage_one(part)
+  part.gcd(all_lanes.ring.values(point, 1)[0])
 }
 
-fn after_stage_one(modulus: Nat, seeds: [Seed; batch_size], b1: Bound) -> (Curves, Point) {
-  var (batch, point) = curves.from_seeds(modulus, seeds)
-  stage_one.run(edit batch, edit point, b1)
-  (batch, point)
+fn Batch.after_stage_one(self, modulus: Nat) -> (Curves, Point) {
+  var (all_lanes, point) = curves.from_seeds(modulus, @seeds_by_lane())
+  stage_one.run(edit all_lanes, edit point, @bounds.b1)
+  (all_lanes, point)
+}
+
+// Spare lanes repeat the last curve, so that nothing waits for a curve that wasn't asked for.
+fn Batch.seeds_by_lane(self) -> [Seed; batch_size] {
+  var seeds: [Seed; batch_size] = [@seeds[@seeds.size - 1]; batch_size]
+  for lane, seed in @seeds { seeds[lane] = seed }
+  seeds
 }
 
 // The value that a stage ends with is a multiple of each prime that it caught, and so is `caught`.

@@ -7,11 +7,15 @@ import ./textbook
 // No curve in these tests catches this prime.
 fn large_prime() -> Nat { mersenne(127) }
 
+fn unscreened_outcomes(batch: Batch) -> List<Outcome> {
+  batch.finish(:unscreened).map(trial => trial.outcome)
+}
+
 // Runs the curve in the given lane, among seven others.
 fn outcome_in_lane(n: Nat, seed: Seed, lane: Size, b1: Bound, b2: Bound) -> Outcome {
-  var seeds: [Seed; batch_size] = [100, 101, 102, 103, 104, 105, 106, 107]
+  var seeds: List<Seed> = [100, 101, 102, 103, 104, 105, 106, 107]
   seeds[lane] = seed
-  try_curves(n, seeds, Bounds { b1, b2 })[lane]
+  unscreened_outcomes(Batch { n, seeds, bounds: Bounds { b1, b2 } })[lane]
 }
 
 test "stage 1 finds a prime once B1 covers the point's order, and not long before" (
@@ -61,18 +65,15 @@ test "stage 2 doesn't find a prime that's far past B2" (seed: Seed, lane: u8) {
   expect outcome_in_lane(large_prime().mul(nat(prime)), seed, lane % 8, b1, b2 - 250) == :nothing
 }
 
-// This is what `batches_are_faithful` says of one batch, for each of these divisors of `n`.
-fn expect_faithful(
-  suspect_part: Nat,
-  n: Nat,
-  parts: [Nat],
-  seeds: [Seed; batch_size],
-  bounds: Bounds,
-) {
-  trials = try_screened(:suspected(suspect_part), n, seeds, bounds)
-  for lane, seed in seeds { expect trials[lane].outcome == try_alone(n, seed, bounds) }
+// This is what `batches_are_faithful` says of one batch, for each of these divisors of its number.
+fn expect_faithful(batch: Batch, suspect_part: Nat, parts: [Nat]) {
+  trials = batch.finish(:suspected(suspect_part))
+  for lane, seed in batch.seeds {
+    expect trials[lane].outcome == try_unscreened(batch.n, seed, batch.bounds)
+  }
+
   for part in parts {
-    for lane, outcome in try_curves(part, seeds, bounds) {
+    for lane, outcome in unscreened_outcomes(Batch { ..batch, n: part }) {
       if part.gcd(suspect_part) == one or part.gcd(trials[lane].catchable) == one {
         expect outcome == :nothing
       }
@@ -80,11 +81,15 @@ fn expect_faithful(
   }
 }
 
-// These bounds are too low for `screen` to screen, so the test does that itself.
+// Screens a batch whose bounds are too low for `Batch.screen` to do so.
+fn suspect_part_of(batch: Batch) -> Nat {
+  Screen(batch.n, batch.seeds_by_lane(), batch.bounds.b1, batch.bounds.b2).suspect_part()
+}
+
 test "a screened curve finds what it does by itself, in any lane and beside any others" (
   draw: Int,
 ) {
-  var rng = random.new(draw), seeds: [Seed; batch_size] = [6; batch_size], n = copy one
+  var rng = random.new(draw), seeds = List<Seed>.filled(batch_size, 6), n = copy one
   for edit seed in seeds { seed = 6 + rng.below(1 << (3 + rng.below(60))) }
 
   parts = List.filled_by(3, _ => {
@@ -94,29 +99,33 @@ test "a screened curve finds what it does by itself, in any lane and beside any 
 
   for part in parts { n = n.mul(part) }
   b1 = 1 + rng.below(20)
-  bounds = Bounds { b1, b2: b1 + rng.below(300) }
-  suspect_part = screening.Screen(n, seeds, bounds.b1, bounds.b2).suspect_part()
-  expect_faithful(suspect_part, n, parts, seeds, bounds)
-  expect_faithful(n, n, parts, seeds, bounds)
+  batch = Batch { n, seeds, bounds: Bounds { b1, b2: b1 + rng.below(300) } }
+  expect_faithful(batch, suspect_part_of(batch), parts)
+  expect_faithful(batch, n, parts)
 }
 
 test "the same with bounds that are screened" {
   parts = [nat(10_000_019), nat(10_000_000_019), mersenne(61)]
-  n = parts[0].mul(parts[1]).mul(parts[2])
-  seeds: [Seed; batch_size] = [6, 7, 8, 9, 10, 11, 12, 1 << 62]
-  bounds = Bounds { b1: 2_000, b2: 2_400 }
-  :suspected(suspect_part) = screen(n, seeds, bounds) else panic("the smallest prime is easy")
-  expect try_curves(n, seeds, bounds).any(outcome => outcome is :factor(_, _))
+  batch = Batch {
+    n: parts[0].mul(parts[1]).mul(parts[2]),
+    seeds: [6, 7, 8, 9, 10, 11, 12, 1 << 62],
+    bounds: Bounds { b1: 2_000, b2: 2_400 },
+  }
+
+  :suspected(suspect_part) = batch.screen() else panic("the smallest prime is easy")
+  expect unscreened_outcomes(batch).any(outcome => outcome is :factor(_, _))
   expect parts[2].gcd(suspect_part) == one
-  expect_faithful(suspect_part, n, parts, seeds, bounds)
+  expect_faithful(batch, suspect_part, parts)
 }
 
 // Trial division keeps these from the search, but `batches_are_faithful` is about every number.
 test "the same with tiny primes" {
   parts = [nat(each(1, 3, 25, 7 * 11)), nat(each(1, 2_147_483_647))]
-  n = parts[0].mul(parts[1])
-  seeds: [Seed; batch_size] = [6, 7, 8, 9, 10, 11, 12, 13]
-  suspect_part = screening.Screen(n, seeds, 3, 20).suspect_part()
-  bounds = Bounds { b1: 3, b2: 20 }
-  expect_faithful(suspect_part, n, parts, seeds, bounds)
+  batch = Batch {
+    n: parts[0].mul(parts[1]),
+    seeds: List.filled_by(each(1, 3, 8), lane => Seed(6 + lane)),
+    bounds: Bounds { b1: 3, b2: 20 },
+  }
+
+  expect_faithful(batch, suspect_part_of(batch), parts)
 }

@@ -95,7 +95,7 @@ test "no two pieces share a prime, even if the curves run out" {
 fn last_try(n: Nat, seed: Seed, own_bounds: Bounds) -> (Bounds, Outcome) {
   var bounds = own_bounds, caught_all: Bounds? = none, caught_none: Bounds? = none
   loop {
-    outcome = attempts.try_alone(n, seed, bounds)
+    outcome = attempts.try_unscreened(n, seed, bounds)
     match outcome {
       :factor(_, _) => return (bounds, outcome)
       :everything => caught_all = bounds
@@ -248,7 +248,7 @@ test "a history that's made up gives no false find or piece" (draw: Int) {
   (finds, found) = run_with(edit history, n, plan)
   expect pieces.multiply(found) == n
   for find in finds {
-    expect attempts.try_alone(find.number, find.seed, find.bounds)
+    expect attempts.try_unscreened(find.number, find.seed, find.bounds)
       == :factor(find.factor, find.stage)
   }
 

@@ -1,4 +1,4 @@
-import ./attempts { Bounds }
+import ./attempts { Batch, Bounds }
 import ./grids
 import ./helpers { mersenne }
 import ./naturals { nat, small_remainder }
@@ -102,10 +102,10 @@ test "every prime is a suspect if stage 1 has something for each curve" {
 test "screening doesn't change a batch's outcomes" (seed: u32, power: u8) {
   n = nat(1_000_003).pow(1 + power % 3).mul(nat(99_999_989)).mul(mersenne(61))
   seeds = seeds_from(Int(seed) + 6)
-  bounds = Bounds { b1: 30, b2: 900 }
-  expect attempts.try_curves_on(Screen(n, seeds, 30, 900).suspect_part(), n, seeds, bounds)
-      .map(trial => trial.outcome)
-    == attempts.try_curves(n, seeds, bounds)
+  batch = Batch { n, seeds: seeds.list(), bounds: Bounds { b1: 30, b2: 900 } }
+  screened = batch.finish(:suspected(Screen(n, seeds, 30, 900).suspect_part()))
+  expect screened.map(trial => trial.outcome)
+    == batch.finish(:unscreened).map(trial => trial.outcome)
 }
 
 // Each lane has the same curve, so that no other's suspects can hide a miss.

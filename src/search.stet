@@ -5,8 +5,8 @@
 import big { Nat }
 import parallel
 import ./attempts {
-  Bound, Bounds, Outcome, Stage, Trial, Verdict, batch_size, batches_are_faithful, catches_only,
-  plain_outcome,
+  Batch, Bound, Bounds, Outcome, Stage, Trial, Verdict, batch_size, batches_are_faithful,
+  catches_only, plain_outcome,
 }
 import ./curves { Seed }
 import ./divisors { divides, gcd, is_proper_divisor }
@@ -210,8 +210,8 @@ fn find_again(n: Nat, plan: Plan, curve: Size) -> Find? {
 
   bounds = try plan.bounds_at(curve)
   seed = plan.seed_of(curve)
-  seeds = [seed; batch_size]
-  trials = attempts.try_screened(attempts.screen(n, seeds, bounds), n, seeds, bounds)
+  batch = Batch { n, seeds: [seed], bounds }
+  trials = batch.finish(batch.screen())
   find_from(trials[0].outcome, n, seed, bounds)
 }
 
@@ -353,7 +353,7 @@ fn screen_batch(n: Nat, plan: Plan, first: Size, end: Size, bounds: Bounds) -> V
   require first < end
   claim is_about_batch(result, n, plan, first, end, bounds)
 
-  attempts.screen(n, batch_seeds(plan, first, end), bounds)
+  batch_from(n, plan, first, end, bounds).screen()
 }
 
 // Returns the trials of a round that has been screened, in order.
@@ -396,19 +396,15 @@ fn try_batch(
   proved require is_about_batch(verdict, n, plan, first, end, bounds)
   claim result.size == min(batch_size, end - first) and are_right(result, n, plan, first, bounds)
 
-  var trials = attempts.try_screened(verdict, n, batch_seeds(plan, first, end), bounds)
-  trials.truncate(end - first)
-  trials
+  batch_from(n, plan, first, end, bounds).finish(verdict)
 }
 
-// Spare lanes repeat the last curve, so that nothing waits for a curve that wasn't asked for.
-fn batch_seeds(plan: Plan, first: Size, end: Size) -> [Seed; batch_size] {
+fn batch_from(n: Nat, plan: Plan, first: Size, end: Size, bounds: Bounds) -> Batch {
   require first < end
-  claim are_seeds_from(result, plan, first, end)
+  claim result.n == n and result.bounds == bounds and are_seeds_from(result.seeds, plan, first, end)
 
-  var seeds: [Seed; batch_size] = [plan.first_seed; batch_size]
-  for lane in 0..batch_size { seeds[lane] = plan.seed_of(min(first + lane, end - 1)) }
-  seeds
+  seeds = List.filled_by(min(batch_size, end - first), lane => plan.seed_of(first + lane))
+  Batch { n, seeds, bounds }
 }
 
 // If a curve caught every prime at once, this looks for lower bounds that catch just some of them.
@@ -445,7 +441,7 @@ fn find_between(n: Nat, seed: Seed, low: Bounds?, high: Bounds) -> Find? {
   bounds = Bounds { b1: halfway(low?.b1, high.b1), b2: halfway(low?.b2, high.b2) }
   if bounds == high { return none }
 
-  match attempts.try_alone(n, seed, bounds) {
+  match attempts.try_unscreened(n, seed, bounds) {
     :nothing => find_between(n, seed, bounds, high)
     :factor(factor, stage) => Find { number: copy n, factor, seed, bounds, stage }
     :everything => find_between(n, seed, low, bounds)

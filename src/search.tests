@@ -70,7 +70,7 @@ test "bounds that catch every prime are lowered, and the lower ones are recorded
   plan = Plan { levels: [level(6000, 6000, 8)], first_seed: 6, batches_at_once: 1 }
   (find, _) = find_from_curve(n, plan, 0) else panic("it should have been split")
   expect find.bounds.b1 < 6000
-  expect attempts.try_curves(n, [find.seed; 8], find.bounds)[0] == :factor(find.factor, find.stage)
+  expect attempts.try_unscreened(n, find.seed, find.bounds) == :factor(find.factor, find.stage)
 }
 
 // Seed 565 loses both primes in a step of 1. Seed n still catches both with bounds of 1, and seed
@@ -79,7 +79,7 @@ test "a curve that can't part its primes finds nothing, and the search goes on" 
   n = nat(470_010_529_687)
   (first_seed, failures) = each((565, 1), (470_010_529_687, 2))
   plan = Plan { levels: [level(2_000, 200_000, 3)], first_seed, batches_at_once: 1 }
-  expect attempts.try_alone(n, first_seed, plan.levels[0].bounds) == :everything
+  expect attempts.try_unscreened(n, first_seed, plan.levels[0].bounds) == :everything
   expect find_from_curve(n, plan, 0) is some((_, curve)) and curve == failures
 }
 
@@ -151,7 +151,7 @@ test "one curve whose tries stage 1 settles gets the same find with the highest 
 
 // Returns a factor and its B1, if stage 1 finds one before any halving of B1 has lost every prime.
 fn find_with_no_stage_two(n: Nat, seed: Seed, b1: Size) -> (Nat, Size)? {
-  match attempts.try_alone(n, seed, Bounds { b1, b2: b1 }) {
+  match attempts.try_unscreened(n, seed, Bounds { b1, b2: b1 }) {
     :nothing => none
     :factor(factor, _) => (factor, b1)
     :everything => if b1 > 1 { find_with_no_stage_two(n, seed, b1.ceil_div(2)) } else { none }

@@ -18,13 +18,13 @@ fn first_under_way(n: Nat, rest: Nat, plan: Plan, first: Size) -> Size {
   level = plan.levels[0]
   stage_one = Bounds { b1: level.bounds.b1, b2: level.bounds.b1 }
   is_settled = List.filled_by(level.curve_count, curve => {
-    attempts.try_alone(n, plan.seed_of(curve), stage_one) != :nothing
+    attempts.try_unscreened(n, plan.seed_of(curve), stage_one) != :nothing
   })
 
   for curve in first..level.curve_count {
     batch = is_settled[curve / 8 * 8..].first_items(8)
     if level.bounds != stage_one and not batch.has(false) { return curve }
-    if attempts.try_alone(rest, plan.seed_of(curve), level.bounds) != :nothing { return curve }
+    if attempts.try_unscreened(rest, plan.seed_of(curve), level.bounds) != :nothing { return curve }
   }
 
   level.curve_count

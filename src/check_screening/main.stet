@@ -3,7 +3,7 @@
 import big { Nat }
 import error
 import random
-import /src/attempts { Bounds }
+import /src/attempts { Batch, Bounds }
 import /src/curves { Seed }
 import /src/grids
 import /src/naturals { nat, one, small_remainder }
@@ -123,15 +123,16 @@ fn check_every_seed(bounds: Bounds) {
 }
 
 // This is what `batches_are_faithful` says of a batch. One of the primes is squared.
-fn check_faithful(primes: [Int], seeds: [Seed; lanes], bounds: Bounds) {
+fn check_faithful(primes: [Int], seeds: [Seed], bounds: Bounds) {
   n = product(primes + primes[..1])
-  for lane, trial in attempts.try_screened(attempts.screen(n, seeds, bounds), n, seeds, bounds) {
-    if trial.outcome != attempts.try_alone(n, seeds[lane], bounds) {
+  batch = Batch { n, seeds, bounds }
+  for lane, trial in batch.finish(batch.screen()) {
+    if trial.outcome != attempts.try_unscreened(n, seeds[lane], bounds) {
       fail error.other("seed {seeds[lane]} finds something else in {n} by itself")
     }
 
     part = product(primes.filter(factor => small_remainder(trial.catchable, factor) != 0))
-    if attempts.try_alone(part, seeds[lane], bounds) != :nothing {
+    if attempts.try_unscreened(part, seeds[lane], bounds) != :nothing {
       fail error.other("{part} was cleared, but has a find with seed {seeds[lane]}")
     }
   }
@@ -160,6 +161,6 @@ fn main() {
   // A curve by itself has its stage 1 screened first. With these primes, that often settles it.
   for _ in 0..60 {
     primes = random_primes(edit rng, 3, 1 << 30)
-    check_faithful(primes, [random_seeds(edit rng)[0]; lanes], Bounds { b1: 2_000, b2: 200_000 })
+    check_faithful(primes, random_seeds(edit rng)[..1], Bounds { b1: 2_000, b2: 200_000 })
   }
 }

@@ -11,8 +11,9 @@ spec fn is_spent(n: Nat, plan: Plan, curve: Int) -> Bool {
   plain_split(n, plan, curve) is none and may_pass_over(n, plan, curve)
 }
 
-spec fn are_seeds_from(seeds: [Seed; batch_size], plan: Plan, first: Int, end: Int) -> Bool {
-  every lane in 0..batch_size { seeds[lane] == plan.seed_at(min(first + lane, end - 1)) }
+spec fn are_seeds_from(seeds: [Seed], plan: Plan, first: Int, end: Int) -> Bool {
+  seeds.size == min(batch_size, end - first)
+    and every lane, seed in seeds { seed == plan.seed_at(first + lane) }
 }
 
 // The verdict can be relied on for the batch that starts at `first`, in a round that ends at `end`.
@@ -24,8 +25,11 @@ spec fn is_about_batch(
   end: Int,
   bounds: Bounds,
 ) -> Bool {
-  not batches_are_faithful() or any seeds: [Seed; batch_size] {
-    are_seeds_from(seeds, plan, first, end) and attempts.is_reliable(verdict, n, seeds, bounds)
+  not batches_are_faithful() or any batch: Batch {
+    batch.n == n
+      and batch.bounds == bounds
+      and are_seeds_from(batch.seeds, plan, first, end)
+      and attempts.is_reliable(verdict, batch)
   }
 }
 
