@@ -2,12 +2,14 @@
 import big { Nat }
 import ./curves
 import ./divisors
+import ./events { Event }
 import ./naturals { nat, one }
 import ./pieces { Piece, are_apart, are_pieces_of, are_supported, product }
 import ./plans { Level, Plan }
 import ./pocklington
+import ./positions { Position }
 import ./primality { Label }
-import ./search { Event, Position }
+import ./search
 import ./sieve
 
 const trial_bits = 16
@@ -91,7 +93,7 @@ fn split<E>(
     proof next.suits_divisor(n, plan, rest)
 
     // This comes first, since testing a part, or searching the other, may take a long time.
-    search.report_ruled_out(rest, plan, next, notify)
+    positions.report_ruled_out(rest, plan, next, notify)
 
     // The same curve gets another turn, since it may have caught more than one prime.
     split(find.factor, times * exponent, plan, next, notify, edit found)

@@ -1,6 +1,7 @@
 import random
 import ./attempts { Bounds, Outcome }
 import ./curves { Seed }
+import ./finds { Find }
 import ./helpers { is_small_prime, mersenne, number }
 import ./histories { History, Tried }
 import ./textbook
@@ -150,7 +151,7 @@ test "each part of a number is split by the first curve and bounds that can" (dr
   })
 
   plan = Plan { levels, first_seed, batches_at_once: 1 }
-  var finds = List<search.Find>()
+  var finds = List<Find>()
   found = factor(n, plan, event => if event is :found(find, _) { finds.push(find) })
   for piece in found {
     if piece.label == :composite { expect first_split(piece.base, plan) is none }
@@ -198,8 +199,8 @@ fn drawn_search(edit rng: random.Rng) -> (Nat, Plan) {
 }
 
 // Returns the finds and the pieces, and adds to the history.
-fn run_with(edit history: History, n: Nat, plan: Plan) -> (List<search.Find>, List<Piece>) {
-  var finds = List<search.Find>()
+fn run_with(edit history: History, n: Nat, plan: Plan) -> (List<Find>, List<Piece>) {
+  var finds = List<Find>()
   found = factor(n, Plan { ..plan, earlier: history }, event => {
     _ = event.add_to(edit history)
     if event is :found(find, _) { finds.push(find) }
@@ -208,7 +209,7 @@ fn run_with(edit history: History, n: Nat, plan: Plan) -> (List<search.Find>, Li
   (finds, found)
 }
 
-fn run_unbroken(n: Nat, plan: Plan) -> (List<search.Find>, List<Piece>) {
+fn run_unbroken(n: Nat, plan: Plan) -> (List<Find>, List<Piece>) {
   var history = History {}
   run_with(edit history, n, plan)
 }

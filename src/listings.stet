@@ -1,9 +1,9 @@
 // How a reader takes a NUMBER, and the finds and the list of pieces that are printed. It shares
 // nothing with the code that reads or writes them, and none of it is built into the program.
+import ./finds { Find }
 import ./numbers { Number }
 import ./pieces { Piece, are_pieces_of }
 import ./primality { Label }
-import ./search { Find }
 
 // The text lists pieces that multiply back to `n`, have labels that hold, and are apart.
 pub spec fn is_listing_of(text: [u8], n: Int) -> Bool {

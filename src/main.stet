@@ -6,12 +6,12 @@ import io
 import system
 import ./attempts { Bound, Bounds }
 import ./curves { Seed, min_seed }
+import ./events { Event }
 import ./factoring
 import ./listings
 import ./numbers { Number }
 import ./plans { Digits }
 import ./report
-import ./search { Event }
 import ./work_files { FileError, Kept, WorkFile }
 import ./works { CurveCount, Goal, Work }
 

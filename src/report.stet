@@ -1,10 +1,10 @@
 // Words the results.
 import big { Nat }
+import ./finds { Find }
 import ./listings
 import ./numbers { Number }
 import ./pieces { Piece }
 import ./plans { Level }
-import ./search { Find }
 
 pub fn progress_line(n: Nat, level: Level) -> Text {
   count = level.curve_count.with_noun("curve", "curves")

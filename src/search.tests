@@ -1,6 +1,6 @@
 import random
 import ./helpers
-import ./naturals { nat }
+import ./naturals { nat, one }
 import ./sieve
 
 fn level(b1: Size, b2: Size, curve_count: Size) -> Level {
@@ -17,7 +17,7 @@ fn rising_plan(first_seed: Seed, batches_at_once: Size) -> Plan {
 
 // Returns the first find from this curve on, and its curve's number.
 fn find_from_curve(n: Nat, plan: Plan, curve: Size) -> (Find, Size)? {
-  (find, position) = try first_find(n, plan, Position { curve }, _ => {})
+  (find, position) = try try_new_curves(n, plan, Position { curve }, _ => {})
   (find, position.curve)
 }
 
@@ -46,7 +46,7 @@ test "the bounds rise as curves fail" {
   }
 
   var events = List<Event>()
-  expect first_find(n, plan, Position { curve: 13 }, event => events.push(event)) is none
+  expect try_new_curves(n, plan, Position { curve: 13 }, event => events.push(event)) is none
   expect events == [
     :trying(n, level(20, 300, 3)),
     :failed(n, 16, true),
@@ -87,13 +87,13 @@ test "a curve that can't part its primes finds nothing, and the search goes on" 
 test "skipping the curves that were screened doesn't change what a divisor gets" {
   rest = nat(each(10_000_000_019, 2_305_843_009_213_693_951)).mul(helpers.mersenne(89))
   plan = Plan { levels: [level(2_000, 2_000, 16)], first_seed: 6, batches_at_once: 1 }
-  (find, position) =
-    first_find(rest.mul(nat(1_000_003)), plan, Position {}, _ => {}) else panic("1,000,003 is easy")
+  (find, position) = try_new_curves(rest.mul(nat(1_000_003)), plan, Position {}, _ => {})
+    else panic("1,000,003 is easy")
   expect find.factor == nat(1_000_003) and position.catchable.size == 8
 
   var skipping = List<Event>(), plain = List<Event>()
-  _ = first_find(rest, plan, position, event => skipping.push(event))
-  _ = first_find(rest, plan, Position { curve: position.curve }, event => plain.push(event))
+  _ = try_new_curves(rest, plan, position, event => skipping.push(event))
+  _ = try_new_curves(rest, plan, Position { curve: position.curve }, event => plain.push(event))
 
   // Their rounds end at different curves within a level.
   skipping.retain(event => event is not :failed(_, 0..16, _))
@@ -106,7 +106,7 @@ test "skipping the curves that were screened doesn't change what a divisor gets"
 // Returns the counts of failed curves that can't wait to be saved, up to the first find.
 fn urgent_counts(n: Nat, plan: Plan) -> List<Size> {
   var counts = List<Size>()
-  _ = first_find(n, plan, Position {}, event => if event is :failed(_, end, true) {
+  _ = try_new_curves(n, plan, Position {}, event => if event is :failed(_, end, true) {
     counts.push(end)
   })
 

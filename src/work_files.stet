@@ -1,7 +1,7 @@
 // Reads a work file, and keeps it up to date as a search goes on.
 import file_changes { Snapshot }
 import io
-import ./search { Event }
+import ./events { Event }
 import ./works { Work }
 
 // A run that's killed may lose five seconds of work. This stays well within that.

@@ -4,6 +4,7 @@ import random
 import system { FakeDisk }
 import ./attempts { Bounds }
 import ./factoring
+import ./finds { Find }
 import ./helpers { input, mersenne }
 import ./naturals { nat }
 import ./plans { Plan }
@@ -33,8 +34,8 @@ fn first_under_way(n: Nat, rest: Nat, plan: Plan, first: Size) -> Size {
 type Killed {}
 
 // Stops a run when it starts on a part of its number, and returns its find and that find's curve.
-fn kill_after_find(work: Work, plan: Plan) -> (search.Find, Size)? {
-  var file = WorkFile.start("w", work, none), first: (search.Find, Size)? = none
+fn kill_after_find(work: Work, plan: Plan) -> (Find, Size)? {
+  var file = WorkFile.start("w", work, none), first: (Find, Size)? = none
   _ = factoring.factor(work.number.nat, plan, event => {
     if first is not none and event is :trying(_, _) { fail Killed {} }
     if event is :found(find, curve) { first = (copy find, curve) }

@@ -1,16 +1,6 @@
 // Why skipping curves loses no find.
 part of search
 
-pub proof fn Position.suits_divisor(self, n: Nat, plan: Plan, part: Nat) {
-  require @suits(n, plan), divides(part.value(), n.value())
-  claim @suits(part, plan)
-}
-
-// The search has nothing more to get from this curve.
-spec fn is_spent(n: Nat, plan: Plan, curve: Int) -> Bool {
-  plain_split(n, plan, curve) is none and may_pass_over(n, plan, curve)
-}
-
 spec fn are_seeds_from(seeds: [Seed], plan: Plan, first: Int, end: Int) -> Bool {
   seeds.size == min(batch_size, end - first)
     and every lane, seed in seeds { seed == plan.seed_at(first + lane) }
