@@ -4,11 +4,18 @@ import ./finds { Find }
 import ./histories { History, Tried }
 import ./plans { Level }
 
-// A failure is urgent unless all that comes next is another round like the last.
 pub type Event =
-  | trying(Nat, Level)                       // These curves are about to be tried on this number.
-  | failed(Nat, end: Size, is_urgent: Bool)  // The curves before `end` have failed on it.
+  | trying(Nat, Level)            // These curves are about to be tried on this number.
+  | failed(Nat, end: Size, Next)  // The curves before `end` have failed on it.
   | found(Find, curve: Size)
+
+// What the search goes on to, after it reports that curves have failed.
+pub type Next =
+  | another_round  // It has the same number and bounds as the last.
+  | end_of_level
+  | stages        // They're run on the batches that screening didn't clear.
+  | lower_bounds  // A curve has caught every prime.
+  | parts         // The parts that a find has left are tested and searched.
 
 // Returns false if that adds nothing.
 pub fn Event.add_to(self, edit history: History) -> Bool {
@@ -19,4 +26,5 @@ pub fn Event.add_to(self, edit history: History) -> Bool {
   }
 }
 
-pub fn failed_event(n: Nat, end: Size, is_urgent: Bool) -> Event { :failed(copy n, end, is_urgent) }
+// Every report of failed curves is made here, so that claims can say when one may be.
+pub fn failed_event(n: Nat, end: Size, next: Next) -> Event { :failed(copy n, end, next) }

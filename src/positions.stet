@@ -66,5 +66,5 @@ pub fn report_ruled_out<E>(part: Nat, plan: Plan, start: Position, notify: fn(Ev
   }
 
   end = start.first_open(part, plan)
-  if end > start.curve { notify(failed_event(part, end, true)) }
+  if end > start.curve { notify(failed_event(part, end, :parts)) }
 }

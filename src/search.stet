@@ -157,11 +157,10 @@ fn try_new_curves<E>(
       end = min(level_end, next + plan.batches_at_once * batch_size)
       verdicts = screen_round(n, plan, next, end, level.bounds)
 
-      // The stages may take many times as long as screening did.
       if verdicts.find_where(verdict => verdict != :cleared) is some(batch)
           and verdicts[batch] is :suspected(_) {
         proof cleared_batches_fail(verdicts, batch, n, plan, next, end, level.bounds)
-        notify(failed_event(n, next + batch * batch_size, true))
+        notify(failed_event(n, next + batch * batch_size, :stages))
       }
 
       trials = try_round(verdicts, n, plan, next, end, level.bounds)
@@ -170,8 +169,7 @@ fn try_new_curves<E>(
           every curve in start.curve..next + at { is_spent(n, plan, curve) }
         }
 
-        // So may the tries with lower bounds.
-        if trial.outcome == :everything { notify(failed_event(n, next + at, true)) }
+        if trial.outcome == :everything { notify(failed_event(n, next + at, :lower_bounds)) }
         if finds.from_outcome(trial.outcome, n, plan.seed_of(next + at), level.bounds)
             is some(find) {
           notify(:found(find, next + at))
@@ -181,7 +179,7 @@ fn try_new_curves<E>(
       }
 
       next = end
-      notify(failed_event(n, next, next >= level_end))
+      notify(failed_event(n, next, if next < level_end { :another_round } else { :end_of_level }))
     }
   }
 

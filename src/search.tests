@@ -1,4 +1,5 @@
 import random
+import ./events { Next }
 import ./helpers
 import ./naturals { nat, one }
 import ./sieve
@@ -49,10 +50,10 @@ test "the bounds rise as curves fail" {
   expect try_new_curves(n, plan, Position { curve: 13 }, event => events.push(event)) is none
   expect events == [
     :trying(n, level(20, 300, 3)),
-    :failed(n, 16, true),
+    :failed(n, 16, :end_of_level),
     :trying(n, level(30, 400, 9)),
-    :failed(n, 24, false),
-    :failed(n, 25, true),
+    :failed(n, 24, :another_round),
+    :failed(n, 25, :end_of_level),
   ]
 }
 
@@ -103,26 +104,27 @@ test "skipping the curves that were screened doesn't change what a divisor gets"
     == position.catchable.all(multiple => rest.gcd(multiple) == one)
 }
 
-// Returns the counts of failed curves that can't wait to be saved, up to the first find.
-fn urgent_counts(n: Nat, plan: Plan) -> List<Size> {
-  var counts = List<Size>()
-  _ = try_new_curves(n, plan, Position {}, event => if event is :failed(_, end, true) {
-    counts.push(end)
+// Returns each count of failed curves that isn't followed by another round, up to the first find.
+fn reports_before_waits(n: Nat, plan: Plan) -> List<(Size, Next)> {
+  var reports = List<(Size, Next)>()
+  _ = try_new_curves(n, plan, Position {}, event => {
+    if event is :failed(_, end, next) and next != :another_round { reports.push((end, next)) }
   })
 
-  counts
+  reports
 }
 
 // Seed 40 is the first to catch a prime, and it's in the second batch.
 test "the batches that screening cleared are saved before the stages are run on the next" {
   plan = Plan { levels: [level(2_000, 200_000, 16)], first_seed: 30, batches_at_once: each(1, 2) }
-  expect urgent_counts(nat(535_006_138_814_359).mul(helpers.mersenne(89)), plan) == [8]
+  expect reports_before_waits(nat(535_006_138_814_359).mul(helpers.mersenne(89)), plan)
+    == [(8, :stages)]
 }
 
 // Seed 35 catches neither prime, and seed 36 catches both.
 test "the curves that failed are saved before a later one tries lower bounds" {
   plan = Plan { levels: [level(100, 1_000, 8)], first_seed: 35, batches_at_once: 1 }
-  expect urgent_counts(nat(1_000_003 * 1_000_033), plan) == [1]
+  expect reports_before_waits(nat(1_000_003 * 1_000_033), plan) == [(1, :lower_bounds)]
 }
 
 // A stage 2 with this bound would never end. With a B1 this low, many of the finds are lucky ones.

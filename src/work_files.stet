@@ -54,8 +54,18 @@ pub fn WorkFile.start(path: Path, work: Work, take contents: List<u8>?) -> WorkF
 pub fn WorkFile.keep(edit self, event: Event) {
   if event.add_to(edit @work.history) { @has_unsaved_work = true }
 
-  can_wait = event is :failed(_, _, false) and Clock.monotonic() - @saved_at < save_interval
+  can_wait = is_followed_soon(event) and Clock.monotonic() - @saved_at < save_interval
   if @has_unsaved_work and not can_wait { @save() }
+}
+
+// Whether the next event should come about as soon as this one did.
+fn is_followed_soon(event: Event) -> Bool {
+  :failed(_, _, next) = event else return false
+  match next {
+    :another_round => true
+    // Each of these may take many times as long as the last round did.
+    :end_of_level | :stages | :lower_bounds | :parts => false
+  }
 }
 
 // The file is replaced whole, so a kill, a reader or a second run never meets a part of one.

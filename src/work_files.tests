@@ -3,6 +3,7 @@ import big { Nat }
 import random
 import system { FakeDisk }
 import ./attempts { Bounds }
+import ./events { Next }
 import ./factoring
 import ./finds { Find }
 import ./helpers { input, mersenne }
@@ -12,6 +13,14 @@ import ./plans { Plan }
 with Fs, Disk, FileInfo, FileControl = FakeDisk.new()
 
 fn saved_work() -> Work { load("w")?.work else panic("a run saves as it starts") }
+
+test "failed curves are saved at once, unless another round like the last comes next" {
+  next = each(Next.all)
+  work = Work { number: input("15"), first_seed: 6, goal: :rising(10) }
+  var file = WorkFile.start("w", work, none)
+  file.keep(:failed(nat(15), 8, next))
+  expect saved_work().history.tried_on(nat(15)).failed == if next == :another_round { 0 } else { 8 }
+}
 
 // Returns the first curve from `first` on that isn't over for `rest`, once a round of all the
 // plan's curves has been run on `n`. A batch gets no stage 2 if stage 1 settles each of its curves.
