@@ -3,16 +3,13 @@
 // The claims say that this finds what the one in plain_search.stet would. They take it as given
 // that `batches_are_faithful`.
 import big { Nat }
-import parallel
-import ./attempts { Batch, Bounds, Trial, Verdict, batch_size, batches_are_faithful, plain_outcome }
-import ./curves { Seed }
+import ./attempts { Batch, batch_size, batches_are_faithful }
 import ./events { Event, failed_event }
 import ./finds { Find }
 import ./plain_search { is_spent, may_pass_over, plain_split }
 import ./plans { Level, Plan, bounds_of }
 import ./positions { Position }
-
-part proofs/search
+import ./rounds { Round }
 
 // Returns the first find from `start` on, and spends no time on curves that failed in earlier runs.
 pub fn next_find<E>(
@@ -155,28 +152,8 @@ fn try_new_curves<E>(
       }
 
       end = min(level_end, next + plan.batches_at_once * batch_size)
-      verdicts = screen_round(n, plan, next, end, level.bounds)
-
-      if verdicts.find_where(verdict => verdict != :cleared) is some(batch)
-          and verdicts[batch] is :suspected(_) {
-        proof cleared_batches_fail(verdicts, batch, n, plan, next, end, level.bounds)
-        notify(failed_event(n, next + batch * batch_size, :stages))
-      }
-
-      trials = try_round(verdicts, n, plan, next, end, level.bounds)
-      for at, trial in trials {
-        invariant if batches_are_faithful() {
-          every curve in start.curve..next + at { is_spent(n, plan, curve) }
-        }
-
-        if trial.outcome == :everything { notify(failed_event(n, next + at, :lower_bounds)) }
-        if finds.from_outcome(trial.outcome, n, plan.seed_of(next + at), level.bounds)
-            is some(find) {
-          notify(:found(find, next + at))
-          catchable = trials.map(each_trial => each_trial.catchable)
-          return (find, Position { curve: next + at, round_start: next, catchable })
-        }
-      }
+      round = Round { n, plan, first: next, end, bounds: level.bounds }
+      if round.run(notify) is some(found) { return found }
 
       next = end
       notify(failed_event(n, next, if next < level_end { :another_round } else { :end_of_level }))
@@ -184,72 +161,4 @@ fn try_new_curves<E>(
   }
 
   none
-}
-
-// Returns a verdict for each batch of the curves from `first` up to `end`.
-fn screen_round(n: Nat, plan: Plan, first: Size, end: Size, bounds: Bounds) -> List<Verdict> {
-  require first < end
-  claim are_reliable(result, n, plan, first, end, bounds)
-
-  parallel.filled_by((end - first).ceil_div(batch_size), batch => {
-    screen_batch(n, plan, first + batch * batch_size, end, bounds)
-  })
-}
-
-fn screen_batch(n: Nat, plan: Plan, first: Size, end: Size, bounds: Bounds) -> Verdict {
-  require first < end
-  claim is_about_batch(result, n, plan, first, end, bounds)
-
-  batch_from(n, plan, first, end, bounds).screen()
-}
-
-// Returns the trials of a round that has been screened, in order.
-fn try_round(
-  verdicts: [Verdict],
-  n: Nat,
-  plan: Plan,
-  first: Size,
-  end: Size,
-  bounds: Bounds,
-) -> List<Trial> {
-  require first < end
-  proved require are_reliable(verdicts, n, plan, first, end, bounds)
-  claim result.size == end - first and are_right(result, n, plan, first, bounds)
-
-  batches = parallel.filled_by(verdicts.size, batch => {
-    try_batch(verdicts[batch], n, plan, first + batch * batch_size, end, bounds)
-  })
-
-  var trials = List<Trial>()
-  for done, batch in batches {
-    invariant trials.size == min(done * batch_size, end - first)
-    invariant are_right(trials, n, plan, first, bounds)
-
-    trials.extend(batch)
-  }
-
-  trials
-}
-
-fn try_batch(
-  verdict: Verdict,
-  n: Nat,
-  plan: Plan,
-  first: Size,
-  end: Size,
-  bounds: Bounds,
-) -> List<Trial> {
-  require first < end
-  proved require is_about_batch(verdict, n, plan, first, end, bounds)
-  claim result.size == min(batch_size, end - first) and are_right(result, n, plan, first, bounds)
-
-  batch_from(n, plan, first, end, bounds).finish(verdict)
-}
-
-fn batch_from(n: Nat, plan: Plan, first: Size, end: Size, bounds: Bounds) -> Batch {
-  require first < end
-  claim result.n == n and result.bounds == bounds and are_seeds_from(result.seeds, plan, first, end)
-
-  seeds = List.filled_by(min(batch_size, end - first), lane => plan.seed_of(first + lane))
-  Batch { n, seeds, bounds }
 }

@@ -1,4 +1,6 @@
 import random
+import ./attempts { Bounds }
+import ./curves { Seed }
 import ./events { Next }
 import ./helpers
 import ./naturals { nat, one }
