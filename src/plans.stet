@@ -14,7 +14,13 @@ pub data Plan {
   batches_at_once: Size,
   earlier: History = History {},  // What earlier runs got from these same curves.
   tries_new_curves: Bool = true,  // If not, it only makes the earlier finds again.
+  max_short_cost: Size = usual_short_cost,
 } where batches_at_once > 0
+
+// A round's stages count as short up to this cost, which is (100 B1 + B2) times the square of the
+// number's bits. That's under half a second with AVX-512, and two seconds with AVX2, so finished
+// work can wait for them and still be saved within five.
+const usual_short_cost = 2_000_000_000_000
 
 pub const max_digits = 70
 

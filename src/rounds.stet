@@ -54,7 +54,7 @@ fn Round.position_at(self, curve: Size, trials: [Trial]) -> Position {
   Position { curve, round_start: @first, catchable: trials.map(trial => trial.catchable) }
 }
 
-// Screens every batch, reports those at the front that it cleared, and then runs the stages.
+// Returns each curve's trial, in order.
 fn Round.trials<E>(self, notify: fn(Event) fails E) -> List<Trial> {
   proved require @is_in_plan()
   claim if succeeds { result.size == @end - @first and @are_right(result, @first) }
@@ -62,9 +62,22 @@ fn Round.trials<E>(self, notify: fn(Event) fails E) -> List<Trial> {
     if batches_are_faithful() { number == @n and @is_spent_before(end) }
   }
 
+  // In one pass, a batch's stages can run while other batches are still being screened.
+  if @has_short_stages() {
+    return @join(parallel.filled_by(@batch_count(), at => @finish_batch(at, @screen_batch(at))))
+  }
+
+  // Otherwise what screening has cleared is reported first, and doesn't wait for the stages.
   verdicts = parallel.filled_by(@batch_count(), at => @screen_batch(at))
   if @end_of_cleared(verdicts) is some(end) { notify(failed_event(@n, end, :stages)) }
   @join(parallel.filled_by(verdicts.size, at => @finish_batch(at, verdicts[at])))
+}
+
+// The stages take the longest if the whole number is suspect. A product's time grows with the
+// square of its length, from about 256 bits up, and a step of B1 costs about as much as 100 of B2.
+fn Round.has_short_stages(self) -> Bool {
+  bits = max(@n.bit_length(), 256)
+  100 * @bounds.b1 + @bounds.b2 <= @plan.max_short_cost / bits / bits
 }
 
 // Returns the first curve that screening hasn't cleared, if its batch has suspects.

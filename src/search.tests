@@ -89,7 +89,13 @@ test "a curve that can't part its primes finds nothing, and the search goes on" 
 // The second prime is either caught in the same round as the first, or not at all.
 test "skipping the curves that were screened doesn't change what a divisor gets" {
   rest = nat(each(10_000_000_019, 2_305_843_009_213_693_951)).mul(helpers.mersenne(89))
-  plan = Plan { levels: [level(2_000, 2_000, 16)], first_seed: 6, batches_at_once: 1 }
+  plan = Plan {
+    levels: [level(2_000, 2_000, 16)],
+    first_seed: 6,
+    batches_at_once: 1,
+    max_short_cost: each(0, 1 << 56),
+  }
+
   (find, position) = try_new_curves(rest.mul(nat(1_000_003)), plan, Position {}, _ => {})
     else panic("1,000,003 is easy")
   expect find.factor == nat(1_000_003) and position.catchable.size == 8
@@ -117,8 +123,14 @@ fn reports_before_waits(n: Nat, plan: Plan) -> List<(Size, Next)> {
 }
 
 // Seed 40 is the first to catch a prime, and it's in the second batch.
-test "the batches that screening cleared are saved before the stages are run on the next" {
-  plan = Plan { levels: [level(2_000, 200_000, 16)], first_seed: 30, batches_at_once: each(1, 2) }
+test "the batches that screening cleared are saved before long stages are run on the next" {
+  plan = Plan {
+    levels: [level(2_000, 200_000, 16)],
+    first_seed: 30,
+    batches_at_once: each(1, 2),
+    max_short_cost: 0,
+  }
+
   expect reports_before_waits(nat(535_006_138_814_359).mul(helpers.mersenne(89)), plan)
     == [(8, :stages)]
 }

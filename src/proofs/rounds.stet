@@ -10,6 +10,7 @@ pub spec fn Round.is_spent_before(self, end: Int) -> Bool {
 }
 
 spec fn Round.has_batch(self, batch: Batch, at: Int) -> Bool {
+  opaque
   start = @first + at * batch_size
   batch.n == @n
     and batch.bounds == @bounds
@@ -26,6 +27,7 @@ spec fn Round.is_reliable(self, verdict: Verdict, at: Int) -> Bool {
 }
 
 spec fn Round.are_trials_of_batch(self, trials: [Trial], at: Int) -> Bool {
+  opaque
   start = @first + at * batch_size
   trials.size == min(batch_size, @end - start) and @are_right(trials, start)
 }
