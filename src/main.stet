@@ -12,7 +12,7 @@ import ./listings
 import ./numbers { Number }
 import ./plans { Digits }
 import ./report
-import ./work_files { FileError, Kept, WorkFile }
+import ./work_files { FileError, Loaded, WorkFile }
 import ./works { CurveCount, Goal, Work }
 
 // Pulls prime factors out of a long integer with the elliptic curve method.
@@ -101,12 +101,17 @@ fn disagreement(options: Options, kept: Work) -> LogLine? {
 
 // Returns the search that was kept, with any new effort or way to write its number, or else a new
 // one.
-fn work_from(options: Options, path: Path, loaded: Kept?) -> Work {
+fn work_from(options: Options, loaded: Loaded?) -> Work {
   claim if succeeds and options.number is some(typed) {
     numbers.parse(typed) == some(result.number)
   }
 
-  kept = loaded?.work else return new_work(options)
+  Loaded { path, kept: in_file } = loaded else return new_work(options)
+  kept = in_file?.work else {
+    if options.status { fail wrong_use("there's no work file {path.display()}") }
+    return new_work(options)
+  }
+
   if disagreement(options, kept) is some(name) {
     fail wrong_use("{name} disagrees with the search in {path.display()}")
   }
@@ -160,17 +165,16 @@ fn finish<E>(work: Work, notify: fn(Event) fails E) {
   Stdout.write(report.piece_lines(found))
 }
 
-fn finish_and_keep(work: Work, path: Path, loaded: Kept?, is_quiet: Bool) {
+fn finish_and_keep(work: Work, loaded: Loaded, edit display: Display) {
   claim if succeeds {
     last Stdout.write(text) returned _ and listings.is_listing_of(text, work.number.nat.value())
   }
 
-  var file = WorkFile.start(path, work, loaded?.contents)
-  var display = Display { input: work.number, is_quiet }
+  var file = WorkFile.start(loaded, work)
   finish(work, event => display.keep_and_show(event, edit file))
 }
 
-fn show_status(options: Options) {
+fn check_status(options: Options) {
   path = options.work?.path() else fail wrong_use("--status needs --work")
   has_others = options.number is not none
     or options.seed is not none
@@ -181,10 +185,10 @@ fn show_status(options: Options) {
   if has_others {
     fail wrong_use("--status of {path.display()} takes nothing else but -q")
   }
+}
 
-  work = work_files.load(path)?.work else fail wrong_use("there's no work file {path.display()}")
+fn show_status(work: Work, edit display: Display) {
   plan = work.status_plan(cores.count())
-  var display = Display { input: work.number, is_quiet: options.quiet }
   found = factoring.factor(work.number.nat, plan, event => display.show(event))
   for level in work.levels_tried(found) { Stdout.write(report.tried_line(level)) }
   Stdout.write(report.piece_lines(found))
@@ -192,8 +196,8 @@ fn show_status(options: Options) {
 
 fn run(options: Options) {
   // Whatever a work file holds, the pieces are those of its number.
-  claim after work_files.load(_) returned some(kept) {
-    if succeeds {
+  claim after work_files.load(_) returned loaded {
+    if succeeds and loaded.kept is some(kept) {
       last Stdout.write(text) returned _
         and listings.is_listing_of(text, kept.work.number.nat.value())
     }
@@ -203,7 +207,7 @@ fn run(options: Options) {
   // only looks or is refused.
   claim never uses files except [files.read, file_changes.Snapshot.replace_if_unchanged]
   claim never uses files except [files.read, finish_and_keep]
-  claim before finish_and_keep(_, _, _, _) { not options.status and work_from returned _ }
+  claim before finish_and_keep(_, _, _) { not options.status and work_from returned _ }
 
   // Without --work, no file is even read.
   claim never uses files except [work_files.load, finish_and_keep]
@@ -211,16 +215,18 @@ fn run(options: Options) {
     work_files.load never called and finish_and_keep never called
   }
 
-  if options.status { return show_status(options) }
+  if options.status { check_status(options) }
 
-  path = options.work?.path() else {
-    work = new_work(options)
-    var display = Display { input: work.number, is_quiet: options.quiet }
-    return finish(work, event => display.show(event))
+  loaded = options.work.map(file => work_files.load(file.path()))
+  work = work_from(options, loaded)
+  var display = Display { input: work.number, is_quiet: options.quiet }
+  if options.status {
+    show_status(work, edit display)
+  } else if loaded is some(file) {
+    finish_and_keep(work, file, edit display)
+  } else {
+    finish(work, event => display.show(event))
   }
-
-  loaded = work_files.load(path)
-  finish_and_keep(work_from(options, path, loaded), path, loaded, options.quiet)
 }
 
 fn report_file_error(error: FileError) -> u8 {

@@ -15,15 +15,17 @@ pub type FileError = damaged(Text) | unreadable(io.Error) | unwritable(io.Error)
 // A search, and the bytes that it was read from.
 pub data Kept { work: Work, contents: List<u8> }
 
-// Returns none if there's no such file.
-pub fn load(path: Path) -> Kept? {
+// What a run found at a path as it began. `kept` is none if there was no such file.
+pub data Loaded { path: Path, kept: Kept? }
+
+pub fn load(path: Path) -> Loaded {
   kept = read_work(path) catch e {
-    if e.reason is :missing | :not_folder { return none }
+    if e.reason is :missing | :not_folder { return Loaded { path, kept: none } }
     fail FileError.unreadable(e)
   }
 
   if kept is none { fail FileError.damaged(path.display()) }
-  kept
+  Loaded { path, kept }
 }
 
 // A file that was named by mistake may not fit in memory, so this looks at its start first.
@@ -44,8 +46,9 @@ pub type WorkFile {
 }
 
 // Saves at once, so a file that can't be written is noticed before any time goes on curves.
-pub fn WorkFile.start(path: Path, work: Work, take contents: List<u8>?) -> WorkFile {
-  var file = WorkFile { path, work, contents, saved_at: Clock.monotonic() }
+pub fn WorkFile.start(loaded: Loaded, work: Work) -> WorkFile {
+  contents = loaded.kept?.contents
+  var file = WorkFile { path: loaded.path, work, contents, saved_at: Clock.monotonic() }
   file.save()
   file
 }

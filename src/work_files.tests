@@ -12,12 +12,12 @@ import ./plans { Plan }
 
 with Fs, Disk, FileInfo, FileControl = FakeDisk.new()
 
-fn saved_work() -> Work { load("w")?.work else panic("a run saves as it starts") }
+fn saved_work() -> Work { load("w").kept?.work else panic("a run saves as it starts") }
 
 test "failed curves are saved at once, unless another round like the last comes next" {
   next = each(Next.all)
   work = Work { number: input("15"), first_seed: 6, goal: :rising(10) }
-  var file = WorkFile.start("w", work, none)
+  var file = WorkFile.start(Loaded { path: "w", kept: none }, work)
   file.keep(:failed(nat(15), 8, next))
   expect saved_work().history.tried_on(nat(15)).failed == if next == :another_round { 0 } else { 8 }
 }
@@ -44,7 +44,7 @@ type Killed {}
 
 // Stops a run when it starts on a part of its number, and returns its find and that find's curve.
 fn kill_after_find(work: Work, plan: Plan) -> (Find, Size)? {
-  var file = WorkFile.start("w", work, none), first: (Find, Size)? = none
+  var file = WorkFile.start(Loaded { path: "w", kept: none }, work), first: (Find, Size)? = none
   _ = factoring.factor(work.number.nat, plan, event => {
     if first is not none and event is :trying(_, _) { fail Killed {} }
     if event is :found(find, curve) { first = (copy find, curve) }
