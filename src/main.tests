@@ -7,6 +7,7 @@ import server/scenarios {
 import ./helpers
 import ./histories { Tried }
 import ./naturals
+import ./plans
 
 fn with_tool(scene: fn()) { scenarios.run(main, autostart: false, scene) }
 
