@@ -93,7 +93,7 @@ spec fn is_plain_run(options: Options) -> Bool {
     }
 }
 
-fn main() -> u8 {
+pub fn main() -> u8 {
   // The last thing that a run prints is a list of pieces that multiply back to the number on the
   // command line, and have labels that hold.
   claim after cli.read<Options>(_, _, _, _, _) returned options {
