@@ -1,11 +1,16 @@
 #!/usr/bin/env python3
-# Times the load in TICKET.md on each program that's named, and checks that they all print the same.
+# Times a mix of numbers, such as an evening might bring, on each program that's named. It checks
+# that they all print the same.
 #
 #     slow/load.py [--seed N] [--only WORD] PROGRAM...
 import argparse
+import pathlib
 import random
-import subprocess
+import sys
 import time
+
+sys.path.insert(0, str(pathlib.Path(__file__).parent.parent / "test"))
+from helpers import random_prime, run
 
 rng = random.Random(5)
 
@@ -14,15 +19,8 @@ def random_number(digits):
     return rng.randrange(10 ** (digits - 1), 10**digits)
 
 
-def random_prime(digits):
-    while True:
-        n = random_number(digits) | 1
-        if all(pow(base, n - 1, n) == 1 for base in (2, 3, 5, 7)):
-            return n
-
-
 def product(digits, smaller):
-    while len(str(n := random_prime(smaller) * random_prime(digits - smaller))) != digits:
+    while len(str(n := random_prime(rng, smaller) * random_prime(rng, digits - smaller))) != digits:
         pass
     return n
 
@@ -39,9 +37,8 @@ LOAD = {
 # Returns all that the runs print, and the seconds that they take.
 def measure(program, seed, runs):
     start = time.monotonic()
-    commands = [[program, "--seed", seed, *map(str, run)] for run in runs]
-    results = [subprocess.run(command, check=True, capture_output=True) for command in commands]
-    return [(result.stdout, result.stderr) for result in results], time.monotonic() - start
+    printed = [run("--seed", seed, *arguments, program=program) for arguments in runs]
+    return printed, time.monotonic() - start
 
 
 parser = argparse.ArgumentParser()

@@ -2,8 +2,8 @@
 # Checks that the built program, $PROGRAM, misses no factor that real-size bounds cover. It works
 # out the order of each curve's point here, and runs the curve with the least bounds that cover it.
 import math
-import os
-import subprocess
+
+from helpers import output_of
 
 PRIME = 10_000_000_019
 NUMBER = PRIME * (2**127 - 1) * (2**107 - 1)
@@ -59,8 +59,7 @@ def order_primes(sigma, p=PRIME):
 
 
 def first_line(seed, b1, b2):
-    command = [os.environ["PROGRAM"], "-q", *map(str, ["--seed", seed, "--b1", b1, "--b2", b2, NUMBER])]
-    return subprocess.run(command, check=True, capture_output=True, text=True).stdout.splitlines()[0]
+    return output_of("--seed", seed, "--b1", b1, "--b2", b2, NUMBER).splitlines()[0]
 
 
 tried = []

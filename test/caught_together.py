@@ -1,9 +1,9 @@
 #!/usr/bin/env python3
 # Checks what the built program, $PROGRAM, prints when one curve catches every prime of a number,
 # and that each record finds its factor again, on any number of cores.
-import os
 import re
-import subprocess
+
+from helpers import output_of
 
 CASES = [
     # 2750 and 275000 catch both primes, and 1375 and 137500 catch neither.
@@ -70,16 +70,9 @@ CASES = [
     ),
 ]
 
-
-def run(arguments, cores):
-    env = dict(os.environ, STET_CORES=str(cores))
-    command = [os.environ["PROGRAM"], "-q", *arguments.split()]
-    return subprocess.run(command, env=env, check=True, capture_output=True, text=True).stdout
-
-
 for arguments, expected in CASES:
     for cores in 1, 3:
-        output = run(arguments, cores)
+        output = output_of(*arguments.split(), cores=cores)
         assert output == expected, (arguments, output)
         for lines, record in re.findall(r"^(found .*\n  to repeat: ecfactor (.*)\n)", output, re.M):
-            assert run(record, cores).startswith(lines), lines
+            assert output_of(*record.split(), cores=cores).startswith(lines), lines

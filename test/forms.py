@@ -1,25 +1,19 @@
 #!/usr/bin/env python3
 # Gives the built program, $PROGRAM, forms at the limit of their size, and far past it.
 import math
-import os
-import subprocess
-import sys
 import time
 
-sys.set_int_max_str_digits(0)
+from helpers import output_of, run
+
 DIGITS = 131_071  # This is also the length of the longest argument that Linux allows.
 LIMIT = 10**DIGITS
 
 
-def run(form):
-    return subprocess.run([os.environ["PROGRAM"], form], capture_output=True, text=True, timeout=100)
-
-
 def check_refusal(form):
     start = time.monotonic()
-    result = run(form)
+    output, errors = run(form, exit_code=2, timeout=100)
     assert time.monotonic() - start < 1, form[:40]
-    assert (result.returncode, result.stdout) == (2, "") and "NUMBER" in result.stderr, form[:40]
+    assert output == "" and "NUMBER" in errors, form[:40]
 
 
 def test_just_too_large():
@@ -42,10 +36,10 @@ def test_far_too_large():
 
 
 def test_the_longest_are_accepted():
-    assert run("10^131070").stdout == (
+    assert output_of("10^131070", timeout=100) == (
         "proven prime    1 digit   2^131070\nproven prime    1 digit   5^131070\n"
     )
-    assert run(f"10^131061-{10**131061 - 7}").stdout == "proven prime    1 digit   7\n"
+    assert output_of(f"10^131061-{10**131061 - 7}", timeout=100) == "proven prime    1 digit   7\n"
 
 
 test_just_too_large()

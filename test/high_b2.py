@@ -1,8 +1,7 @@
 #!/usr/bin/env python3
 # Checks that the built program, $PROGRAM, doesn't wait for a stage 2 that its one curve doesn't
 # need. Each of these would take it minutes, or far longer.
-import os
-import subprocess
+from helpers import output_of
 
 CASES = [
     (
@@ -22,12 +21,7 @@ CASES = [
     ),
 ]
 
-
-def run(arguments):
-    command = [os.environ["PROGRAM"], "-q", *arguments.split()]
-    return subprocess.run(command, check=True, capture_output=True, text=True, timeout=40).stdout
-
-
 for at, (arguments, expected) in enumerate(CASES):
-    assert run(f"--work w{at} {arguments}") == expected, arguments
-    assert run(f"--work w{at}") == run(f"--work w{at} --status") == expected, arguments
+    for options in arguments, "", "--status":
+        output = output_of("--work", f"w{at}", *options.split(), timeout=40)
+        assert output == expected, (arguments, options)

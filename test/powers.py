@@ -2,30 +2,20 @@
 # Checks that the built program, $PROGRAM, takes at most five seconds more on a perfect power than on
 # its root. It compares processor times, so that a busy machine gives the same verdict.
 import math
-import os
 import random
 import re
-import resource
-import subprocess
-import sys
 
-sys.set_int_max_str_digits(0)
+from helpers import output_and_time
+
 DIGITS = 131_071
 rng = random.Random(1)
 
 
-def seconds_used():
-    usage = resource.getrusage(resource.RUSAGE_CHILDREN)
-    return usage.ru_utime + usage.ru_stime
-
-
 # Returns the exponent of each piece's base, and the processor's seconds.
 def pieces_and_time(number):
-    before = seconds_used()
-    command = [os.environ["PROGRAM"], "-q", "--seed", "6", "-d", "10", str(number)]
-    output = subprocess.run(command, check=True, capture_output=True, text=True, timeout=60).stdout
+    output, time = output_and_time("--seed", 6, "-d", 10, number, timeout=60)
     pieces = re.findall(r" digits? +(\d+)(?:\^(\d+))?$", output, re.M)
-    return {int(base): int(exponent or 1) for base, exponent in pieces}, seconds_used() - before
+    return {int(base): int(exponent or 1) for base, exponent in pieces}, time
 
 
 # `small` has the exponents of the primes that trial division takes out.

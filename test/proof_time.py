@@ -2,10 +2,9 @@
 # Checks that the built program, $PROGRAM, proves a prime in a few times as long as it takes just to
 # test one. It compares processor times, so that a slow or busy machine gives the same verdict.
 import math
-import os
 import random
-import resource
-import subprocess
+
+from helpers import output_and_time
 
 MAX_RATIO = 8
 BITS = 3_000
@@ -15,17 +14,10 @@ PRIMES = [n for n in range(2, 65_536) if all(n % d for d in range(2, math.isqrt(
 PRIMORIAL = math.prod(PRIMES)
 
 
-def seconds_used():
-    usage = resource.getrusage(resource.RUSAGE_CHILDREN)
-    return usage.ru_utime + usage.ru_stime
-
-
 # Returns the label of the largest piece, and the processor's seconds.
 def label_and_time(n):
-    before = seconds_used()
-    command = [os.environ["PROGRAM"], "-q", "--b1", "1", "--b2", "1", str(n)]
-    output = subprocess.run(command, check=True, capture_output=True, text=True).stdout
-    return output.splitlines()[-1].split("  ")[0], seconds_used() - before
+    output, time = output_and_time("--b1", 1, "--b2", 1, n)
+    return output.splitlines()[-1].split("  ")[0], time
 
 
 # Other work on the machine can only slow a run down, so this takes the best of three.

@@ -2,20 +2,12 @@
 # Runs the built program, $PROGRAM, on numbers of the size it's meant for, and checks what it prints
 # with Python's own arithmetic.
 import math
-import os
 import random
 import re
-import subprocess
-import sys
 
-sys.set_int_max_str_digits(0)
+from helpers import output_of, random_prime
+
 rng = random.Random(1)
-
-
-def run(*arguments, cores=None):
-    env = dict(os.environ, STET_CORES=str(cores)) if cores else None
-    command = [os.environ["PROGRAM"], "-q", *map(str, arguments)]
-    return subprocess.run(command, env=env, check=True, capture_output=True, text=True).stdout
 
 
 def is_prime(n):
@@ -25,12 +17,6 @@ def is_prime(n):
         if x != 1 and all(pow(x, 1 << k, n) != n - 1 for k in range(twos)):
             return False
     return True
-
-
-def random_prime(digits):
-    while not is_prime(n := rng.randrange(10 ** (digits - 1), 10**digits) | 1):
-        pass
-    return n
 
 
 # Checks the product, the labels and each find's command, and returns each base's label.
@@ -48,32 +34,33 @@ def check(n, output):
     finds = re.findall(r"^(found .*\n  to repeat: ecfactor (.*)\n)", output, re.M)
     assert len(finds) == output.count("found "), output
     for lines, arguments in finds:
-        assert run(*arguments.split()).startswith(lines), lines
+        assert output_of(*arguments.split()).startswith(lines), lines
     return labels
 
 
 def test_twenty_digits_in_a_hundred():
-    hidden, large = random_prime(20), random_prime(80)
-    labels = check(hidden * large, run("--seed", 6, hidden * large))
+    hidden, large = random_prime(rng, 20), random_prime(rng, 80)
+    labels = check(hidden * large, output_of("--seed", 6, hidden * large))
     assert labels.keys() == {hidden, large} and labels[hidden] == "proven prime", labels
 
 
 def test_many_factors_and_a_remainder():
-    small = [2, 2, 65521, 65537, 65537, 65537] + [random_prime(digits) for digits in (6, 7, 9, 12, 15)]
-    hard = random_prime(40) * random_prime(40)
+    small = [2, 2, 65521, 65537, 65537, 65537]
+    small += [random_prime(rng, digits) for digits in (6, 7, 9, 12, 15)]
+    hard = random_prime(rng, 40) * random_prime(rng, 40)
     n = math.prod(small) * hard
-    output = run("--seed", 6, "--digits", 20, n)
+    output = output_of("--seed", 6, "--digits", 20, n)
     assert check(n, output) == {hard: "composite", **{prime: "proven prime" for prime in small}}
     for cores in 1, 3:
-        assert run("--seed", 6, "--digits", 20, n, cores=cores) == output
+        assert output_of("--seed", 6, "--digits", 20, n, cores=cores) == output
 
 
 # These need limbs of 45, 43 and 42 bits.
 def test_long_numbers():
-    hidden = random_prime(9)
+    hidden = random_prime(rng, 9)
     for bits in 1279, 4423, 9689:
         n = hidden * (2**bits - 1)
-        output = run("--seed", 6, n)
+        output = output_of("--seed", 6, n)
         assert f"found {hidden} " in output, output
         assert output.endswith(f"  {2**bits - 1}\n") and "composite" not in output, output
 

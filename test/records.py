@@ -5,18 +5,11 @@
 # pass.
 import hashlib
 import math
-import os
 import random
-import subprocess
+
+from helpers import random_prime, run
 
 HARD = (2**127 - 1) * (2**107 - 1)
-
-
-def random_prime(rng, digits):
-    while True:
-        n = rng.randrange(10 ** (digits - 1), 10**digits)
-        if all(pow(base, n - 1, n) == 1 for base in (2, 3, 5, 7)):
-            return n
 
 
 def random_seed(rng):
@@ -106,20 +99,14 @@ OLD_RECORDS = [
 ]
 
 
-def run(arguments):
-    command = [os.environ["PROGRAM"], *map(str, arguments)]
-    result = subprocess.run(command, check=True, capture_output=True)
-    return result.stdout + result.stderr
-
-
 def check_digest(name, outputs, expected):
-    digest = hashlib.sha256(b"".join(outputs)).hexdigest()[:16]
+    digest = hashlib.sha256("".join(outputs).encode()).hexdigest()[:16]
     assert digest == expected, (name, digest)
 
 
 for name, count, arguments_from, expected in CASES:
     rng = random.Random(name)
-    outputs = [run(arguments_from(rng)) for _ in range(count)]
+    outputs = ["".join(run(*arguments_from(rng))) for _ in range(count)]
     between, expected_between = RUNS_IN_BETWEEN.get(name, ([], None))
     check_digest(name, [outputs[at] for at in range(count) if at not in between], expected)
     if between:
@@ -128,4 +115,4 @@ for name, count, arguments_from, expected in CASES:
 for seed, b1, b2, n, factor, stage in OLD_RECORDS:
     record = f"--seed {seed} --b1 {b1} --b2 {b2} {n}"
     lines = f"found {factor} in stage {stage}\n  to repeat: ecfactor {record}\n"
-    assert run(record.split()).decode().startswith(lines), lines
+    assert run(*record.split())[0].startswith(lines), lines

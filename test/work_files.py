@@ -6,31 +6,14 @@ import pathlib
 import random
 import re
 import signal
-import subprocess
 import time
 
-PROGRAM = os.environ["PROGRAM"]
+from helpers import run, start
+
 HARD = (2**127 - 1) * (2**107 - 1)
 rng = random.Random(1)
 os.umask(0o022)
-
-
-def start(*arguments, cores=4):
-    return subprocess.Popen(
-        [PROGRAM, *map(str, arguments)],
-        env=dict(os.environ, STET_CORES=str(cores)),
-        stdout=subprocess.PIPE,
-        stderr=subprocess.PIPE,
-        text=True,
-    )
-
-
-# Returns standard output and standard error.
-def run(*arguments):
-    process = start(*arguments)
-    printed = process.communicate()
-    assert process.returncode == 0, printed
-    return printed
+os.environ["STET_CORES"] = "4"
 
 
 def kill(process):
