@@ -8,16 +8,35 @@
 // or leaves all of its coordinates 0, and then they stay 0.
 import big { Integer, Nat }
 import ./curves { Point, Seed, u_and_v }
-import ./operands { Limb, Reduced, Sum }
+import ./operands { Limb, Reduced, Sum, half_size, small_product_size, sum_product_size }
 import ./residues { Residues, Ring, Short, ShortProduct, Squares }
 import ./rows { lanes, zeros }
 
 // The ways are X, Z, Y and T, where x = X / Z, y = Y / Z and x y = T / Z.
 pub type Extended = Residues<4>
 
+// The sizes of `a` times a doubling's square and an addition's product, by the rule in
+// `ShortProduct.set`.
+const a_square_size = half_size + small_product_size / 2
+pub const a_product_size = half_size + sum_product_size / 2
+
+// A sum's size is the total of its terms' sizes. Each of these is that of the larger formula, which
+// has a star. An addition's products are done side by side, so all count as products of sums.
+//
+//          Doubling                     Addition
+//     E    (X + Y)^2 - X^2 - Y^2  *     T1 Z2 + Z1 T2
+//     F    a X^2 + Y^2 - 2 Z^2    *     (X1 - Y1) (X2 + Y2) + Y1 Y2 - X1 X2
+//     G    a X^2 + Y^2                  a X1 X2 + Y1 Y2                      *
+//     H    a X^2 - Y^2                  T1 Z2 - Z1 T2                        *
+pub const e_size = sum_product_size + 2 * small_product_size
+pub const f_size = a_square_size + 3 * small_product_size
+const g_size = a_product_size + sum_product_size
+pub const h_size = 2 * sum_product_size
+
 // These are E, F, G and H, where x = E / G and y = H / F. Each times the next is a coordinate of
 // the Extended point, but a doubling has no need of T, which takes an E that's been carried.
-type Fractions<e_units> = List<(Limb<e_units, 1835>, Limb<1, 2447>, Limb<2, 1585>, Limb<2, 1446>)>
+type Fractions<e_units> =
+  List<(Limb<e_units, e_size>, Limb<1, f_size>, Limb<2, g_size>, Limb<2, h_size>)>
 
 // A point on each curve.
 pub type Walker {
@@ -28,11 +47,11 @@ pub type Walker {
   // The rest is scratch space.
   carried: Fractions<1>,
   squares: Squares,
-  a_times_square: ShortProduct<779>,
-  a_times_product: ShortProduct<862>,
+  a_times_square: ShortProduct<a_square_size>,
+  a_times_product: ShortProduct<a_product_size>,
   left: List<[Sum; 5]>,
   right: List<[Sum; 5]>,
-  products: List<[Limb<1, 723>; 5]>,
+  products: List<[Limb<1, sum_product_size>; 5]>,
 }
 
 // Returns the start of the curve that `seed` names, as E, F, G and H.

@@ -6,11 +6,22 @@ import ./rows { Row }
 // or take a carry, and the whole value is at most `size` thousandths of M.
 pub type Limb<units, size> { pub readonly row: Row }
 
-// Any product fits in this.
-pub type Reduced = Limb<1, 850>
+// Any product fits in this size. The largest is E times F in edwards.stet, at 846. Those two grow
+// with this, and F has to stay within `max_size`, so there's little room to raise it.
+pub const reduced_size = 850
 
 // Two reduced values are just added limb by limb, with no carries.
-pub type Sum = Limb<2, 1700>
+pub const sum_size = 2 * reduced_size
+
+pub type Reduced = Limb<1, reduced_size>
+pub type Sum = Limb<2, sum_size>
+
+// A product's size starts from a half of M, and one more thousandth to make up for rounding down.
+pub const half_size = 501
+
+// The sizes of a product of two reduced values, and of two sums, by the rule in `check_product`.
+pub const small_product_size = half_size + reduced_size * reduced_size / (1000 * min_headroom)
+pub const sum_product_size = half_size + sum_size * sum_size / (1000 * min_headroom)
 
 // R is over this many times M.
 pub const min_headroom = 13
@@ -32,7 +43,7 @@ pub inline fn at_most<size, limit>() { _ = [0; limit - size] }
 pub inline fn check_product<a_units, a_size, b_units, b_size, size>() {
   at_most<a_units * b_units, max_square_units>()
   at_most<max(a_size, b_size), max_size>()
-  at_most<501 + a_size * b_size / (1000 * min_headroom), size>()
+  at_most<half_size + a_size * b_size / (1000 * min_headroom), size>()
 }
 
 pub inline fn Limb.plus<units, size, more_units, more_size>(

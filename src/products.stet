@@ -91,8 +91,8 @@ pub simd fn Ring.square<ways, units, size>(
 ) {
   require a.size == square.size
 
-  check_product<units, size, units, size, 850>()
-  @reduce_product<ways, ways, 850>(
+  check_product<units, size, units, size, reduced_size>()
+  @reduce_product<ways, ways, reduced_size>(
     edit square,
     (at, way) => a[at][way].row,
     (at, way) => a[at][way].row,
@@ -109,10 +109,10 @@ pub simd fn Ring.multiply_neighbors<u0, s0, u1, s1, u2, s2, u3, s3>(
 ) {
   require x.size == product.size
 
-  check_product<u0, s0, u1, s1, 850>()
-  check_product<u1, s1, u2, s2, 850>()
-  check_product<u2, s2, u3, s3, 850>()
-  @reduce_product<3, 4, 850>(
+  check_product<u0, s0, u1, s1, reduced_size>()
+  check_product<u1, s1, u2, s2, reduced_size>()
+  check_product<u2, s2, u3, s3, reduced_size>()
+  @reduce_product<3, 4, reduced_size>(
     edit product,
     (at, way) => row_in(x[at], way),
     (at, way) => row_in(x[at], way + 1),
@@ -128,11 +128,11 @@ pub simd fn Ring.multiply_around<u0, s0, u1, s1, u2, s2, u3, s3>(
 ) {
   require x.size == product.size
 
-  check_product<u0, s0, u1, s1, 850>()
-  check_product<u1, s1, u2, s2, 850>()
-  check_product<u2, s2, u3, s3, 850>()
-  check_product<u3, s3, u0, s0, 850>()
-  @reduce_product<4, 4, 850>(
+  check_product<u0, s0, u1, s1, reduced_size>()
+  check_product<u1, s1, u2, s2, reduced_size>()
+  check_product<u2, s2, u3, s3, reduced_size>()
+  check_product<u3, s3, u0, s0, reduced_size>()
+  @reduce_product<4, 4, reduced_size>(
     edit product,
     (at, way) => row_in(x[at], way),
     (at, way) => row_in(x[at], way + 1),
@@ -161,7 +161,7 @@ pub fn Squares.new(ring: Ring) -> Squares { Squares { limbs: ring.zeros<4>() } }
 pub simd fn Squares.set(edit self, edit ring: Ring, values: [[Reduced; 4]]) {
   require values.size == @limbs.size
 
-  ring.reduce_product<4, 4, 850>(
+  ring.reduce_product<4, 4, reduced_size>(
     edit @limbs,
     (at, way) => with_sum(values[at], way),
     (at, way) => with_sum(values[at], way),
@@ -176,9 +176,14 @@ inline fn with_sum(limbs: [Reduced; 4], way: Size) -> Row {
 pub inline fn Squares.limbs_at(
   self,
   at: Size,
-) -> (Limb<1, 556>, Limb<1, 556>, Limb<1, 556>, Limb<1, 723>) {
-  check_product<1, 850, 1, 850, 556>()
-  check_product<2, 1700, 2, 1700, 723>()
+) -> (
+  Limb<1, small_product_size>,
+  Limb<1, small_product_size>,
+  Limb<1, small_product_size>,
+  Limb<1, sum_product_size>,
+) {
+  check_product<1, reduced_size, 1, reduced_size, small_product_size>()
+  check_product<2, sum_size, 2, sum_size, sum_product_size>()
   [xx, zz, yy, sum_squared] = @limbs[at]
   (vouch_for(xx.row), vouch_for(zz.row), vouch_for(yy.row), vouch_for(sum_squared.row))
 }
@@ -343,7 +348,7 @@ pub inline fn ShortProduct.set<size, x_size>(
 ) {
   require @limbs.size == ring.modulus_limbs.size
 
-  at_most<501 + x_size / 2, size>()
+  at_most<operands.half_size + x_size / 2, size>()
   ring.add_limb_product(edit @limbs, short.limbs[0], at => x_at(at).row, is_first: true)
   for factor in short.limbs[1..] {
     ring.add_limb_product(edit @limbs, factor, at => x_at(at).row, is_first: false)

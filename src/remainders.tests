@@ -126,7 +126,8 @@ test "the largest remainders are joined exactly" {
 test "the most terms, each as large as a reduced value can be" {
   ring = Ring(mersenne(each(61, 192, 332, 607, 1146, 2156, 4132)))
   largest = naturals.divide(ring.modulus.mul(nat(85)), nat(100)).quotient.to_integer()
-  left = ring.limbs_of(largest).map(limb => [operands.vouch_for<1, 850>(repeated(limb)); 4])
+  left = ring.limbs_of(largest)
+    .map(limb => [operands.vouch_for<1, operands.reduced_size>(repeated(limb)); 4])
   right = left.map(([limb, _, _, _]) => [limb, limb.negated_if(true), limb, operands.zero()])
   check_sum(ring, List.filled(max_terms, left), List.filled(max_terms, right))
 }

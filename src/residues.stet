@@ -9,7 +9,10 @@
 import big { Integer, Nat }
 import big/limbs
 import ./naturals { is_below, nat }
-import ./operands { Limb, Reduced, at_most, check_product, min_headroom, vouch_for }
+import ./operands {
+  Limb, Reduced, at_most, check_product, min_headroom, reduced_size, small_product_size,
+  sum_product_size, sum_size, vouch_for,
+}
 import ./rows { Divisor, Row, fused, lanes, repeated, rounder, zeros }
 
 part products, proofs/whole_product
@@ -94,7 +97,7 @@ pub fn Ring.blank<ways, units, size>(self) -> List<[Limb<units, size>; ways]> {
 pub fn Ring.zeros<ways>(self) -> Residues<ways> { @blank() }
 
 pub fn Ring.ones<ways>(self) -> Residues<ways> {
-  @form_of(Integer.from_int(1)).map(limb => [vouch_for<1, 850>(repeated(limb)); ways])
+  @form_of(Integer.from_int(1)).map(limb => [vouch_for<1, reduced_size>(repeated(limb)); ways])
 }
 
 // Returns the Residues that have `value_in(way, lane)` in each place.

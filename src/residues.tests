@@ -1,4 +1,5 @@
 import random
+import ./edwards { a_product_size, e_size, f_size, h_size }
 import ./helpers { mersenne, random_below }
 import ./naturals { difference, one, remainder }
 
@@ -179,14 +180,14 @@ fn check_product_limbs<size, a_units, a_size, b_units, b_size>(
 
 // These are the largest operands that the formulas have.
 fn check_largest_products(take ring: Ring, edit rng: random.Rng) {
-  (a, b) = (large_limbs<2, 1700>(ring, edit rng), large_limbs<2, 1700>(ring, edit rng))
-  var of_sums = ring.blank<1, 1, 723>(), product = ring.zeros<1>()
+  (a, b) = (large_limbs<2, sum_size>(ring, edit rng), large_limbs<2, sum_size>(ring, edit rng))
+  var of_sums = ring.blank<1, 1, sum_product_size>(), product = ring.zeros<1>()
   ring.multiply(edit of_sums, a, b)
   check_product_limbs(ring, of_sums, a, b, false)
   ring.square(edit product, a)
   check_product_limbs(ring, product, a, a, true)
 
-  (e, f) = (large_limbs<4, 1835>(ring, edit rng), large_limbs<1, 2447>(ring, edit rng))
+  (e, f) = (large_limbs<4, e_size>(ring, edit rng), large_limbs<1, f_size>(ring, edit rng))
   ring.multiply(edit product, e, f)
   check_product_limbs(ring, product, e, f, false)
 }
@@ -269,8 +270,8 @@ test "the largest value times the largest Short is exact, and fits its type" {
   })
 
   short = Short(ring, values)
-  x = large_limbs<1, 723>(ring, edit rng)
-  var product: ShortProduct<862> = ShortProduct(ring), carry = zeros
+  x = large_limbs<1, sum_product_size>(ring, edit rng)
+  var product: ShortProduct<a_product_size> = ShortProduct(ring), carry = zeros
   product.set(ring, short, at => x[at][0])
   carried = List.filled_by(x.size, at => [product.carried(ring, at, edit carry)])
   for lane, value in values {
@@ -288,7 +289,7 @@ test "the largest sum is reduced, even if the top limb of the modulus is 0" {
   smallest = Ring(one.shl((ring.limb_count() - 1) * ring.limb_bits - 3).add(one))
   expect smallest.modulus_limbs.last() == 0.0
   for chosen in [ring, smallest] {
-    sum = large_limbs<3, 3893>(chosen, edit rng)
+    sum = large_limbs<3, f_size + h_size>(chosen, edit rng)
     var reduced = chosen.zeros<1>()
     chosen.reduce(edit reduced, sum)
     for lane in 0..lanes {

@@ -104,7 +104,10 @@ fn Polynomials.new(ring: Ring, shape: Shape) -> Polynomials {
     shape,
     basis,
     coefficients: List.filled(coefficient_count, [[F32(0); lanes]; 4]),
-    polynomial: List.filled(shape.terms() * ring.limb_count(), [operands.zero<1, 850>(); 4]),
+    polynomial: List.filled(
+      shape.terms() * ring.limb_count(),
+      [operands.zero<1, operands.reduced_size>(); 4],
+    ),
     one: ring.ones<4>(),
     factor: ring.zeros<4>(),
     scale: ring.zeros<4>(),
