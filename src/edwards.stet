@@ -8,6 +8,7 @@
 // or leaves all of its coordinates 0, and then they stay 0.
 import big { Integer, Nat }
 import ./curves { Point, Seed, u_and_v }
+import ./naturals
 import ./operands { Limb, Reduced, Sum, half_size, small_product_size, sum_product_size }
 import ./residues { Residues, Ring, Short, ShortProduct, Squares }
 import ./rows { lanes, zeros }
@@ -68,16 +69,26 @@ fn a_of(seed: Seed) -> Integer {
 }
 
 // Returns a multiple of each odd prime where the curve is singular, or its start has no x or no y.
+// Montgomery's form of the curve has the A for which:
+//
+//     4 u^3 v (A + 2) = (v - u)^3 (3 u + v)
+//     4 u^3 v (A - 2) = (u + v)^3 (v - 3 u)
 pub fn bad_primes(seed: Seed) -> Nat {
   (u, v) = u_and_v(seed)
   [_, y_bottom, x_bottom, _] = start_of(seed)
-  a_of(seed)
-    .mul(u)
-    .mul(v)
-    .mul(u.add(v))
-    .mul(u.mul_int(3).sub(v))
-    .mul(x_bottom)
-    .mul(y_bottom).magnitude
+
+  // Each of these is 0 modulo a prime that has the fault beside it.
+  factors = [
+    u.mul(v),             // A has no value.
+    a_of(seed),           // A is -2, so the curve is singular.
+    u.mul_int(3).sub(v),  // A is 2, so the curve is singular.
+    x_bottom,             // The start has no x. This covers A being 2 by u + v, which divides it.
+    y_bottom,             // The start has no y.
+  ]
+
+  var product = copy naturals.one
+  for factor in factors { product = product.mul(factor.magnitude) }
+  product
 }
 
 // Starts at the same points as `curves.from_seeds`.
