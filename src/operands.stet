@@ -6,8 +6,8 @@ import ./rows { Row }
 // or take a carry, and the whole value is at most `size` thousandths of M.
 pub type Limb<units, size> { pub readonly row: Row }
 
-// Any product fits in this size. The largest is E times F in edwards.stet, at 846. Those two grow
-// with this, and F has to stay within `max_size`, so there's little room to raise it.
+// Any product has to fit in this size. The largest is E times F in edwards.stet, whose own sizes
+// depend on this one. That product comes to 846, and this is the next round number.
 pub const reduced_size = 850
 
 // Two reduced values are just added limb by limb, with no carries.
