@@ -104,7 +104,7 @@ test "a screened curve finds what it does by itself, in any lane and beside any 
   expect_faithful(batch, n, parts)
 }
 
-test "the same with bounds that are screened" {
+test "a batch that screens itself finds what its curves do by themselves" {
   parts = [nat(10_000_019), nat(10_000_000_019), mersenne(61)]
   batch = Batch {
     n: parts[0].mul(parts[1]).mul(parts[2]),
@@ -119,7 +119,7 @@ test "the same with bounds that are screened" {
 }
 
 // Trial division keeps these from the search, but `batches_are_faithful` is about every number.
-test "the same with tiny primes" {
+test "a screened curve finds what it does by itself in a number with tiny primes" {
   parts = [nat(each(1, 3, 25, 7 * 11)), nat(each(1, 2_147_483_647))]
   batch = Batch {
     n: parts[0].mul(parts[1]),

@@ -57,13 +57,13 @@ fn short_chain(prime: Int) -> Chain {
 }
 
 // The points that a chain needs besides the one that it multiplies.
-pub type Multiplier { b: Point, c: Point, spare: Point }
+pub type ChainMultiplier { b: Point, c: Point, spare: Point }
 
-pub fn Multiplier.new(ring: Ring) -> Multiplier {
-  Multiplier { b: ring.zeros<2>(), c: ring.zeros<2>(), spare: ring.zeros<2>() }
+pub fn ChainMultiplier.new(ring: Ring) -> ChainMultiplier {
+  ChainMultiplier { b: ring.zeros<2>(), c: ring.zeros<2>(), spare: ring.zeros<2>() }
 }
 
-pub fn Multiplier.multiply(edit self, edit curves: Curves, edit a: Point, prime: Int) {
+pub fn ChainMultiplier.multiply(edit self, edit curves: Curves, edit a: Point, prime: Int) {
   if prime == 2 { return curves.double(edit a) }
 
   @b.copy_from(a)
@@ -74,7 +74,7 @@ pub fn Multiplier.multiply(edit self, edit curves: Curves, edit a: Point, prime:
   swap(edit a, edit @spare)
 }
 
-fn Multiplier.take_step(edit self, edit curves: Curves, edit a: Point, step: Step) {
+fn ChainMultiplier.take_step(edit self, edit curves: Curves, edit a: Point, step: Step) {
   match step {
     :exchange => swap(edit a, edit @b)
     :subtract => {  // (b, c) = (a + b, b)

@@ -8,7 +8,7 @@ const seeds: [Seed; 8] = [6, 7, 8, 9, 10, 11, 12, 13]
 
 fn expect_right_multiple(prime: Int) {
   var (batch, point) = curves.from_seeds(nat(modulus), seeds)
-  var multiplier = Multiplier(batch.ring)
+  var multiplier = ChainMultiplier(batch.ring)
   multiplier.multiply(edit batch, edit point, prime)
 
   xs = batch.ring.values(point, 0).map(x => small_remainder(x, modulus))

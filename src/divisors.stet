@@ -41,21 +41,6 @@ pub proof fn gcd_is_greatest(divisor: Int, a: Int, b: Int) {
   if b > 0 { gcd_is_greatest(divisor, b, a % b) }
 }
 
-pub proof fn divides_is_transitive(a: Int, b: Int, c: Int) {
-  require divides(a, b), divides(b, c)
-  claim divides(a, c)
-}
-
-// What's coprime to a product, modulo a multiple of itself, is coprime to the product's factors.
-pub proof fn coprime_to_factor(part: Int, n: Int, a: Int, b: Int) {
-  require n > 0, a >= 0, b >= 0, divides(part, n), gcd(part, a * b % n) == 1
-  claim gcd(part, a) == 1
-
-  common = gcd(part, a)
-  gcd_divides(part, a)
-  gcd_is_greatest(common, part, a * b % n)
-}
-
 pub proof fn divides_gcd_times(divisor: Int, a: Int, b: Int, times: Int) {
   require a >= 0, b >= 0, divides(divisor, a * times), divides(divisor, b * times)
   decreases b

@@ -43,7 +43,7 @@ fn sums_are_exact(limb_count: Size, limb_bits: Size) -> Bool {
 
 // What a product keeps for each limb: the diagonal of the limbs below it, and a square's limb
 // twice.
-type Scratch {
+type LimbScratch {
   diagonal_high: [Row; max_ways] = [zeros; max_ways],
   diagonal_low: [Row; max_ways] = [zeros; max_ways],
   doubled: [Row; max_ways] = [zeros; max_ways],
@@ -298,7 +298,7 @@ inline fn Column.add_pair(
   way: Size,
   a: fn(Size, Size) -> Row,
   b: fn(Size, Size) -> Row,
-  scratch: [Scratch],
+  scratch: [LimbScratch],
   i: Size,
   j: Size,
   is_square: Bool,

@@ -132,7 +132,7 @@ test "a form is in its first record alone" with scenarios {
   with_tool(() => { expect check_records_of(form, 6) == record_count })
 }
 
-test "the same for any small factor, repeated primes and power" (
+test "a form is in its first record alone, with any small factor, repeated primes and power" (
   seed: u32,
   small: u8,
   choices: [u8; 3],

@@ -53,7 +53,7 @@ pub type Basis {
 }
 
 // Room for a value's halves, or for those outputs.
-pub type Scratch { halves: List<Quad> }
+pub type BasisScratch { halves: List<Quad> }
 
 pub fn Basis.new(ring: Ring) -> Basis {
   (primes, product) = choose_primes(ring)
@@ -129,8 +129,8 @@ fn largest_output(weights: [Weights], inputs: [F64], output: Size) -> F64 {
   total
 }
 
-pub fn Scratch.new(ring: Ring) -> Scratch {
-  Scratch { halves: List.filled(2 + 2 * ring.limb_count(), [zeros; 4]) }
+pub fn BasisScratch.new(ring: Ring) -> BasisScratch {
+  BasisScratch { halves: List.filled(2 + 2 * ring.limb_count(), [zeros; 4]) }
 }
 
 // Returns the largest primes whose sums stay exact, and their product.
@@ -243,7 +243,7 @@ inline fn apply(
 // Passes `store` the position of each prime, a way, and the remainders of the reduced values `x`.
 pub inline fn Basis.split(
   self,
-  edit scratch: Scratch,
+  edit scratch: BasisScratch,
   x: [[Reduced; 4]],
   side: Side,
   store: fn(Size, Size, Row),
@@ -262,7 +262,12 @@ pub inline fn Basis.split(
 }
 
 // Sets `x` to reduced values that are congruent to the sums of products that have these remainders.
-pub simd fn Basis.join(self, edit scratch: Scratch, edit x: [[Reduced; 4]], remainders: [Quad]) {
+pub simd fn Basis.join(
+  self,
+  edit scratch: BasisScratch,
+  edit x: [[Reduced; 4]],
+  remainders: [Quad],
+) {
   edit outputs = scratch.halves[..]
   apply(@from_remainders, remainders, outputs.size, (at, way, sum) => { outputs[at][way] = sum })
 

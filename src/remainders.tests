@@ -7,7 +7,7 @@ import ./screening
 // Checks the sum of the products of `lefts` and `rights` against the library's arithmetic.
 fn check_sum(ring: Ring, lefts: [Residues<4>], rights: [Residues<4>]) {
   basis = Basis(ring)
-  var scratch = Scratch(ring)
+  var scratch = BasisScratch(ring)
   var sums = List<Quad>.filled(basis.primes.size, [zeros; 4]), left = copy sums
   for term in 0..lefts.size {
     basis.split(edit scratch, lefts[term], :left, (at, way, row) => { left[at][way] = row })
@@ -58,7 +58,7 @@ fn widths_for(bits: Size) -> (Size, Int) {
   (ring.limb_bits, choose_primes(ring).0[0].bit_width())
 }
 
-test "those are where the widths change" {
+test "the widths of limbs and primes change at just the lengths that these tests try" {
   at = each(0..longest.size - 1)
   expect widths_for(longest[at]) != widths_for(longest[at] + 1)
   expect widths_for(longest[at] + 1) == widths_for(longest[at + 1])
@@ -106,7 +106,7 @@ test "the largest remainders are joined exactly" {
     }
   }
 
-  var scratch = Scratch(ring), joined = ring.zeros<4>()
+  var scratch = BasisScratch(ring), joined = ring.zeros<4>()
   basis.join(edit scratch, edit joined, inputs)
   for place, total in totals {
     var value = Integer.from_int(0)

@@ -36,7 +36,7 @@ pub type Ring {
   modulus_limbs: List<F64>,
   limb_gaps: List<F64>,
   inverse: F64,  // This is -1 / M modulo the radix.
-  scratch: List<Scratch>,
+  scratch: List<LimbScratch>,
 } where modulus_limbs.size > 0, scratch.size == modulus_limbs.size
 
 pub fn Ring.new(modulus: Nat) -> Ring {
@@ -57,7 +57,7 @@ pub fn Ring.new(modulus: Nat) -> Ring {
     bias: rounder * F64(radix),
     limb_gaps: limb_gaps(modulus_limbs),
     inverse: F64(if inverse > radix / 2 { inverse - radix } else { inverse }),
-    scratch: List.filled(modulus_limbs.size, Scratch {}),
+    scratch: List.filled(modulus_limbs.size, LimbScratch {}),
     modulus_limbs,
   }
 }

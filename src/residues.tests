@@ -210,7 +210,10 @@ test "the floats give the limbs that the whole numbers do, at each width's limit
   check_largest_products(each_full_ring(edit rng), edit rng)
 }
 
-test "and with any other modulus" (limbs: List<u64>, seed: Int) {
+test "the floats give the limbs that the whole numbers do, with any modulus" (
+  limbs: List<u64>,
+  seed: Int,
+) {
   var rng = random.new(seed)
   check_largest_products(Ring(Nat.from_limbs(limbs.first_items(7)).shl(1).add(nat(11))), edit rng)
 }

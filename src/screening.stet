@@ -17,7 +17,7 @@ import ./naturals { one }
 import ./rows { lanes }
 import ./sieve { Sieve }
 import ./sweeps
-import ./windows { Multiplier }
+import ./windows { WindowMultiplier }
 
 // Below both of these bounds, setting up costs about as much as it saves.
 const min_b1 = 2_000
@@ -71,14 +71,14 @@ fn part_in_any(n: Nat, multiples: [Nat]) -> Nat {
 fn multiplied_start(take walker: Walker, b1: Size, powers: [Int]) -> Point {
   // The prime powers up to B1 multiply to about e^B1.
   bits = 3 * b1 / 2 + powers.sum(power => power.bit_width())
-  var multiplier = Multiplier(walker, bits), primes = Sieve(b1)
+  var multiplier = WindowMultiplier(walker, bits), primes = Sieve(b1)
   multiply_by_prime_powers(edit walker, edit multiplier, edit primes, b1, powers)
   walker.montgomery_point()
 }
 
 fn multiply_by_prime_powers(
   edit walker: Walker,
-  edit multiplier: Multiplier,
+  edit multiplier: WindowMultiplier,
   edit primes: Sieve,
   b1: Size,
   powers: [Int],

@@ -43,7 +43,7 @@ test "each prime that the stages catch is a suspect" (seed: u32, low: u16, b1: u
   _ = check_covered(primes, seeds_from(Int(seed) + 6), 1 + Int(b1) % 12, 12 + 4 * Int(more))
 }
 
-test "the same with each small stride, where some primes are cleared" {
+test "with each small stride, some primes are cleared, and none that the stages catch" {
   b2 = each(40, 8_000, 70_000)
   primes = sieve.primes_between(300 * b2, 300 * b2 + 500).first_items(6).list()
   expect check_covered(primes, seeds_from(each(6, 1 << 40)), 6, b2) > 0

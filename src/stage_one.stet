@@ -1,11 +1,11 @@
 // Stage 1 multiplies a point by every prime power up to the bound B1. Modulo a prime factor, that
 // takes it to infinity if its order is made of those prime powers.
-import ./chains { Multiplier }
+import ./chains { ChainMultiplier }
 import ./curves { Curves, Point }
 import ./sieve { Sieve }
 
 pub fn run(edit curves: Curves, edit point: Point, bound: Size) {
-  var primes = Sieve(bound), multiplier = Multiplier(curves.ring)
+  var primes = Sieve(bound), multiplier = ChainMultiplier(curves.ring)
   multiply_by_prime_powers(edit curves, edit point, bound, edit primes, edit multiplier)
 }
 
@@ -14,7 +14,7 @@ fn multiply_by_prime_powers(
   edit point: Point,
   bound: Size,
   edit primes: Sieve,
-  edit multiplier: Multiplier,
+  edit multiplier: ChainMultiplier,
 ) {
   claim never allocates
 

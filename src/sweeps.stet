@@ -9,7 +9,7 @@ import parallel
 import ./curves { Curves, Point }
 import ./grids { Grid }
 import ./operands { Reduced, Sum }
-import ./remainders { Basis, Quad, Scratch, zero_tile }
+import ./remainders { Basis, Quad, BasisScratch, zero_tile }
 import ./residues { Product, Residues, Ring }
 import ./rows { Packed, fused, lanes, packed, unpacked, zeros }
 
@@ -94,7 +94,7 @@ type Polynomials {
   scale: Residues<4>,
   product: Residues<4>,
   difference: List<[Sum; 4]>,
-  scratch: Scratch,
+  scratch: BasisScratch,
 }
 
 fn Polynomials.new(ring: Ring, shape: Shape) -> Polynomials {
@@ -113,7 +113,7 @@ fn Polynomials.new(ring: Ring, shape: Shape) -> Polynomials {
     scale: ring.zeros<4>(),
     product: ring.zeros<4>(),
     difference: ring.blank(),
-    scratch: Scratch(ring),
+    scratch: BasisScratch(ring),
   }
 }
 
@@ -181,7 +181,7 @@ type Evaluator {
   x: Residues<4>,
   result: Residues<4>,
   spare: Residues<4>,
-  scratch: Scratch,
+  scratch: BasisScratch,
 }
 
 fn Evaluator.new(ring: Ring, polynomials: Polynomials) -> Evaluator {
@@ -194,7 +194,7 @@ fn Evaluator.new(ring: Ring, polynomials: Polynomials) -> Evaluator {
     x: ring.zeros<4>(),
     result: ring.zeros<4>(),
     spare: ring.zeros<4>(),
-    scratch: Scratch(ring),
+    scratch: BasisScratch(ring),
   }
 }
 

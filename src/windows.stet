@@ -11,7 +11,7 @@ import ./residues { Residues }
 const max_words = 2048
 const widths = [2, 3, 4, 5, 6, 7, 8, 9]
 
-pub type Multiplier {
+pub type WindowMultiplier {
   width: Size,
   odd_multiples: List<[Reduced; 4]>,  // One point after another.
   twice: Residues<4>,
@@ -23,12 +23,12 @@ pub type Multiplier {
 }
 
 // `bits` is about how long the whole product will be, and only affects the speed.
-pub fn Multiplier.new(walker: Walker, bits: Size) -> Multiplier {
+pub fn WindowMultiplier.new(walker: Walker, bits: Size) -> WindowMultiplier {
   word_limit = min(bits / 64 + 3, max_words)
   additions = widths.map(width => 64 * word_limit / (width + 1) + table_size(width))
   width = widths[additions.find_min_by(count => count) else panic("there are several widths")]
   zero: Reduced = operands.zero()
-  Multiplier {
+  WindowMultiplier {
     width,
     odd_multiples: List.filled(table_size(width) * walker.ring.limb_count(), [zero; 4]),
     twice: walker.ring.zeros<4>(),
@@ -40,7 +40,7 @@ pub fn Multiplier.new(walker: Walker, bits: Size) -> Multiplier {
 fn table_size(width: Size) -> Size { 1 << (width - 2) }
 
 // The point may not have been multiplied by `factor` until `finish` is called.
-pub fn Multiplier.include(edit self, edit walker: Walker, factor: Int) {
+pub fn WindowMultiplier.include(edit self, edit walker: Walker, factor: Int) {
   require factor > 0
 
   if @word.checked_mul(u64(factor)) is some(product) {
@@ -53,13 +53,13 @@ pub fn Multiplier.include(edit self, edit walker: Walker, factor: Int) {
   if @word_count == @words.size { @multiply_by_words(edit walker) }
 }
 
-pub fn Multiplier.finish(edit self, edit walker: Walker) {
+pub fn WindowMultiplier.finish(edit self, edit walker: Walker) {
   @gather_word()
   @word = 1
   @multiply_by_words(edit walker)
 }
 
-fn Multiplier.gather_word(edit self) {
+fn WindowMultiplier.gather_word(edit self) {
   var carry: u64 = 0
   factor = @word
   for edit word in @words[..@word_count] {
@@ -76,7 +76,7 @@ fn Multiplier.gather_word(edit self) {
 
 // A number is the sum of 2^i times the difference of its bits i - 1 and i. A window starts where
 // that difference isn't 0, and takes in several of them.
-fn Multiplier.multiply_by_words(edit self, edit walker: Walker) {
+fn WindowMultiplier.multiply_by_words(edit self, edit walker: Walker) {
   @make_table(edit walker)
   walker.move_to(@identity)
 
@@ -107,7 +107,7 @@ fn bit(words: [u64], at: Int) -> Int {
   if at < 0 { 0 } else { bits_at(words, at, 1) }
 }
 
-fn Multiplier.make_table(edit self, edit walker: Walker) {
+fn WindowMultiplier.make_table(edit self, edit walker: Walker) {
   size = @twice.size
   walker.extend()
   @odd_multiples[..size].copy_from(walker.extended)

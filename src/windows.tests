@@ -13,7 +13,7 @@ fn seeds_up_to(last: Seed) -> [Seed; 8] { [6, 7, 8, 9, 10, 11, 1000, last] }
 
 // Returns the xs modulo `prime` of the points that the factors lead to.
 fn xs_after(modulus: Nat, seeds: [Seed; 8], factors: [Int], bits: Size) -> List<Int?> {
-  var walker = Walker(Ring(modulus), seeds), multiplier = Multiplier(walker, bits)
+  var walker = Walker(Ring(modulus), seeds), multiplier = WindowMultiplier(walker, bits)
   for factor in factors { multiplier.include(edit walker, factor) }
   multiplier.finish(edit walker)
 
@@ -40,7 +40,7 @@ test "each small multiple agrees with the chord and tangent rules" {
   }
 }
 
-test "so do products, with any width of window and any length of seed" {
+test "long multiples agree with the chord and tangent rules, for any window and seed" {
   var rng = random.new(1)
   factors = List.filled_by(9, at => 1 + rng.below(1 << (62 - 6 * at)))
   seeds = seeds_up_to(each(1001, 1 << 20, 1 << 32, Int.max_value()))
