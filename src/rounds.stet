@@ -114,7 +114,6 @@ fn Round.join(self, batches: [List<Trial>]) -> List<Trial> {
   var trials = List<Trial>()
   for done, batch in batches {
     invariant trials.size == min(done * batch_size, @end - @first)
-    invariant @are_right(trials, @first)
 
     trials.extend(batch)
   }

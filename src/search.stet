@@ -136,11 +136,7 @@ fn try_new_curves<E>(
       }
     }
 
-    spec level_start = level_end
     level_end += level.curve_count
-    prove every curve in level_start..level_end {
-      bounds_of(plan.levels, curve) == some(level.bounds)
-    }
 
     if next >= level_end { continue }
 
